@@ -1,0 +1,29 @@
+const plain = Header { source: 0x0102, destination: 0xfffe, path: 63, congestion: 9 }
+
+test "a header's bytes are as documented" {
+  expect plain.encode() == [1, 2, 0xff, 0xfe, 63, 9, 0xff, 0]
+
+  returning = Header { ..plain, feedback: Feedback { path: 5, congestion: 15 } }
+  expect returning.encode() == [1, 2, 0xff, 0xfe, 63, 9, 5, 15]
+}
+
+test "a header reads back, whatever follows it" (header: Header, payload: List<u8>) {
+  expect Header.decode(concat([header.encode(), payload])) == header
+}
+
+test "a short packet has no header" {
+  expect Header.decode(plain.encode()[..each(0..header_size)]) is none
+}
+
+test "a field that's out of range is refused" {
+  var bytes = [u8(0); header_size]
+  (at, value) = each((4, 64), (5, 16), (6, 64), (6, 254), (7, 16))
+  bytes[at] = u8(value)
+  expect Header.decode(bytes) is none
+}
+
+test "a quiet link doesn't hide a busy one before it" {
+  var header = Header { source: 0, destination: 1, path: 0 }
+  for congestion in [3, 12, 5] { header.stamp(congestion) }
+  expect header.congestion == 12
+}
