@@ -1,0 +1,42 @@
+test "a figure loses one level in each step, and stays at zero" {
+  var table = CongestionTable.new(2, fade_step: 100)
+  table.record(1, 2, now: 1050)
+  expect [1050, 1149, 1150, 1249, 1250, 9999].map(now => table.get(1, now)) == [2, 2, 1, 1, 0, 0]
+  expect table.get(0, now: 1050) == 0
+}
+
+test "a new figure replaces the old one, even if it's lower" {
+  var table = CongestionTable.new(1, fade_step: 100)
+  table.record(0, 15, now: 0)
+  table.record(0, 3, now: 1)
+  expect table.get(0, now: 1) == 3
+}
+
+test "the longest step and the latest time don't overflow" {
+  now = (1 << 62) - 1
+  var table = CongestionTable.new(1, fade_step: (1 << 58) - 1)
+  table.record(0, 15, now)
+  expect table.get(0, now) == 15
+  expect table.lowest(PathSet.first(1), now) == PathSet.first(1)
+}
+
+test "the lowest paths are the candidates with the smallest figure" (
+  count: PathCount,
+  chosen: u64,
+  figures: [(Congestion, u8); 64],
+  fade_step: FadeStep,
+) {
+  var table = CongestionTable.new(count, fade_step), now = 0
+  for path, (congestion, wait) in figures[..count] {
+    table.record(path, congestion, now)
+    now += wait
+  }
+
+  candidates = PathSet { bits: chosen & PathSet.first(count).bits }
+  paths = List.filled_by(count, path => path).filter(path => candidates.has(path))
+  smallest = paths.map(path => table.get(path, now)).min() else return
+  lowest = table.lowest(candidates, now)
+  for path in 0..64 {
+    expect lowest.has(path) == (paths.has(path) and table.get(path, now) == smallest)
+  }
+}
