@@ -24,3 +24,7 @@ pub const max_congestion = 15
 
 // How busy a link is, from 0 for idle to 15 for full.
 pub type Congestion = Int where 0 <= it <= max_congestion
+
+// Any number that tells a flow from the others to the same leaf, such as a hash of its addresses
+// and ports.
+pub type FlowId = u64
