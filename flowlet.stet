@@ -1,15 +1,183 @@
 // A data center forwarding layer that moves flows to less congested paths during their natural
 // pauses, and learns about congestion from marks that returning traffic carries.
+//
+// The sender's Leaf gives each packet a Header, every switch on the way stamps it, and the
+// receiver's Leaf reads it. Nothing here reads a clock or touches a network.
 
 pub module
 
-import ./src/header
+import ./src/congestion { CongestionTable }
+import ./src/flowlets { FlowletTable }
+import ./src/header as wire
+import ./src/paths { PathSet, Rotation }
 import ./src/units
 
+pub type BucketCount = flowlets.BucketCount
 pub type Congestion = units.Congestion
+pub type FadeStep = congestion.FadeStep
+pub type Feedback = wire.Feedback
+pub type FlowId = units.FlowId
+pub type Header = wire.Header
+pub type Interval = units.Interval
 pub type LeafId = units.LeafId
+pub type Nanos = units.Nanos
+pub type PathCount = paths.PathCount
 pub type PathId = units.PathId
-pub type Feedback = header.Feedback
-pub type Header = header.Header
+pub type Reason = flowlets.Reason
 
-pub const header_size = header.header_size
+pub const header_size = wire.header_size
+
+pub type LeafCount = Int where 2 <= it <= units.max_leaves
+
+pub data Settings {
+  leaves: LeafCount,
+
+  // The number of parallel paths between any two leaves.
+  paths: PathCount,
+
+  // How long a flow has to be silent before it may move. To keep packets in order, make this longer
+  // than the greatest difference between two paths' delays, counting their queues.
+  pause_ns: Interval = 500_000,
+
+  // How long a recorded figure takes to lose one level. Make this longer than a round trip.
+  fade_step_ns: FadeStep = 1_000_000,
+
+  // The size of the flowlet table for each other leaf. A bucket holds 7 flowlets in 128 bytes.
+  buckets: BucketCount = 128,
+}
+
+// The packet leaves by header.path.
+pub data Decision { header: Header, reason: Reason }
+
+// A call that's refused changes nothing.
+pub type Refusal =
+  | no_live_path(LeafId)
+  | not_a_peer(LeafId)
+  | unknown_path(PathId)
+  | wrong_destination(LeafId)
+  | time_went_back
+
+pub Refusal is Shown {
+  fn text(self) -> LogLine {
+    match self {
+      :no_live_path(leaf) => "every path to leaf {leaf} is down"
+      :not_a_peer(leaf) => "leaf {leaf} isn't one of the fabric's other leaves"
+      :unknown_path(path) => "the fabric has no path {path}"
+      :wrong_destination(leaf) => "the packet is for leaf {leaf}, and not for this one"
+      :time_went_back => "the time is earlier than the previous packet's"
+    }
+  }
+}
+
+// All that a leaf knows about one other leaf.
+type Peer {
+  live: PathSet,
+  flowlets: FlowletTable,
+  outbound: CongestionTable,         // What the peer has reported of the paths to it.
+  inbound: CongestionTable,          // The marks on the packets that came from it.
+  unreported: PathSet = PathSet {},  // The paths whose latest mark hasn't been sent back yet.
+  ties: Rotation,
+  reports: Rotation = Rotation {},
+}
+
+// The forwarding state of one leaf switch. It takes all its memory when it's made.
+pub type Leaf {
+  pub readonly id: LeafId,
+  pub readonly settings: Settings,
+  peers: List<Peer>,  // Indexed by LeafId. The leaf's own entry is unused.
+  latest_packet: Nanos = 0,
+}
+
+// Makes a leaf whose paths are all live and idle.
+pub fn Leaf.new(id: LeafId, settings: Settings) -> Leaf {
+  require id < settings.leaves
+
+  peers = List.filled_by(settings.leaves, peer => Peer {
+    live: PathSet.first(settings.paths),
+    flowlets: FlowletTable.new(settings.buckets, settings.pause_ns),
+    outbound: CongestionTable.new(settings.paths, settings.fade_step_ns),
+    inbound: CongestionTable.new(settings.paths, settings.fade_step_ns),
+    // If these all began at 0, so would the first flowlet between every pair of leaves.
+    ties: Rotation { next: (id + peer) % settings.paths },
+  })
+
+  Leaf { id, settings, peers }
+}
+
+// Chooses the path for a packet that's entering the fabric, and makes its header.
+pub fn Leaf.send(edit self, to: LeafId, flow: FlowId, now: Nanos) -> Decision fails Refusal {
+  @check_peer(to)
+  @check_time(now)
+  edit peer = @peers[to]
+  if peer.live.is_empty() { fail :no_live_path(to) }
+
+  @latest_packet = now
+  route = peer.flowlets.route(flow, now, peer.live, () => {
+    peer.ties.pick(peer.outbound.lowest(peer.live, now))
+  })
+
+  feedback = peer.next_report(now)
+  header = Header { source: @id, destination: to, path: route.path, feedback }
+  Decision { header, reason: route.reason }
+}
+
+// Learns from the header of a packet that's leaving the fabric here. Its mark is kept to be sent
+// back, and its feedback steers later flowlets.
+pub fn Leaf.receive(edit self, header: Header, now: Nanos) fails Refusal {
+  if header.destination != @id { fail :wrong_destination(header.destination) }
+  @check_peer(header.source)
+  @check_path(header.path)
+  if header.feedback is some(feedback) { @check_path(feedback.path) }
+  @check_time(now)
+
+  @latest_packet = now
+  edit peer = @peers[header.source]
+  peer.inbound.record(header.path, header.congestion, now)
+  peer.unreported.add(header.path)
+  if header.feedback is some(feedback) {
+    peer.outbound.record(feedback.path, feedback.congestion, now)
+  }
+}
+
+// Says whether a path to another leaf works. Each flow on a dead path moves at its next packet.
+pub fn Leaf.set_live(edit self, to: LeafId, path: PathId, is_live: Bool) fails Refusal {
+  @check_peer(to)
+  @check_path(path)
+  if is_live { @peers[to].live.add(path) } else { @peers[to].live.remove(path) }
+}
+
+pub fn Leaf.is_live(self, to: LeafId, path: PathId) -> Bool {
+  @has_peer(to) and @peers[to].live.has(path)
+}
+
+// The recorded congestion of a path to another leaf: the latest figure to come back, after fading.
+pub fn Leaf.congestion(self, to: LeafId, path: PathId, now: Nanos) -> Congestion fails Refusal {
+  @check_peer(to)
+  @check_path(path)
+  @check_time(now)
+  @peers[to].outbound.get(path, now)
+}
+
+// A mark fades while it waits and is reported only once. Otherwise returning traffic would keep
+// renewing the old figure of a path that nothing uses, and that path would never be retried.
+fn Peer.next_report(edit self, now: Nanos) -> Feedback? {
+  if @unreported.is_empty() { return none }
+  path = @reports.pick(@unreported)
+  @unreported.remove(path)
+  Feedback { path, congestion: @inbound.get(path, now) }
+}
+
+fn Leaf.has_peer(self, leaf: LeafId) -> Bool { leaf < @peers.size and leaf != @id }
+
+fn Leaf.check_peer(self, leaf: LeafId) {
+  if not @has_peer(leaf) { fail Refusal.not_a_peer(leaf) }
+}
+
+fn Leaf.check_path(self, path: PathId) {
+  if path >= @settings.paths { fail Refusal.unknown_path(path) }
+}
+
+// A packet with an earlier time would cut its flowlet short, and let the flow move too soon.
+fn Leaf.check_time(self, now: Nanos) {
+  if now < @latest_packet { fail Refusal.time_went_back }
+}

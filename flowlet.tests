@@ -1,0 +1,103 @@
+const small = Settings { leaves: 3, paths: 3, pause_ns: 100, fade_step_ns: 1000, buckets: 2 }
+
+fn Leaf.hear(edit self, path: PathId, congestion: Congestion, now: Nanos) {
+  feedback = Feedback { path, congestion }
+  @receive(Header { source: 1, destination: 0, path: 0, feedback }, now)
+}
+
+// Leaf 0, which heard these figures for its paths to leaf 1 at time 0.
+fn leaf_with(figures: [Congestion]) -> Leaf {
+  var leaf = Leaf.new(0, small)
+  for path, figure in figures { leaf.hear(path, figure, now: 0) }
+  leaf
+}
+
+fn Leaf.route(edit self, flow: FlowId, now: Nanos) -> (Int, Reason) {
+  decision = @send(1, flow, now)
+  (decision.header.path, decision.reason)
+}
+
+test "a flow moves to a quieter path, but only after a pause" {
+  var leaf = leaf_with([9, 2, 5])
+  expect leaf.route(7, now: 0) == (1, :new_flowlet)
+  leaf.hear(1, 15, now: 10)
+  expect leaf.route(7, now: 99) == (1, :continued)
+  expect leaf.route(7, now: 199) == (2, :new_flowlet)
+}
+
+test "equally quiet paths are taken in turn" {
+  var leaf = leaf_with([1, 4, 1])
+  for flow, path in [2, 0, 2, 0] { expect leaf.route(u64(flow), now: 0) == (path, :new_flowlet) }
+}
+
+test "a failure moves a flow to the quietest path that's left, for that destination alone" {
+  var leaf = leaf_with([9, 2, 5])
+  _ = leaf.route(7, now: 0)
+  leaf.set_live(1, 1, false)
+  expect leaf.route(7, now: 1) == (2, :failed_over)
+  expect not leaf.is_live(1, 1) and leaf.is_live(2, 1)
+}
+
+test "the worst mark comes back to the sender, once" {
+  var sender = Leaf.new(0, small), receiver = Leaf.new(1, small)
+  var header = sender.send(1, 7, now: 0).header
+  for mark in [4, 11, 6] { header.stamp(mark) }
+  receiver.receive(header, now: 10)
+  sender.receive(receiver.send(0, 8, now: 20).header, now: 30)
+  expect sender.congestion(1, header.path, now: 30) == 11
+  expect sender.congestion(2, header.path, now: 30) == 0
+  expect receiver.send(0, 8, now: 40).header.feedback is none
+}
+
+test "a mark fades while it waits for a returning packet" {
+  var leaf = Leaf.new(0, small)
+  leaf.receive(Header { source: 1, destination: 0, path: 2, congestion: 10 }, now: 0)
+  expect leaf.send(1, 7, now: 4000).header.feedback == Feedback { path: 2, congestion: 6 }
+}
+
+test "a jammed path is retried once its figure has faded below the others" {
+  var leaf = leaf_with([15, 3, 3])
+  for step in 1..=13 {
+    now = step * 1000
+    for path in [1, 2] { leaf.hear(path, 3, now) }
+    (path, _) = leaf.route(7, now)
+    if step < 12 { expect path != 0 }
+    if step == 13 { expect path == 0 }
+  }
+}
+
+test "a send that's refused changes nothing" {
+  var leaf = leaf_with([1, 2, 3])
+  _ = leaf.route(7, now: 50)
+  for path in 0..3 { leaf.set_live(2, path, false) }
+  before = copy leaf
+  expect leaf.send(0, 7, now: 60) fails :not_a_peer(0)
+  expect leaf.send(3, 7, now: 60) fails :not_a_peer(3)
+  expect leaf.send(2, 7, now: 60) fails :no_live_path(2)
+  expect leaf.send(1, 7, now: 49) fails :time_went_back
+  expect leaf == before
+}
+
+test "a header that doesn't belong here changes nothing" {
+  var leaf = Leaf.new(0, small)
+  leaf.hear(0, 1, now: 50)
+  before = copy leaf
+  good = Header { source: 1, destination: 0, path: 2, congestion: 9 }
+  feedback = Feedback { path: 4, congestion: 1 }
+  expect leaf.receive(Header { ..good, destination: 2 }, 60) fails :wrong_destination(2)
+  expect leaf.receive(Header { ..good, source: 0 }, 60) fails :not_a_peer(0)
+  expect leaf.receive(Header { ..good, source: 3 }, 60) fails :not_a_peer(3)
+  expect leaf.receive(Header { ..good, path: 3 }, 60) fails :unknown_path(3)
+  expect leaf.receive(Header { ..good, feedback }, 60) fails :unknown_path(4)
+  expect leaf.receive(good, 49) fails :time_went_back
+  expect leaf == before
+}
+
+test "a path that the fabric doesn't have can't be made live or asked about" {
+  var leaf = Leaf.new(0, small)
+  expect leaf.set_live(1, 3, true) fails :unknown_path(3)
+  expect leaf.set_live(3, 0, true) fails :not_a_peer(3)
+  expect leaf.congestion(1, 3, now: 0) fails :unknown_path(3)
+  expect leaf.congestion(0, 0, now: 0) fails :not_a_peer(0)
+  expect not leaf.is_live(1, 3) and not leaf.is_live(3, 0) and not leaf.is_live(0, 0)
+}
