@@ -1,0 +1,128 @@
+// Checks each thing that a leaf does against a plain model, which remembers every flow and every
+// figure, and shares no code with the package.
+
+import flowlet { Congestion, Decision, Feedback, Header, Leaf, PathCount, Settings }
+import random
+
+const pause = 40
+const fade_step = 25
+
+data Figure { level: Int, at: Int }
+
+fn Figure.faded(self, now: Int) -> Int { max(@level - (now - @at) / fade_step, 0) }
+
+data Flow { sent_at: Int, path: Int, has_lost_path: Bool = false }
+
+// What has passed between leaf 0 and one other leaf.
+data Model {
+  live: Set<Int>,
+  flows: Map<u64, Flow> = Map(),
+  reported: Map<Int, Figure> = Map(),
+  owed: Map<Int, Figure> = Map(),
+  crowded_until: Int = 0,
+}
+
+fn Model.congestion(self, path: Int, now: Int) -> Int { @reported.get(path)?.faded(now) else 0 }
+
+fn Model.check_route(self, flow: u64, decision: Decision, now: Int) {
+  path = decision.header.path
+  is_lowest = @live.all(other => @congestion(path, now) <= @congestion(other, now))
+  is_crowded = now < @crowded_until
+  expect @live.has(path)
+  if decision.reason is :shared { expect is_crowded }
+  if decision.reason is :new_flowlet | :failed_over { expect is_lowest }
+
+  if @flows.get(flow) is some(known) and now - known.sent_at < pause {
+    expect path == known.path or known.has_lost_path
+    if not is_crowded {
+      expect decision.reason == if @live.has(known.path) { :continued } else { :failed_over }
+    }
+  } else if is_crowded {
+    expect decision.reason != :continued
+  } else {
+    expect decision.reason == :new_flowlet
+  }
+}
+
+fn Model.sent(edit self, flow: u64, header: Header, now: Int) {
+  @flows[flow] = Flow { sent_at: now, path: header.path }
+  if @flows.count((_, known) => now - known.sent_at < pause) > 7 { @crowded_until = now + pause }
+
+  if header.feedback is some(feedback) {
+    expect @owed.swap_remove(feedback.path)?.faded(now) == feedback.congestion
+  } else {
+    expect @owed.is_empty()
+  }
+}
+
+fn Model.received(edit self, header: Header, now: Int) {
+  @owed[header.path] = Figure { level: header.congestion, at: now }
+  if header.feedback is some(feedback) {
+    @reported[feedback.path] = Figure { level: feedback.congestion, at: now }
+  }
+}
+
+fn Model.lose_path(edit self, path: Int) {
+  _ = @live.swap_remove(path)
+  for _, edit flow in @flows {
+    if flow.path == path { flow.has_lost_path = true }
+  }
+}
+
+fn random_header(edit rng: random.Rng, source: Int, paths: PathCount) -> Header {
+  feedback = Feedback { path: rng.below(paths), congestion: rng.below(16) }
+  Header {
+    source,
+    destination: 0,
+    path: rng.below(paths),
+    congestion: rng.below(16),
+    feedback: if rng.chance(0.8) { feedback } else { none },
+  }
+}
+
+fn run(seed: u64, paths: PathCount, flows: Int) {
+  settings = Settings { leaves: 3, paths, pause_ns: pause, fade_step_ns: fade_step, buckets: 1 }
+  var leaf = Leaf.new(0, settings), rng = random.new(seed), now = 0
+  var models = List.filled(3, Model { live: Set.of(List.filled_by(paths, path => path)) })
+  for _ in 0..500 {
+    now += if rng.chance(0.02) { rng.below(3 * pause) } else { rng.below(2) }
+    peer = rng.between(1, 2)
+    path = rng.below(paths)
+    edit model = models[peer]
+    match rng.below(20) {
+      0 => {
+        leaf.set_live(peer, path, false)
+        model.lose_path(path)
+      }
+      1..=2 => {
+        leaf.set_live(peer, path, true)
+        model.live.add(path)
+      }
+      3..=7 => {
+        header = random_header(edit rng, peer, paths)
+        leaf.receive(header, now)
+        model.received(header, now)
+      }
+      _ if model.live.is_empty() => expect leaf.send(peer, 0, now) fails :no_live_path(_)
+      else => {
+        flow = u64(rng.below(flows))
+        decision = leaf.send(peer, flow, now)
+        expect decision.header.source == 0 and decision.header.destination == peer
+        expect decision.header.congestion == 0
+        model.check_route(flow, decision, now)
+        model.sent(flow, decision.header, now)
+      }
+    }
+
+    expect leaf.congestion(peer, path, now) == model.congestion(path, now)
+    expect leaf.is_live(peer, path) == model.live.has(path)
+  }
+}
+
+test "a leaf follows the model while its flows fit" (seed: u64, paths: PathCount) {
+  run(seed, paths, flows: 7)
+}
+
+test "a leaf follows the model when its flows overflow" (seed: u64, paths: PathCount) {
+  run(seed, paths, flows: 16)
+}
