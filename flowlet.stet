@@ -9,6 +9,7 @@ pub module
 import ./src/congestion { CongestionTable }
 import ./src/flowlets { FlowletTable }
 import ./src/header as wire
+import ./src/meter
 import ./src/paths { PathSet, Rotation }
 import ./src/units
 
@@ -20,6 +21,8 @@ pub type FlowId = units.FlowId
 pub type Header = wire.Header
 pub type Interval = units.Interval
 pub type LeafId = units.LeafId
+pub type LinkMeter = meter.LinkMeter
+pub type Mbps = meter.Mbps
 pub type Nanos = units.Nanos
 pub type PathCount = paths.PathCount
 pub type PathId = units.PathId

@@ -1,0 +1,32 @@
+// Measures how busy a link is, for the switch that stamps the packets which cross it.
+//
+// It watches the rate and not the queue, so it sees a link filling up before any packet has to
+// wait.
+
+import ./units { Congestion, Interval, Nanos, max_congestion }
+
+// A link's speed, in megabits a second.
+pub type Mbps = Int where it >= 1
+
+// A moving average of the share of a link's capacity that's asked for.
+pub type LinkMeter { load_per_byte: F64, decay_per_ns: F64, load: F64 = 0.0, updated_at: Nanos = 0 }
+
+// The average covers about the last window_ns, which should be long enough for many packets.
+pub fn LinkMeter.new(mbps: Mbps, window_ns: Interval = 160_000) -> LinkMeter {
+  bytes_per_window = F64(mbps) * F64(window_ns) / 8000.0
+  LinkMeter { load_per_byte: 1.0 / bytes_per_window, decay_per_ns: 1.0 / F64(window_ns) }
+}
+
+// Counts a packet, and returns the link's congestion, including that packet. A packet with an
+// earlier time than the previous one is counted as if it came with it.
+pub fn LinkMeter.record(edit self, bytes: Size, now: Nanos) -> Congestion {
+  if now > @updated_at {
+    @load *= max(1.0 - F64(now - @updated_at) * @decay_per_ns, 0.0)
+    @updated_at = now
+  }
+
+  @load += F64(bytes) * @load_per_byte
+
+  // Rounds to the nearest level. A link that's asked for more than it can carry reads as full.
+  (@load * F64(max_congestion) + 0.5).to_int_clamped(0, max_congestion)
+}

@@ -1,0 +1,27 @@
+// A 10 Gb/s link carries 1,250 bytes in a microsecond. This sends a packet every microsecond for
+// 2 ms, and returns the last reading.
+fn LinkMeter.run_at(edit self, percent: Int, from: Int) -> Int {
+  var level = 0
+  for step in 0..2000 { level = @record(1250 * percent / 100, from + step * 1000) }
+  level
+}
+
+test "a steady load reads as its share of 15, whatever came before" {
+  var meter = LinkMeter.new(10_000)
+  _ = meter.run_at(each(0, 50, 300), from: 0)
+  (percent, level) = each((0, 0), (20, 3), (40, 6), (80, 12), (100, 15), (250, 15))
+  expect meter.run_at(percent, from: 2_000_000) == level
+}
+
+test "a link that's been silent for a window is idle" {
+  var meter = LinkMeter.new(10_000, window_ns: 1000)
+  expect meter.record(1 << 40, now: 0) == 15
+  expect meter.record(0, now: each(1000, (1 << 62) - 1)) == 0
+}
+
+test "a packet that's counted late adds its own load and no more" {
+  var meter = LinkMeter.new(8000, window_ns: 1500)
+  expect meter.record(300, now: 5000) == 3
+  expect meter.record(200, now: 0) == 5
+  expect meter.record(0, now: 5000) == 5
+}
