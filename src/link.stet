@@ -1,0 +1,51 @@
+// One direction of a simulated cable: a queue that sends packets in order, and stamps each one.
+
+import ./header { Header }
+import ./meter { LinkMeter, Mbps }
+import ./units { Nanos }
+
+pub data Cable {
+  mbps: Mbps = 10_000,
+
+  // How long a signal takes from one end to the other.
+  delay_ns: Nanos = 1000,
+
+  // The depth of the queue. A packet that would have to wait longer is dropped.
+  max_wait_ns: Nanos = 200_000,
+}
+
+pub type Loss = queue_full | link_failed
+
+pub type Link {
+  cable: Cable,
+  meter: LinkMeter,
+  busy_until: Nanos = 0,
+  pub readonly is_up: Bool = true,
+
+  // If this changes while a packet is on the link, the packet is lost.
+  pub readonly failures: Int = 0,
+}
+
+pub fn Link.new(cable: Cable) -> Link { Link { cable, meter: LinkMeter.new(cable.mbps) } }
+
+// Stamps and queues a packet, and returns the time at which all of it reaches the far end.
+pub fn Link.carry(edit self, edit header: Header, bytes: u32, now: Nanos) -> Nanos fails Loss {
+  if not @is_up { fail :link_failed }
+
+  // A packet that's about to be dropped still counts, since it shows the demand for the link.
+  header.stamp(@meter.record(bytes, now))
+  start = max(now, @busy_until)
+  if start - now > @cable.max_wait_ns { fail :queue_full }
+
+  @busy_until = start + (Int(bytes) * 8000).ceil_div(@cable.mbps)
+  @busy_until + @cable.delay_ns
+}
+
+// Taking a link down empties its queue.
+pub fn Link.set_up(edit self, is_up: Bool) {
+  @is_up = is_up
+  if not is_up {
+    @failures += 1
+    @busy_until = 0
+  }
+}
