@@ -1,0 +1,143 @@
+// A simulated data center, in which a cable joins every leaf switch to every spine switch. Path n
+// between two leaves is the one through spine n.
+//
+// The leaves are the package's real ones. The caller plays the servers: it sends packets, lets time
+// pass, and sends the replies that carry feedback. The same calls always give the same run.
+
+pub module
+
+import ./flowlet { Decision, FlowId, Header, Leaf, LeafId, Nanos, PathId, Refusal, Settings }
+import ./src/link as links { Link }
+
+pub type Cable = links.Cable
+pub type Loss = links.Loss
+
+// The fabric doesn't read the tag, which can be a sequence number or an index into your own data.
+pub data Packet { from: LeafId, to: LeafId, flow: FlowId, bytes: u32 = 1500, tag: Int = 0 }
+
+pub type Fate = delivered | lost(Loss)
+
+// What became of a packet. Each one that `send` accepts has exactly one outcome.
+pub data Outcome { packet: Packet, fate: Fate, header: Header, sent_at: Nanos, ended_at: Nanos }
+
+type Direction = to_spine | to_leaf
+
+// A packet's next event: it comes off a link, or it's reported as having failed to get on one.
+type Stage = crossing(Direction) | dropped(Loss)
+
+type Trip { number: Int, packet: Packet, header: Header, sent_at: Nanos }
+
+type Event { due: Nanos, stage: Stage, link_failures: Int, trip: Trip }
+
+pub type Fabric {
+  pub readonly settings: Settings,
+  pub readonly leaves: List<Leaf>,
+  pub readonly now: Nanos = 0,
+  links: List<Link>,
+  events: Heap<Event> = Heap(),
+  packets_sent: Int = 0,
+}
+
+// Calls cable_between with each leaf and spine, so that cables can differ.
+pub fn Fabric.new(settings: Settings, cable_between: fn(LeafId, PathId) -> Cable) -> Fabric {
+  var both_ways = List<Link>()
+  for leaf in 0..settings.leaves {
+    for spine in 0..settings.paths { both_ways.grow_by(2, Link.new(cable_between(leaf, spine))) }
+  }
+
+  leaves = List.filled_by(settings.leaves, id => Leaf.new(id, settings))
+  Fabric { settings, leaves, links: both_ways }
+}
+
+// Hands a packet to its leaf, at the current time.
+pub fn Fabric.send(edit self, packet: Packet) -> ignorable Decision fails Refusal {
+  require packet.from < @leaves.size
+
+  decision = @leaves[packet.from].send(packet.to, packet.flow, @now)
+  @packets_sent += 1
+  @forward(
+    Trip { number: @packets_sent, packet, header: decision.header, sent_at: @now },
+    :to_spine,
+  )
+  decision
+}
+
+// Runs until a packet is delivered or lost. If that doesn't happen by the deadline, it moves the
+// clock on to the deadline and returns none. With no deadline, none means that the fabric is empty.
+pub fn Fabric.next_outcome(edit self, deadline: Nanos? = none) -> Outcome? {
+  while @pop_event(deadline) is some(event) {
+    @now = event.due
+    fate = @handle(event) else continue
+    Trip { packet, header, sent_at, .. } = event.trip
+    return Outcome { packet, fate, header, sent_at, ended_at: @now }
+  }
+
+  if deadline is some(time) { @now = max(@now, time) }
+  none
+}
+
+// Cuts or repairs a cable. A cut loses the packets that are on it. Every leaf knows at once.
+pub fn Fabric.set_cable_up(edit self, leaf: LeafId, spine: PathId, is_up: Bool) {
+  require leaf < @settings.leaves, spine < @settings.paths
+
+  for direction in Direction.all { @link(leaf, spine, direction).set_up(is_up) }
+  for other in 0..@settings.leaves {
+    if other == leaf { continue }
+    is_live = is_up and @link(other, spine, :to_spine).is_up
+    for (from, to) in [(leaf, other), (other, leaf)] {
+      @leaves[from].set_live(to, spine, is_live) catch _ { panic("all leaves have these settings") }
+    }
+  }
+}
+
+// Puts a packet on its next link.
+fn Fabric.forward(edit self, take trip: Trip, direction: Direction) {
+  now = @now
+  edit link = @link_for(trip.header, direction)
+  var stage = Stage.crossing(direction)
+  due = link.carry(edit trip.header, trip.packet.bytes, now) catch loss {
+    stage = :dropped(loss)
+    now
+  }
+
+  event = Event { due, stage, link_failures: link.failures, trip }
+  @events.push(event, is_sooner)
+}
+
+// Returns none if the packet has further to go.
+fn Fabric.handle(edit self, event: Event) -> Fate? {
+  header = event.trip.header
+  match event.stage {
+    :dropped(loss) => :lost(loss)
+    :crossing(direction) if @link_for(header, direction).failures != event.link_failures => {
+      :lost(:link_failed)
+    }
+    :crossing(:to_spine) => {
+      @forward(event.trip, :to_leaf)
+      none
+    }
+    :crossing(:to_leaf) => {
+      @leaves[header.destination].receive(header, @now) catch _ {
+        panic("a leaf of this fabric made the header")
+      }
+
+      :delivered
+    }
+  }
+}
+
+fn Fabric.pop_event(edit self, deadline: Nanos?) -> Event? {
+  if deadline is some(time) and (try @events.peek()).due > time { return none }
+  @events.pop(is_sooner)
+}
+
+fn is_sooner(a: Event, b: Event) -> Bool { (a.due, a.trip.number) < (b.due, b.trip.number) }
+
+fn Fabric.link_for(self, header: Header, direction: Direction) -> edit Link {
+  leaf = if direction is :to_spine { header.source } else { header.destination }
+  @link(leaf, header.path, direction)
+}
+
+fn Fabric.link(self, leaf: LeafId, spine: PathId, direction: Direction) -> edit Link {
+  @links[(leaf * @settings.paths + spine) * 2 + Int(direction)]
+}

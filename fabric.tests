@@ -1,0 +1,69 @@
+const packet = Packet { from: 0, to: 1, flow: 7, bytes: 1250 }
+
+// Each link takes a microsecond to send that packet, and another to carry it.
+fn with_spines(paths: Int) -> Fabric {
+  Fabric.new(Settings { leaves: 3, paths, buckets: 4 }, (_, _) => Cable {})
+}
+
+test "a packet crosses two links, and isn't reported before it arrives" {
+  var fabric = with_spines(2)
+  fabric.send(packet)
+  expect fabric.next_outcome(3999) is none and fabric.now == 3999
+  expect fabric.next_outcome(5) is none and fabric.now == 3999
+  expect fabric.next_outcome(4000) is some(Outcome { fate: :delivered, ended_at: 4000, .. })
+  expect fabric.next_outcome() is none and fabric.now == 4000
+}
+
+test "a reply tells the sender about a jam on either link of the path" {
+  var fabric = with_spines(1)
+  rival = each(Packet { ..packet, to: 2 }, Packet { ..packet, from: 2 })
+  for _ in 0..180 { fabric.send(rival) }
+  for step in 1..=600 {
+    fabric.send(rival)
+    while fabric.next_outcome(step * 1000) is not none {}
+  }
+
+  fabric.send(packet)
+  while fabric.next_outcome() is some(outcome) { expect outcome.fate == :delivered }
+  expect fabric.leaves[0].congestion(1, 0, fabric.now) == 0
+
+  fabric.send(Packet { ..packet, from: 1, to: 0 })
+  _ = fabric.next_outcome()
+  expect fabric.leaves[0].congestion(1, 0, fabric.now) == 15
+}
+
+test "a packet that finds a queue full is reported as lost" {
+  var fabric = with_spines(1)
+  for tag in 0..=201 { fabric.send(Packet { ..packet, tag }) }
+  outcome = fabric.next_outcome()
+  expect outcome?.packet.tag == 201 and outcome?.fate == :lost(:queue_full)
+}
+
+test "a cut loses the packet on the cable, even if it's repaired at once" {
+  var fabric = with_spines(1)
+  fabric.send(packet)
+  (leaf, time) = each((0, 1000), (1, 3000))
+  _ = fabric.next_outcome(time)
+  fabric.set_cable_up(leaf, 0, false)
+  fabric.set_cable_up(leaf, 0, true)
+  expect fabric.next_outcome()?.fate == :lost(:link_failed)
+}
+
+test "a flow goes around a cut further along its path" {
+  var fabric = with_spines(2)
+  path = fabric.send(packet).header.path
+  fabric.set_cable_up(1, path, false)
+  expect fabric.send(packet).reason == :failed_over
+  expect fabric.next_outcome()?.fate == :lost(:link_failed)
+  expect fabric.next_outcome()?.fate == :delivered
+}
+
+test "a path is live only when both of its cables are up" {
+  var fabric = with_spines(1)
+  for leaf in [0, 1] { fabric.set_cable_up(leaf, 0, false) }
+  fabric.set_cable_up(0, 0, true)
+  expect fabric.send(packet) fails :no_live_path(1)
+  expect fabric.leaves[0].is_live(2, 0) and fabric.leaves[2].is_live(0, 0)
+  fabric.set_cable_up(1, 0, true)
+  expect fabric.leaves[0].is_live(1, 0) and fabric.leaves[1].is_live(0, 0)
+}
