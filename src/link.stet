@@ -1,8 +1,8 @@
 // One direction of a simulated cable: a queue that sends packets in order, and stamps each one.
 
 import ./header { Header }
-import ./meter { LinkMeter, Mbps }
-import ./units { Nanos }
+import ./meter { LinkMeter, Mbps, default_window_ns }
+import ./units { Interval, Nanos }
 
 pub data Cable {
   mbps: Mbps = 10_000,
@@ -12,6 +12,9 @@ pub data Cable {
 
   // The depth of the queue. A packet that would have to wait longer is dropped.
   max_wait_ns: Nanos = 200_000,
+
+  // The time over which congestion is averaged. A slower cable needs a longer one.
+  meter_window_ns: Interval = default_window_ns,
 }
 
 pub type Loss = queue_full | link_failed
@@ -26,7 +29,9 @@ pub type Link {
   pub readonly failures: Int = 0,
 }
 
-pub fn Link.new(cable: Cable) -> Link { Link { cable, meter: LinkMeter.new(cable.mbps) } }
+pub fn Link.new(cable: Cable) -> Link {
+  Link { cable, meter: LinkMeter.new(cable.mbps, cable.meter_window_ns) }
+}
 
 // Stamps and queues a packet, and returns the time at which all of it reaches the far end.
 pub fn Link.carry(edit self, edit header: Header, bytes: u32, now: Nanos) -> Nanos fails Loss {
