@@ -1,0 +1,112 @@
+// A shopping festival. A rack of storefront servers sends to a rack of checkout servers over four
+// spines, and a few of its flows turn hot when the sale opens. The same traffic is run with each
+// flow held to one path, and then with flowlets.
+
+import flowlet { Interval, Nanos, Settings }
+import random
+
+import ../fabric { Cable, Fabric, Outcome, Packet }
+
+const storefront = 0
+const checkout = 1
+const spines = 4
+const flow_count = 64
+const hot_flow_count = 12
+const sale_opens: Nanos = 2_000_000
+const sale_ends: Nanos = 42_000_000
+const cable = Cable { mbps: 10_000 }
+const seed = 1111
+
+data Departure { at: Nanos, flow: u64 }
+
+// Each flow alternates between a burst at 4 Gb/s and a pause of 0.3 to 1.1 ms. The hot ones have
+// much longer bursts.
+fn festival_traffic() -> List<Departure> {
+  var rng = random.new(seed), departures = List<Departure>()
+  flows = List.filled_by(flow_count, flow => u64(flow))
+  hot_flows = rng.sample(flows, hot_flow_count)
+  for flow in flows {
+    var at = rng.below(1_000_000)
+    while at < sale_ends {
+      is_hot = at >= sale_opens and hot_flows.has(flow)
+      burst = if is_hot { rng.between(100, 400) } else { rng.between(1, 5) }
+      for _ in 0..burst {
+        if at < sale_ends { departures.push(Departure { at, flow }) }
+        at += 3000
+      }
+
+      at += rng.between(300_000, 1_100_000)
+    }
+  }
+
+  departures.sort_by_int(departure => departure.at)
+  departures
+}
+
+// What happened to the storefront's packets during the sale.
+data Tally {
+  bytes_by_spine: [Int; spines] = [0; spines],
+  total_delay_ns: Int = 0,
+  delivered: Int = 0,
+  dropped: Int = 0,
+  out_of_order: Int = 0,
+  highest_tags: [Int; flow_count] = [0; flow_count],
+}
+
+fn Tally.add(edit self, outcome: Outcome) {
+  packet = outcome.packet
+  @bytes_by_spine[outcome.header.path] += packet.bytes
+  if outcome.fate is :lost(_) {
+    @dropped += 1
+    return
+  }
+
+  @delivered += 1
+  @total_delay_ns += outcome.ended_at - outcome.sent_at
+  edit highest = @highest_tags[Int(packet.flow)]
+  if packet.tag < highest { @out_of_order += 1 } else { highest = packet.tag }
+}
+
+fn Tally.print(self, title: Str) {
+  Console.print(title)
+  capacity = cable.mbps * (sale_ends - sale_opens) / 8000
+  for spine, bytes in @bytes_by_spine {
+    percent = 100 * bytes / capacity
+    Console.print("  spine {spine} {"{percent}".pad_start(4)}%  {"#".repeat(percent / 4)}")
+  }
+
+  Console.print("  {@delivered} delivered, {@dropped} dropped, {@out_of_order} out of order")
+  Console.print("  mean delay {@total_delay_ns / @delivered / 1000} us")
+}
+
+fn run(traffic: [Departure], pause_ns: Interval) -> Tally {
+  var fabric = Fabric.new(Settings { leaves: 2, paths: spines, pause_ns }, (_, _) => cable)
+  var tally = Tally {}
+  for tag, departure in traffic {
+    serve_checkout(edit fabric, edit tally, departure.at)
+    fabric.send(Packet { from: storefront, to: checkout, flow: departure.flow, tag })
+  }
+
+  serve_checkout(edit fabric, edit tally, none)
+  tally
+}
+
+// Acknowledges each packet that arrives. Those replies carry the congestion figures back.
+fn serve_checkout(edit fabric: Fabric, edit tally: Tally, until: Nanos?) {
+  while fabric.next_outcome(until) is some(outcome) {
+    if outcome.packet.to != checkout { continue }
+    if outcome.sent_at >= sale_opens { tally.add(outcome) }
+    if outcome.fate is :delivered {
+      fabric.send(Packet { from: checkout, to: storefront, flow: outcome.packet.flow, bytes: 64 })
+    }
+  }
+}
+
+fn main() {
+  traffic = festival_traffic()
+
+  // No flow pauses for as long as the whole run, so none can move.
+  run(traffic, pause_ns: sale_ends).print("Load with each flow held to one path")
+  Console.print("")
+  run(traffic, pause_ns: 500_000).print("Load with flows rerouted between bursts")
+}
