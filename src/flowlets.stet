@@ -72,11 +72,22 @@ fn bucket_index(flow: FlowId, buckets: BucketCount) -> Size {
 
 // A new bucket names flow 0 in every slot. That's harmless, since those flowlets have ended, and
 // only the first match is ever used.
-fn Bucket.slot_of(self, flow: FlowId) -> Slot { @flows.find(flow) else shared_slot }
+fn Bucket.slot_of(self, flow: FlowId) -> Slot { first_named_slot(slot => @flows[slot] == flow) }
 
 // Gives a flow a slot whose flowlet has ended, or returns the shared slot if there's none.
 fn Bucket.admit(edit self, flow: FlowId, now: Nanos) -> Slot {
-  slot = @ends[..named_slots].find_where(end => end <= now) else return shared_slot
-  @flows[slot] = flow
-  slot
+  free = first_named_slot(slot => @ends[slot] <= now)
+  if free != shared_slot { @flows[free] = flow }
+  free
+}
+
+// Returns the first named slot that matches, or else the shared one. It tests them all, which is
+// faster than stopping at a place that the processor can't predict.
+fn first_named_slot(matches: fn(Int) -> Bool) -> Slot {
+  var found: Slot = shared_slot
+  for slot in reverse 0..named_slots {
+    found = if matches(slot) { slot } else { found }
+  }
+
+  found
 }
