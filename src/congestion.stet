@@ -4,32 +4,46 @@
 // zero, so nothing has to sweep it, and the path that clears first is always among the lowest.
 
 import ./paths { PathCount, PathSet }
-import ./units { Congestion, Nanos, PathId }
+import ./units { Congestion, Nanos, PathId, max_paths }
 
 // How many nanoseconds a figure takes to lose one level. Fifteen of these have to fit in a Nanos.
 pub type FadeStep = Int where 1 <= it < 1 << 58
 
 // The times that a table is given must never go back.
 pub type CongestionTable { fade_step: FadeStep, clears_at: List<Int> }
+  where clears_at.size <= max_paths
 
 pub fn CongestionTable.new(paths: PathCount, fade_step: FadeStep) -> CongestionTable {
   CongestionTable { fade_step, clears_at: List.filled(paths, 0) }
 }
 
 pub fn CongestionTable.record(edit self, path: PathId, congestion: Congestion, now: Nanos) {
+  claim every later: Nanos {
+    if later >= now {
+      @level(path, later) == max(congestion - (later - now) / @fade_step, 0)
+    }
+  }
+
   @clears_at[path] = now + congestion * @fade_step
 }
 
 pub fn CongestionTable.get(self, path: PathId, now: Nanos) -> Congestion {
+  claim result == @level(path, now)
+
   @steps_until(@clears_at[path], now)
 }
 
 // Returns those of the candidates whose congestion is the lowest among them.
 pub fn CongestionTable.lowest(self, candidates: PathSet, now: Nanos) -> PathSet {
   require not candidates.is_empty()
+  claim every path: PathId {
+    if result.has(path) { @is_lowest(path, candidates, now) }
+  }
 
   var earliest = Int.max_value()
   for path, clears_at in @clears_at {
+    invariant every seen in 0..path { not candidates.has(seen) or earliest <= @clears_at[seen] }
+
     if candidates.has(path) { earliest = min(earliest, clears_at) }
   }
 
@@ -37,6 +51,11 @@ pub fn CongestionTable.lowest(self, candidates: PathSet, now: Nanos) -> PathSet 
   limit = now + @steps_until(earliest, now) * @fade_step
   var bits: u64 = 0
   for path, clears_at in @clears_at {
+    invariant every bit in 0..64 {
+      has_bit(bits, bit) == (bit < path and @clears_at[bit] <= limit)
+    }
+
+    proof set_bit_if(bits, path, clears_at <= limit)
     bits |= if clears_at <= limit { u64(1) << path } else { 0 }
   }
 
@@ -45,4 +64,15 @@ pub fn CongestionTable.lowest(self, candidates: PathSet, now: Nanos) -> PathSet 
 
 fn CongestionTable.steps_until(self, time: Int, now: Nanos) -> Int {
   if time <= now { 0 } else { (time - now).ceil_div(@fade_step) }
+}
+
+// A path's figure, as `get` returns it.
+pub spec fn CongestionTable.level(self, path: Int, now: Int) -> Int {
+  max(((@clears_at.get(path) else 0) - now).ceil_div(@fade_step), 0)
+}
+
+spec fn CongestionTable.is_lowest(self, path: PathId, candidates: PathSet, now: Int) -> Bool {
+  candidates.has(path) and every other: PathId {
+    if other < @clears_at.size and candidates.has(other) { @level(path, now) <= @level(other, now) }
+  }
 }

@@ -46,6 +46,20 @@ pub fn FlowletTable.route(
   live: PathSet,
   choose: fn() -> PathId,
 ) -> Route {
+  // The flow keeps a live path that it's held to, and is then held for another pause.
+  claim every path: PathId {
+    if (old self).holds(flow, path, now) and live.has(path) { result.path == path }
+  }
+
+  claim @holds(flow, result.path, now + @pause - 1)
+
+  // No flow is let go early, or moved off a live path.
+  claim every other: FlowId, path: PathId, time: Int {
+    if (old self).holds(other, path, time) and live.has(path) and now <= time < now + @pause {
+      @holds(other, path, time)
+    }
+  }
+
   edit bucket = @buckets[bucket_index(flow, @buckets.size)]
   slot = bucket.slot_of(flow)
   held = bucket.paths[slot]
@@ -57,11 +71,7 @@ pub fn FlowletTable.route(
     Route { path: held, reason: if slot == shared_slot { :shared } else { :continued } }
   }
 
-  // A flow leaves the shared slot as soon as it can, taking its path along, so that the shared
-  // flowlet ends when the crowd has gone.
-  kept_in = if slot == shared_slot { bucket.admit(flow, now) } else { slot }
-  bucket.paths[kept_in] = u8(route.path)
-  bucket.ends[kept_in] = now + @pause
+  bucket.hold(flow, slot, route.path, now, until: now + @pause)
   route
 }
 
@@ -72,13 +82,32 @@ fn bucket_index(flow: FlowId, buckets: BucketCount) -> Size {
 
 // A new bucket names flow 0 in every slot. That's harmless, since those flowlets have ended, and
 // only the first match is ever used.
-fn Bucket.slot_of(self, flow: FlowId) -> Slot { first_named_slot(slot => @flows[slot] == flow) }
+fn Bucket.slot_of(self, flow: FlowId) -> Slot {
+  claim result == shared_slot or @flows[result] == flow
+  claim every slot in 0..result { @flows[slot] != flow }
 
-// Gives a flow a slot whose flowlet has ended, or returns the shared slot if there's none.
-fn Bucket.admit(edit self, flow: FlowId, now: Nanos) -> Slot {
-  free = first_named_slot(slot => @ends[slot] <= now)
-  if free != shared_slot { @flows[free] = flow }
-  free
+  first_named_slot(slot => @flows[slot] == flow)
+}
+
+// Holds a flow to a path. A flow leaves the shared slot as soon as another is free, taking its path
+// along, so that the shared flowlet ends when the crowd has gone.
+fn Bucket.hold(edit self, flow: FlowId, slot: Slot, path: PathId, now: Nanos, until: Int) {
+  proved require slot == @slot_of(flow)
+  claim @holds(flow, path, until - 1)
+  claim every other: FlowId, held: PathId, time: Int {
+    if (old self).holds(other, held, time) and now <= time < until {
+      @holds(other, held, time) or (held != path and (old self).holds(flow, held, now))
+    }
+  }
+
+  var kept_in = slot
+  if slot == shared_slot {
+    kept_in = first_named_slot(named => @ends[named] <= now)
+    if kept_in != shared_slot { @flows[kept_in] = flow }
+  }
+
+  @paths[kept_in] = u8(path)
+  @ends[kept_in] = until
 }
 
 // Returns the first named slot that matches, or else the shared one. It tests them all, which is
@@ -90,4 +119,13 @@ fn first_named_slot(matches: fn(Int) -> Bool) -> Slot {
   }
 
   found
+}
+
+// Whether a packet of this flow at this time would be part of a flowlet on this path.
+pub spec fn FlowletTable.holds(self, flow: FlowId, path: Int, time: Int) -> Bool {
+  @buckets[bucket_index(flow, @buckets.size)].holds(flow, path, time)
+}
+
+spec fn Bucket.holds(self, flow: FlowId, path: Int, time: Int) -> Bool {
+  @paths[@slot_of(flow)] == path and time < @ends[@slot_of(flow)]
 }

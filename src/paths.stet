@@ -1,5 +1,7 @@
 // Sets of paths, and taking their members in turn.
 
+import masks
+
 import ./units { PathId, max_paths }
 
 pub type PathCount = Int where 1 <= it <= max_paths
@@ -8,25 +10,40 @@ pub data PathSet { bits: u64 = 0 }
 
 // The paths from 0 up to, but not including, count.
 pub fn PathSet.first(count: PathCount) -> PathSet {
+  claim every path in 0..64 { result.has(path) == (path < count) }
+
   PathSet { bits: u64.max_value() >> (max_paths - count) }
 }
 
-pub fn PathSet.is_empty(self) -> Bool { @bits == 0 }
+pub fn PathSet.is_empty(self) -> Bool {
+  claim result == every path in 0..64 { not @has(path) }
+
+  @bits == 0
+}
 
 pub fn PathSet.has(self, path: PathId) -> Bool { ((@bits >> path) & 1) == 1 }
 
-pub fn PathSet.add(edit self, path: PathId) { @bits |= u64(1) << path }
+pub fn PathSet.add(edit self, path: PathId) {
+  claim every other in 0..64 { @has(other) == ((old self).has(other) or other == path) }
 
-pub fn PathSet.remove(edit self, path: PathId) { @bits &= ~(u64(1) << path) }
+  @bits |= u64(1) << path
+}
+
+pub fn PathSet.remove(edit self, path: PathId) {
+  claim every other in 0..64 { @has(other) == ((old self).has(other) and other != path) }
+
+  @bits &= ~(u64(1) << path)
+}
 
 // A round robin. A path that stays among the candidates is picked before any other is picked twice.
 pub data Rotation { next: PathId = 0 }
 
 pub fn Rotation.pick(edit self, candidates: PathSet) -> PathId {
   require not candidates.is_empty()
+  claim candidates.has(result)
 
   ahead = candidates.bits & (u64.max_value() <<% @next)
-  path = (if ahead != 0 { ahead } else { candidates.bits }).trailing_zeros()
+  path = masks.first_set_bit(if ahead != 0 { ahead } else { candidates.bits })
   @next = (path + 1) % max_paths
   path
 }
