@@ -88,8 +88,14 @@ pub type Leaf {
   pub readonly id: LeafId,
   pub readonly settings: Settings,
   peers: List<Peer>,  // Indexed by LeafId. The leaf's own entry is unused.
-  latest_packet: Nanos = 0,
+  pub readonly latest_time: Nanos = 0,
 }
+  claim @peers.size == @settings.leaves
+  claim every peer in @peers {
+    peer.flowlets.pause == @settings.pause_ns
+      and peer.outbound.is_made_for(@settings.paths, @settings.fade_step_ns)
+      and every path: PathId { path < @settings.paths or not peer.live.has(path) }
+  }
 
 // Makes a leaf whose paths are all live and idle.
 pub fn Leaf.new(id: LeafId, settings: Settings) -> Leaf {
@@ -109,12 +115,47 @@ pub fn Leaf.new(id: LeafId, settings: Settings) -> Leaf {
 
 // Chooses the path for a packet that's entering the fabric, and makes its header.
 pub fn Leaf.send(edit self, to: LeafId, flow: FlowId, now: Nanos) -> Decision fails Refusal {
+  // A packet is sent whenever there's a live path, and only on a live path.
+  spec is_reachable = any path: PathId { (old self).is_live(to, path) }
+
+  claim succeeds == (is_reachable and now >= old @latest_time)
+  claim if succeeds { (old self).is_live(to, result.header.path) }
+  claim if succeeds { @latest_time == now } else { identical(self, old self) }
+
+  // A flow keeps a live path that it's held to. Otherwise it takes a least congested one.
+  claim every path: PathId {
+    if succeeds and (old self).holds(to, flow, path, now) and (old self).is_live(to, path) {
+      result.header.path == path
+    }
+  }
+
+  claim if succeeds {
+    match result.reason {
+      :continued | :shared => (old self).holds(to, flow, result.header.path, now)
+      :new_flowlet | :failed_over => (old self).is_least_congested(to, result.header.path, now)
+    }
+  }
+
+  // The flow is then held for a pause, and no other is let go early.
+  claim if succeeds {
+    @holds(to, flow, result.header.path, now + @settings.pause_ns - 1)
+  }
+
+  claim every leaf: LeafId, other: FlowId, path: PathId, time: Int {
+    if (old self).holds(leaf, other, path, time) and now <= time < now + @settings.pause_ns {
+      @holds(leaf, other, path, time) or not (old self).is_live(leaf, path)
+    }
+  }
+
+  claim every leaf: LeafId, path: PathId { @is_live(leaf, path) == (old self).is_live(leaf, path) }
+  claim never allocates
+
   @check_peer(to)
   @check_time(now)
   edit peer = @peers[to]
   if peer.live.is_empty() { fail :no_live_path(to) }
 
-  @latest_packet = now
+  @latest_time = now
   route = peer.flowlets.route(flow, now, peer.live, () => {
     peer.ties.pick(peer.outbound.lowest(peer.live, now))
   })
@@ -127,13 +168,23 @@ pub fn Leaf.send(edit self, to: LeafId, flow: FlowId, now: Nanos) -> Decision fa
 // Learns from the header of a packet that's leaving the fabric here. Its mark is kept to be sent
 // back, and its feedback steers later flowlets.
 pub fn Leaf.receive(edit self, header: Header, now: Nanos) fails Refusal {
+  // Feedback becomes its path's recorded congestion, and loses a level in each step until it's 0.
+  claim every later: Nanos {
+    if succeeds and later >= now and header.feedback is some(feedback) {
+      @recorded(header.source, feedback.path, later)
+        == max(feedback.congestion - (later - now) / @settings.fade_step_ns, 0)
+    }
+  }
+
+  claim never allocates
+
   if header.destination != @id { fail :wrong_destination(header.destination) }
   @check_peer(header.source)
   @check_path(header.path)
   if header.feedback is some(feedback) { @check_path(feedback.path) }
   @check_time(now)
 
-  @latest_packet = now
+  @latest_time = now
   edit peer = @peers[header.source]
   peer.inbound.record(header.path, header.congestion, now)
   peer.unreported.add(header.path)
@@ -144,6 +195,9 @@ pub fn Leaf.receive(edit self, header: Header, now: Nanos) fails Refusal {
 
 // Says whether a path to another leaf works. Each flow on a dead path moves at its next packet.
 pub fn Leaf.set_live(edit self, to: LeafId, path: PathId, is_live: Bool) fails Refusal {
+  claim if succeeds { @is_live(to, path) == is_live }
+  claim never allocates
+
   @check_peer(to)
   @check_path(path)
   if is_live { @peers[to].live.add(path) } else { @peers[to].live.remove(path) }
@@ -155,6 +209,8 @@ pub fn Leaf.is_live(self, to: LeafId, path: PathId) -> Bool {
 
 // The recorded congestion of a path to another leaf: the latest figure to come back, after fading.
 pub fn Leaf.congestion(self, to: LeafId, path: PathId, now: Nanos) -> Congestion fails Refusal {
+  claim if succeeds { result == @recorded(to, path, now) }
+
   @check_peer(to)
   @check_path(path)
   @check_time(now)
@@ -182,5 +238,22 @@ fn Leaf.check_path(self, path: PathId) {
 
 // A packet with an earlier time would cut its flowlet short, and let the flow move too soon.
 fn Leaf.check_time(self, now: Nanos) {
-  if now < @latest_packet { fail Refusal.time_went_back }
+  if now < @latest_time { fail Refusal.time_went_back }
+}
+
+// The claims are written in these terms, which are never compiled.
+
+// Whether a packet of this flow at this time would be part of a flowlet on this path.
+pub spec fn Leaf.holds(self, to: LeafId, flow: FlowId, path: PathId, time: Int) -> Bool {
+  @has_peer(to) and @peers[to].flowlets.holds(flow, path, time)
+}
+
+pub spec fn Leaf.recorded(self, to: LeafId, path: PathId, now: Nanos) -> Int {
+  if @has_peer(to) { @peers[to].outbound.level(path, now) } else { 0 }
+}
+
+pub spec fn Leaf.is_least_congested(self, to: LeafId, path: PathId, now: Nanos) -> Bool {
+  every other: PathId {
+    if @is_live(to, other) { @recorded(to, path, now) <= @recorded(to, other, now) }
+  }
 }

@@ -76,3 +76,7 @@ spec fn CongestionTable.is_lowest(self, path: PathId, candidates: PathSet, now: 
     if other < @clears_at.size and candidates.has(other) { @level(path, now) <= @level(other, now) }
   }
 }
+
+pub spec fn CongestionTable.is_made_for(self, paths: Int, fade_step: Int) -> Bool {
+  @clears_at.size == paths and @fade_step == fade_step
+}

@@ -32,7 +32,8 @@ type Bucket {
 }
 
 // The times that a table is given must never go back.
-pub type FlowletTable { pause: Interval, buckets: List<Bucket> } where buckets.size >= 1
+pub type FlowletTable { pub readonly pause: Interval, buckets: List<Bucket> }
+  where buckets.size >= 1
 
 pub fn FlowletTable.new(buckets: BucketCount, pause: Interval) -> FlowletTable {
   FlowletTable { pause, buckets: List.filled(buckets, Bucket {}) }
