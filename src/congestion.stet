@@ -55,7 +55,6 @@ pub fn CongestionTable.lowest(self, candidates: PathSet, now: Nanos) -> PathSet 
       has_bit(bits, bit) == (bit < path and @clears_at[bit] <= limit)
     }
 
-    proof set_bit_if(bits, path, clears_at <= limit)
     bits |= if clears_at <= limit { u64(1) << path } else { 0 }
   }
 
