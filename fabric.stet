@@ -51,8 +51,7 @@ pub fn Fabric.new(settings: Settings, cable_between: fn(LeafId, PathId) -> Cable
 
 // Hands a packet to its leaf, at the current time.
 pub fn Fabric.send(edit self, packet: Packet) -> ignorable Decision fails Refusal {
-  require packet.from < @leaves.size
-
+  if packet.from >= @leaves.size { fail :not_a_peer(packet.from) }
   decision = @leaves[packet.from].send(packet.to, packet.flow, @now)
   @packets_sent += 1
   @forward(

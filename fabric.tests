@@ -67,3 +67,11 @@ test "a path is live only when both of its cables are up" {
   fabric.set_cable_up(1, 0, true)
   expect fabric.leaves[0].is_live(1, 0) and fabric.leaves[1].is_live(0, 0)
 }
+
+test "a packet has to go between two different leaves of the fabric" {
+  var fabric = with_spines(1)
+  expect fabric.send(Packet { ..packet, from: 3 }) fails :not_a_peer(3)
+  expect fabric.send(Packet { ..packet, to: 4 }) fails :not_a_peer(4)
+  expect fabric.send(Packet { ..packet, to: 0 }) fails :not_a_peer(0)
+  expect fabric.next_outcome() is none
+}
