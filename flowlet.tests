@@ -101,3 +101,33 @@ test "a path that the fabric doesn't have can't be made live or asked about" {
   expect leaf.congestion(0, 0, now: 0) fails :not_a_peer(0)
   expect not leaf.is_live(1, 3) and not leaf.is_live(3, 0) and not leaf.is_live(0, 0)
 }
+
+test "the last leaf and the last path work, with the longest times" {
+  latest = (1 << 62) - 1
+  var leaf = Leaf.new(0, Settings {
+    leaves: 65_536,
+    paths: 64,
+    pause_ns: latest,
+    fade_step_ns: (1 << 58) - 1,
+    buckets: 1,
+  })
+
+  for path in 0..63 { leaf.set_live(65_535, path, false) }
+  feedback = Feedback { path: 63, congestion: 15 }
+  arriving = Header { source: 65_535, destination: 0, path: 63, congestion: 15, feedback }
+  leaf.receive(arriving, latest)
+  reply = leaf.send(65_535, u64.max_value(), latest).header
+  expect reply == Header { source: 0, destination: 65_535, path: 63, feedback }
+  expect leaf.congestion(65_535, 63, latest) == 15
+}
+
+test "a busy path's marks don't keep another path's from being reported" {
+  var leaf = Leaf.new(0, small), reported = List<Int?>()
+  leaf.receive(Header { source: 1, destination: 0, path: 2 }, now: 0)
+  for now in 0..3 {
+    leaf.receive(Header { source: 1, destination: 0, path: 0 }, now)
+    reported.push(leaf.send(1, 7, now).header.feedback?.path)
+  }
+
+  expect reported == [0, 2, 0]
+}
