@@ -17,3 +17,17 @@
 5. The worst congestion that a packet met is what comes back to its sender's switch, for that path.
 6. An old measurement fades to nothing, so no live path is shunned for good.
 7. The tables never grow, however many flows there are.
+
+## Other rules
+- A gap of exactly the pause is enough to move. It's counted from the flow's latest packet.
+- A flow is its id together with its destination leaf.
+- Paths that tie for the lowest congestion are taken in turn, with no preference for a flow's old one.
+- A path that has never been measured counts as idle. A repaired one keeps its fading figure.
+- A repair moves no flow, and nor does a failure that's repaired before the flowlet's next packet.
+- A returning packet carries one path's latest mark, and the paths with news take turns. A mark is
+  sent back once, and fades while it waits. If its packet is lost, the path's next mark replaces it.
+- Traffic with no replies teaches a leaf nothing, so its flowlets go round the live paths in turn.
+- A leaf refuses a time that's earlier than its latest packet's, and a packet addressed to itself.
+- Congestion is the share of a link's speed that's been asked for lately, and not its queue's length.
+- In the simulator, every leaf learns of a cut at once, and a packet that's lost on a cut cable is
+  reported when it would have come off it. Running its clock past 146 years panics.

@@ -1,3 +1,115 @@
 # flowlet
 
 A data center forwarding layer that moves flows to less congested paths during their natural pauses.
+It's a Stet package, in the style of CONGA (Alizadeh et al., SIGCOMM 2014).
+
+A *flowlet* is a burst of a flow's packets, with a pause before it that's long enough to change paths
+safely. The sender's leaf switch gives each new flowlet the live path with the lowest recorded
+congestion. Every switch on the way stamps the header with the worst congestion so far, from 0 to 15,
+and returning packets carry that figure back. Figures fade, so a path that was jammed gets retried.
+
+## Using it
+
+Add it to your project with `stet add PATH/TO/THIS/FOLDER net/flowlet`.
+
+```stet
+import net/flowlet { Header, Leaf, LinkMeter, Settings }
+
+fn main() {
+  settings = Settings { leaves: 2, paths: 2, pause_ns: 500_000 }
+  var shop = Leaf.new(0, settings), checkout = Leaf.new(1, settings)
+
+  // The sender's leaf picks a path. Times are nanoseconds on any clock that doesn't go back.
+  var header = shop.send(to: 1, flow: 42, now: 0).header
+
+  // Each switch stamps the packet from the meter of the link that it leaves by. This one is busy.
+  var meter = LinkMeter.new(mbps: 10_000)
+  _ = meter.record(bytes: 20_000, now: 0)
+  header.stamp(meter.record(bytes: 1500, now: 1000))
+
+  // The header crosses the wire as 8 bytes, and a reply carries its mark back.
+  arrived = Header.decode(header.encode()) else return
+  checkout.receive(arrived, now: 2000)
+  shop.receive(checkout.send(to: 0, flow: 42, now: 3000).header, now: 4000)
+
+  // The flow stays on path 1 while its burst lasts, and moves to path 0 after a pause.
+  for now in [5000, 505_000] {
+    decision = shop.send(to: 1, flow: 42, now: now)
+    Console.print("path {decision.header.path}: {decision.reason.name}")
+  }
+}
+```
+
+| Call | What it does |
+|-|-|
+| `leaf.send(to, flow, now)` | Returns a packet's header, and the reason for its path. A flow is any u64, such as a hash of its addresses and ports. |
+| `leaf.receive(header, now)` | Learns from a packet that has arrived. |
+| `leaf.set_live(to, path, is_live)` | Reports a failure or a repair. Detecting one is your job. |
+| `leaf.congestion(to, path, now)` | Returns a path's recorded congestion. |
+
+Each can fail with a `Refusal`, such as `:no_live_path`, and then changes nothing.
+
+| Setting | Default | Meaning |
+|-|-|-|
+| `leaves`, `paths` | | Up to 65,536 leaves, with up to 64 paths between any two. |
+| `pause_ns` | 500 µs | The silence that ends a flowlet. Make it longer than any difference in path delays, counting queues. |
+| `fade_step_ns` | 1 ms | How long a figure takes to lose one level. |
+| `buckets` | 128 | The size of the flowlet table for each other leaf. A bucket holds 7 flowlets in 128 bytes. |
+
+**When a bucket overflows,** its extra flows share one flowlet until they pause or find room. They
+stay in order and on a live path, but a new burst among them can't pick the least congested one.
+Their packets have the reason `:shared`. If you see many, raise `buckets`.
+
+## The simulator and the demo
+
+`import net/flowlet/fabric` gives a simulated leaf and spine network, whose cables have speeds, delays
+and queues, and can be cut. [demo/main.stet](demo/main.stet) runs a shopping festival on it. Build and
+run that with `stet build demo/main.stet -o tmp/demo && tmp/demo`:
+
+```text
+Load with each flow held to one path
+  spine 0  111%  ###########################
+  spine 1   22%  #####
+  spine 2   92%  #######################
+  spine 3   49%  ############
+  86179 delivered, 5932 dropped, 0 out of order
+  mean delay 79 us
+
+Load with flows rerouted between bursts
+  spine 0   69%  #################
+  spine 1   70%  #################
+  spine 2   69%  #################
+  spine 3   67%  ################
+  91994 delivered, 117 dropped, 0 out of order
+  mean delay 24 us
+```
+
+## Speed
+
+`stet build bench/main.stet -o tmp/bench && tmp/bench` times one leaf of 64, with 1 MB of tables and up
+to 10 million flows. On one Xeon core, a packet in a burst takes about 20 ns. A new flowlet takes about
+40 ns with 16 paths, and 75 ns with 64.
+
+## What's proved
+
+- A flow changes path only after the pause or a failure of its own path, whatever else the leaf does
+  between its packets, and however full the table is.
+- So without failures, a flow's packets arrive in order if each path has a steady delay, and those
+  differ by less than the pause.
+- A packet for another leaf is only sent on a live path. It's refused only if there's none, or the
+  clock went back.
+- A packet that the table isn't holding to a path takes a live one with the lowest recorded congestion.
+- Feedback that a leaf accepts becomes its path's recorded congestion, and loses a level in each step
+  until it's 0.
+- A stamp keeps the worse figure, a header reads back as it was written, and no bytes make `decode` panic.
+- `send`, `receive` and `set_live` never allocate.
+
+## What's only tested
+
+- That a flow is let go after exactly the pause, and shares a path only after an overflow.
+- That each mark is sent back once, for the right path, and leaves other paths' figures alone.
+- That ties go in turn, and that `receive` accepts just the headers that belong to this leaf.
+- Order when delays vary with queues, the link meter, and the simulator.
+
+Outside the header's code, some indexes and ranges are checked at run time, and the proofs cover the
+calls that return.
