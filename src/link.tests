@@ -23,3 +23,45 @@ test "a link that's down carries nothing, and comes back with an empty queue" {
   link.set_up(true)
   expect link.arrival(1, now: 2) == 8
 }
+
+test "a packet's sending time is rounded up to a whole nanosecond" {
+  (mbps, bytes, sending_ns) = each((10_000, 64, 52), (10_000, 65, 52), (400_000, 1, 1), (1, 0, 0))
+  var link = Link.new(Cable { mbps, delay_ns: 0 })
+  expect link.arrival(u32(bytes), now: 0) == sending_ns
+}
+
+// The mark that a packet leaves with.
+fn Link.mark(edit self, bytes: u32, now: Nanos) -> Int {
+  var header = Header { source: 0, destination: 1, path: 0 }
+  _ = @carry(edit header, bytes, now)
+  header.congestion
+}
+
+test "a mark is the share of its own cable's speed that's asked for" {
+  (mbps, level) = each((1000, 12), (4000, 3), (100_000, 0))
+  var link = Link.new(Cable { mbps, meter_window_ns: 15_000 })
+  expect link.mark(1500, now: 0) == level
+}
+
+test "a link averages its load over its cable's window" {
+  (window, at_first, later) = each((1000, 12, 0), (2000, 6, 3), (4000, 3, 2))
+  var link = Link.new(Cable { ..cable, meter_window_ns: window })
+  expect link.mark(800, now: 0) == at_first
+  expect link.mark(0, now: 1000) == later
+}
+
+test "a packet that's dropped counts as load, and takes no room in the queue" {
+  var link = Link.new(Cable { ..cable, meter_window_ns: 1500 })
+  expect link.mark(200, now: 0) == 2
+  expect link.mark(800, now: 0) fails :queue_full
+  expect link.mark(0, now: 150) == 9
+  expect link.arrival(1, now: 150) == 206
+}
+
+test "a packet that's offered to a link that's down doesn't count as load" {
+  var link = Link.new(Cable { ..cable, meter_window_ns: 1500 })
+  link.set_up(false)
+  expect link.mark(800, now: 0) fails :link_failed
+  link.set_up(true)
+  expect link.mark(200, now: 0) == 2
+}
