@@ -97,9 +97,21 @@ pub type Leaf {
       and every path: PathId { path < @settings.paths or not peer.live.has(path) }
   }
 
+  // What each call leaves alone. These also cover a method that's added later.
+  claim every method {
+    if fails { identical(self, old self) }
+  }
+  claim every method { @id == old @id and @settings == old @settings }
+  claim every method { @latest_time >= old @latest_time }
+  claim every method except [set_live] {
+    every to: LeafId, path: PathId { @is_live(to, path) == (old self).is_live(to, path) }
+  }
+
 // Makes a leaf whose paths are all live and idle.
 pub fn Leaf.new(id: LeafId, settings: Settings) -> Leaf {
   require id < settings.leaves
+  claim result.id == id and result.settings == settings and result.latest_time == 0
+  claim every to: LeafId, path: PathId { result.is_live(to, path) == result.has_path(to, path) }
 
   peers = List.filled_by(settings.leaves, peer => Peer {
     live: PathSet.first(settings.paths),
@@ -120,7 +132,10 @@ pub fn Leaf.send(edit self, to: LeafId, flow: FlowId, now: Nanos) -> Decision fa
 
   claim succeeds == (is_reachable and now >= old @latest_time)
   claim if succeeds { (old self).is_live(to, result.header.path) }
-  claim if succeeds { @latest_time == now } else { identical(self, old self) }
+  claim if succeeds { @latest_time == now }
+  claim if succeeds {
+    result.header.source == @id and result.header.destination == to
+  }
 
   // A flow keeps a live path that it's held to. Otherwise it takes a least congested one.
   claim every path: PathId {
@@ -147,7 +162,6 @@ pub fn Leaf.send(edit self, to: LeafId, flow: FlowId, now: Nanos) -> Decision fa
     }
   }
 
-  claim every leaf: LeafId, path: PathId { @is_live(leaf, path) == (old self).is_live(leaf, path) }
   claim never allocates
 
   @check_peer(to)
@@ -168,6 +182,14 @@ pub fn Leaf.send(edit self, to: LeafId, flow: FlowId, now: Nanos) -> Decision fa
 // Learns from the header of a packet that's leaving the fabric here. Its mark is kept to be sent
 // back, and its feedback steers later flowlets.
 pub fn Leaf.receive(edit self, header: Header, now: Nanos) fails Refusal {
+  // It accepts just the headers that another leaf of this fabric could have sent here.
+  claim succeeds
+    == (header.destination == @id
+      and @has_path(header.source, header.path)
+      and (header.feedback?.path else 0) < @settings.paths
+      and now >= old @latest_time)
+  claim if succeeds { @latest_time == now }
+
   // Feedback becomes its path's recorded congestion, and loses a level in each step until it's 0.
   claim every later: Nanos {
     if succeeds and later >= now and header.feedback is some(feedback) {
@@ -195,7 +217,13 @@ pub fn Leaf.receive(edit self, header: Header, now: Nanos) fails Refusal {
 
 // Says whether a path to another leaf works. Each flow on a dead path moves at its next packet.
 pub fn Leaf.set_live(edit self, to: LeafId, path: PathId, is_live: Bool) fails Refusal {
+  claim succeeds == @has_path(to, path)
   claim if succeeds { @is_live(to, path) == is_live }
+  claim every leaf: LeafId, other: PathId {
+    (leaf, other) == (to, path) or @is_live(leaf, other) == (old self).is_live(leaf, other)
+  }
+
+  claim @latest_time == old @latest_time
   claim never allocates
 
   @check_peer(to)
@@ -209,6 +237,7 @@ pub fn Leaf.is_live(self, to: LeafId, path: PathId) -> Bool {
 
 // The recorded congestion of a path to another leaf: the latest figure to come back, after fading.
 pub fn Leaf.congestion(self, to: LeafId, path: PathId, now: Nanos) -> Congestion fails Refusal {
+  claim succeeds == (@has_path(to, path) and now >= @latest_time)
   claim if succeeds { result == @recorded(to, path, now) }
 
   @check_peer(to)
@@ -242,6 +271,11 @@ fn Leaf.check_time(self, now: Nanos) {
 }
 
 // The claims are written in these terms, which are never compiled.
+
+// Whether the fabric has this path from here, be it live or dead.
+pub spec fn Leaf.has_path(self, to: LeafId, path: PathId) -> Bool {
+  to < @settings.leaves and to != @id and path < @settings.paths
+}
 
 // Whether a packet of this flow at this time would be part of a flowlet on this path.
 pub spec fn Leaf.holds(self, to: LeafId, flow: FlowId, path: PathId, time: Int) -> Bool {

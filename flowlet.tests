@@ -102,6 +102,15 @@ test "a path that the fabric doesn't have can't be made live or asked about" {
   expect not leaf.is_live(1, 3) and not leaf.is_live(3, 0) and not leaf.is_live(0, 0)
 }
 
+test "congestion can't be asked for at a time before the latest packet" {
+  var leaf = Leaf.new(0, small)
+  leaf.hear(0, 9, now: 50)
+  expect leaf.congestion(1, 0, now: 49) fails :time_went_back
+  expect leaf.congestion(1, 0, now: 50) == 9
+  _ = leaf.send(2, 7, now: 60)
+  expect leaf.congestion(1, 0, now: 59) fails :time_went_back
+}
+
 test "the last leaf and the last path work, with the longest times" {
   latest = (1 << 62) - 1
   var leaf = Leaf.new(0, Settings {
