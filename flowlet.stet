@@ -94,7 +94,12 @@ pub type Leaf {
   claim every peer in @peers {
     peer.flowlets.pause == @settings.pause_ns
       and peer.outbound.is_made_for(@settings.paths, @settings.fade_step_ns)
-      and every path: PathId { path < @settings.paths or not peer.live.has(path) }
+      and peer.inbound.is_made_for(@settings.paths, @settings.fade_step_ns)
+      and peer.live.is_below(@settings.paths)
+      and peer.unreported.is_below(@settings.paths)
+  }
+  claim every peer in @peers {
+    peer.outbound.can_be_read_at(@latest_time) and peer.inbound.can_be_read_at(@latest_time)
   }
 
   // What each call leaves alone. These also cover a method that's added later.
@@ -163,6 +168,7 @@ pub fn Leaf.send(edit self, to: LeafId, flow: FlowId, now: Nanos) -> Decision fa
   }
 
   claim never allocates
+  claim never panics
 
   @check_peer(to)
   @check_time(now)
@@ -199,6 +205,7 @@ pub fn Leaf.receive(edit self, header: Header, now: Nanos) fails Refusal {
   }
 
   claim never allocates
+  claim never panics
 
   if header.destination != @id { fail :wrong_destination(header.destination) }
   @check_peer(header.source)
@@ -225,6 +232,7 @@ pub fn Leaf.set_live(edit self, to: LeafId, path: PathId, is_live: Bool) fails R
 
   claim @latest_time == old @latest_time
   claim never allocates
+  claim never panics
 
   @check_peer(to)
   @check_path(path)
@@ -239,6 +247,7 @@ pub fn Leaf.is_live(self, to: LeafId, path: PathId) -> Bool {
 pub fn Leaf.congestion(self, to: LeafId, path: PathId, now: Nanos) -> Congestion fails Refusal {
   claim succeeds == (@has_path(to, path) and now >= @latest_time)
   claim if succeeds { result == @recorded(to, path, now) }
+  claim never panics
 
   @check_peer(to)
   @check_path(path)

@@ -4,7 +4,7 @@
 // zero, so nothing has to sweep it, and the path that clears first is always among the lowest.
 
 import ./paths { PathCount, PathSet }
-import ./units { Congestion, Nanos, PathId, max_paths }
+import ./units { Congestion, Nanos, PathId, max_congestion, max_paths }
 
 // How many nanoseconds a figure takes to lose one level. Fifteen of these have to fit in a Nanos.
 pub type FadeStep = Int where 1 <= it < 1 << 58
@@ -37,12 +37,16 @@ pub fn CongestionTable.get(self, path: PathId, now: Nanos) -> Congestion {
 pub fn CongestionTable.lowest(self, candidates: PathSet, now: Nanos) -> PathSet {
   require not candidates.is_empty()
   claim every path: PathId {
-    if result.has(path) { @is_lowest(path, candidates, now) }
+    result.has(path) == (path < @clears_at.size and @is_lowest(path, candidates, now))
   }
+
+  claim if candidates.is_below(@clears_at.size) { not result.is_empty() }
 
   var earliest = Int.max_value()
   for path, clears_at in @clears_at {
     invariant every seen in 0..path { not candidates.has(seen) or earliest <= @clears_at[seen] }
+    invariant (earliest == Int.max_value() and every seen in 0..path { not candidates.has(seen) })
+      or any seen in 0..path { candidates.has(seen) and earliest == @clears_at[seen] }
 
     if candidates.has(path) { earliest = min(earliest, clears_at) }
   }
@@ -78,4 +82,9 @@ spec fn CongestionTable.is_lowest(self, path: PathId, candidates: PathSet, now: 
 
 pub spec fn CongestionTable.is_made_for(self, paths: Int, fade_step: Int) -> Bool {
   @clears_at.size == paths and @fade_step == fade_step
+}
+
+// Whether every figure is in range at this time, as it is from the latest `record` on.
+pub spec fn CongestionTable.can_be_read_at(self, now: Int) -> Bool {
+  every time in @clears_at { time <= now + max_congestion * @fade_step }
 }

@@ -5,7 +5,7 @@
 // since a forgotten flow could be moved in the middle of a burst.
 
 import ./paths { PathSet }
-import ./units { FlowId, Interval, Nanos, PathId }
+import ./units { FlowId, Interval, Nanos, PathId, max_paths }
 
 // With seven, a bucket is 128 bytes.
 const named_slots = 7
@@ -30,6 +30,7 @@ type Bucket {
   paths: [u8; named_slots + 1] = [0; named_slots + 1],
   ends: [Int; named_slots + 1] = [0; named_slots + 1],
 }
+  claim every path in @paths { path < max_paths }
 
 // The times that a table is given must never go back.
 pub type FlowletTable { pub readonly pause: Interval, buckets: List<Bucket> }

@@ -35,6 +35,10 @@ pub fn PathSet.remove(edit self, path: PathId) {
   @bits &= ~(u64(1) << path)
 }
 
+pub spec fn PathSet.is_below(self, count: Int) -> Bool {
+  every path: PathId { path < count or not @has(path) }
+}
+
 // A round robin. A path that stays among the candidates is picked before any other is picked twice.
 pub data Rotation { next: PathId = 0 }
 
