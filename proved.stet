@@ -1,4 +1,6 @@
-// The rules that span several calls. This file is only here for its proofs.
+// The rules that span several calls. This module is only here for its proofs.
+
+part laws/order
 
 import ./flowlet { FlowId, Header, Leaf, LeafId, Nanos, PathId }
 
@@ -7,55 +9,6 @@ pub type Call =
   | send(LeafId, FlowId, Nanos)
   | receive(Header, Nanos)
   | set_live(LeafId, PathId, Bool)
-
-// Two packets of one flow, and the calls that come between them.
-pub data TwoPackets {
-  to: LeafId,
-  flow: FlowId,
-  first_at: Nanos,
-  between: List<Call>,
-  second_at: Nanos,
-}
-
-// Sends them through a leaf in any state, and returns their paths.
-pub fn send_both(edit leaf: Leaf, packets: TwoPackets) -> (PathId, PathId) {
-  // A flow changes path only after the pause, or a failure of its own path.
-  claim if succeeds and result.0 != result.1 {
-    packets.second_at - packets.first_at >= old leaf.settings.pause_ns
-      or packets.between.has(:set_live(packets.to, result.0, false))
-  }
-
-  claim if succeeds { packets.first_at <= packets.second_at }
-
-  TwoPackets { to, flow, first_at, between, second_at } = packets
-  spec pause = leaf.settings.pause_ns
-  path = leaf.send(to, flow, first_at).header.path
-  for index, call in between {
-    invariant leaf.settings.pause_ns == pause and leaf.latest_time >= first_at
-    invariant if leaf.latest_time <= second_at < first_at + pause {
-      between[..index].has(:set_live(to, path, false))
-        or is_held_live(leaf, to, flow, path, second_at)
-    }
-
-    make(edit leaf, call) catch _ {}  // The rule holds whether or not a call is refused.
-  }
-
-  (path, leaf.send(to, flow, second_at).header.path)
-}
-
-// Returns the times at which the two packets arrive, given each path's delay.
-pub fn arrivals(edit leaf: Leaf, packets: TwoPackets, delays: [Nanos; 64]) -> (Int, Int) {
-  // Without failures, they stay in order whenever the delays differ by less than the pause.
-  spec has_failure = any call in packets.between { call is :set_live(_, _, false) }
-  spec are_close = every a: PathId, b: PathId { delays[a] - delays[b] < old leaf.settings.pause_ns }
-
-  claim if succeeds and are_close and not has_failure {
-    result.0 < result.1 or (result.0 == result.1 and packets.first_at == packets.second_at)
-  }
-
-  (first_path, second_path) = send_both(edit leaf, packets)
-  (packets.first_at + delays[first_path], packets.second_at + delays[second_path])
-}
 
 fn make(edit leaf: Leaf, call: Call) {
   // Only a failure of its path frees a flow before its time.
@@ -73,8 +26,4 @@ fn make(edit leaf: Leaf, call: Call) {
     :receive(header, now) => leaf.receive(header, now)
     :set_live(to, path, is_live) => leaf.set_live(to, path, is_live)
   }
-}
-
-spec fn is_held_live(leaf: Leaf, to: LeafId, flow: FlowId, path: PathId, time: Int) -> Bool {
-  leaf.is_live(to, path) and leaf.holds(to, flow, path, time)
 }
