@@ -111,12 +111,18 @@ pub type Leaf {
   claim every method except [set_live] {
     every to: LeafId, path: PathId { @is_live(to, path) == (old self).is_live(to, path) }
   }
+  claim every method except [receive] {
+    every to: LeafId, path: PathId, time: Nanos {
+      @recorded(to, path, time) == (old self).recorded(to, path, time)
+    }
+  }
 
 // Makes a leaf whose paths are all live and idle.
 pub fn Leaf.new(id: LeafId, settings: Settings) -> Leaf {
   require id < settings.leaves
   claim result.id == id and result.settings == settings and result.latest_time == 0
   claim every to: LeafId, path: PathId { result.is_live(to, path) == result.has_path(to, path) }
+  claim every to: LeafId, path: PathId, time: Nanos { result.recorded(to, path, time) == 0 }
 
   peers = List.filled_by(settings.leaves, peer => Peer {
     live: PathSet.first(settings.paths),
@@ -202,6 +208,12 @@ pub fn Leaf.receive(edit self, header: Header, now: Nanos) fails Refusal {
       @recorded(header.source, feedback.path, later)
         == max(feedback.congestion - (later - now) / @settings.fade_step_ns, 0)
     }
+  }
+
+  // No other path's figure changes.
+  claim every to: LeafId, path: PathId, time: Nanos {
+    (to == header.source and header.feedback?.path == path)
+      or @recorded(to, path, time) == (old self).recorded(to, path, time)
   }
 
   claim never allocates

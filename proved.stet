@@ -1,8 +1,8 @@
 // The rules that span several calls. This module is only here for its proofs.
 
-part laws/order
+part laws/fading, laws/order
 
-import ./flowlet { FlowId, Header, Leaf, LeafId, Nanos, PathId }
+import ./flowlet { Congestion, FlowId, Header, Leaf, LeafId, Nanos, PathId }
 
 // Every call that can change a leaf.
 pub type Call =

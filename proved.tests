@@ -1,0 +1,36 @@
+// A law says nothing if its calls are always refused, or its conditions can't be met. These tests
+// give each one a case in which it applies.
+
+import ./flowlet { Feedback, Settings }
+
+const small = Settings { leaves: 3, paths: 3, pause_ns: 100, fade_step_ns: 1000, buckets: 1 }
+
+fn news_of(path: PathId, congestion: Congestion) -> Header {
+  Header { source: 1, destination: 0, path: 0, feedback: Feedback { path, congestion } }
+}
+
+test "a flow that moves to a faster path after the pause still arrives in order" {
+  var leaf = Leaf.new(0, small), delays: [Nanos; 64] = [0; 64]
+  delays[1] = 99
+  packets = TwoPackets { to: 1, flow: 7, first_at: 0, between: [:send(2, 7, 50)], second_at: 100 }
+  expect arrivals(edit leaf, packets, delays) == (99, 100)
+}
+
+test "a figure goes on fading through other calls, and a repair of its path" {
+  var leaf = Leaf.new(0, small)
+  calls: List<Call> = [
+    :send(1, 7, 500),
+    :receive(news_of(1, 15), 600),
+    :set_live(1, 2, false),
+    :set_live(1, 2, true),
+  ]
+
+  expect congestion_after(edit leaf, news_of(2, 9), 0, calls, path: 2, asked_at: 4000) == 5
+}
+
+test "the worst figure lasts for just 15 steps" {
+  var leaf = Leaf.new(0, small)
+  leaf.receive(news_of(2, 15), now: 0)
+  expect stale_congestion(edit leaf, [], to: 1, path: 2, asked_at: 14_999) == 1
+  expect stale_congestion(edit leaf, [:send(1, 7, 500)], to: 1, path: 2, asked_at: 15_000) == 0
+}
