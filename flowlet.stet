@@ -114,7 +114,16 @@ pub type Leaf {
   claim every method except [receive] {
     every to: LeafId, path: PathId, time: Nanos {
       @recorded(to, path, time) == (old self).recorded(to, path, time)
+        and @mark(to, path, time) == (old self).mark(to, path, time)
     }
+  }
+  claim every method except [send] {
+    every to: LeafId, path: PathId {
+      @reports_ahead(to, path) == (old self).reports_ahead(to, path)
+    }
+  }
+  claim every method except [send, receive] {
+    every to: LeafId, path: PathId { @owes(to, path) == (old self).owes(to, path) }
   }
 
 // Makes a leaf whose paths are all live and idle.
@@ -123,6 +132,7 @@ pub fn Leaf.new(id: LeafId, settings: Settings) -> Leaf {
   claim result.id == id and result.settings == settings and result.latest_time == 0
   claim every to: LeafId, path: PathId { result.is_live(to, path) == result.has_path(to, path) }
   claim every to: LeafId, path: PathId, time: Nanos { result.recorded(to, path, time) == 0 }
+  claim every to: LeafId, path: PathId { not result.owes(to, path) }
 
   peers = List.filled_by(settings.leaves, peer => Peer {
     live: PathSet.first(settings.paths),
@@ -173,6 +183,33 @@ pub fn Leaf.send(edit self, to: LeafId, flow: FlowId, now: Nanos) -> Decision fa
     }
   }
 
+  // The packet starts with no mark of its own, and takes back one that's owed, if there is one.
+  claim if succeeds { result.header.congestion == 0 }
+  claim if succeeds {
+    if result.header.feedback is some(Feedback { path, congestion }) {
+      (old self).owes(to, path) and congestion == (old self).mark(to, path, now)
+    } else {
+      every path: PathId { not (old self).owes(to, path) }
+    }
+  }
+
+  claim every leaf: LeafId, path: PathId {
+    if succeeds and leaf == to and result.header.feedback?.path == path {
+      not @owes(leaf, path)
+    } else {
+      @owes(leaf, path) == (old self).owes(leaf, path)
+    }
+  }
+
+  // Each mark that it leaves behind moves up the line.
+  claim every leaf: LeafId, path: PathId {
+    if succeeds and leaf == to {
+      not @owes(to, path) or @reports_ahead(to, path) < (old self).reports_ahead(to, path)
+    } else {
+      @reports_ahead(leaf, path) == (old self).reports_ahead(leaf, path)
+    }
+  }
+
   claim never allocates
   claim never panics
 
@@ -205,8 +242,7 @@ pub fn Leaf.receive(edit self, header: Header, now: Nanos) fails Refusal {
   // Feedback becomes its path's recorded congestion, and loses a level in each step until it's 0.
   claim every later: Nanos {
     if succeeds and later >= now and header.feedback is some(feedback) {
-      @recorded(header.source, feedback.path, later)
-        == max(feedback.congestion - (later - now) / @settings.fade_step_ns, 0)
+      @recorded(header.source, feedback.path, later) == @faded(feedback.congestion, later - now)
     }
   }
 
@@ -214,6 +250,17 @@ pub fn Leaf.receive(edit self, header: Header, now: Nanos) fails Refusal {
   claim every to: LeafId, path: PathId, time: Nanos {
     (to == header.source and header.feedback?.path == path)
       or @recorded(to, path, time) == (old self).recorded(to, path, time)
+  }
+
+  // The header's mark is owed to its source, and fades in the same way. No other mark changes.
+  claim every from: LeafId, path: PathId, time: Nanos {
+    if succeeds and from == header.source and path == header.path {
+      @owes(from, path)
+        and (time < now or @mark(from, path, time) == @faded(header.congestion, time - now))
+    } else {
+      @owes(from, path) == (old self).owes(from, path)
+        and @mark(from, path, time) == (old self).mark(from, path, time)
+    }
   }
 
   claim never allocates
@@ -311,4 +358,23 @@ pub spec fn Leaf.is_least_congested(self, to: LeafId, path: PathId, now: Nanos) 
   every other: PathId {
     if @is_live(to, other) { @recorded(to, path, now) <= @recorded(to, other, now) }
   }
+}
+
+pub spec fn Leaf.faded(self, figure: Int, age: Int) -> Int {
+  max(figure - age / @settings.fade_step_ns, 0)
+}
+
+// The mark on the latest packet to come from a leaf by this path, after fading.
+pub spec fn Leaf.mark(self, from: LeafId, path: PathId, now: Nanos) -> Int {
+  if @has_peer(from) { @peers[from].inbound.level(path, now) } else { 0 }
+}
+
+// Whether that mark has yet to be sent back.
+pub spec fn Leaf.owes(self, to: LeafId, path: PathId) -> Bool {
+  @has_peer(to) and @peers[to].unreported.has(path)
+}
+
+// How many other paths' marks can be sent back before this one's.
+pub spec fn Leaf.reports_ahead(self, to: LeafId, path: PathId) -> Int {
+  if @has_peer(to) { @peers[to].reports.ahead_of(path, @settings.paths) } else { 0 }
 }

@@ -1,8 +1,8 @@
 // The rules that span several calls. This module is only here for its proofs.
 
-part laws/fading, laws/order
+part laws/fading, laws/marks, laws/order
 
-import ./flowlet { Congestion, FlowId, Header, Leaf, LeafId, Nanos, PathId }
+import ./flowlet { Congestion, Decision, FlowId, Header, Leaf, LeafId, Nanos, PathId }
 
 // Every call that can change a leaf.
 pub type Call =
@@ -10,7 +10,8 @@ pub type Call =
   | receive(Header, Nanos)
   | set_live(LeafId, PathId, Bool)
 
-fn make(edit leaf: Leaf, call: Call) {
+// Returns the decision if a packet was sent. The laws hold whether or not a call is refused.
+fn make(edit leaf: Leaf, call: Call) -> ignorable Decision? {
   // Only a failure of its path frees a flow before its time.
   claim every to: LeafId, flow: FlowId, path: PathId, time: Int {
     if is_held_live(old leaf, to, flow, path, time)
@@ -22,8 +23,29 @@ fn make(edit leaf: Leaf, call: Call) {
   claim leaf.settings == old leaf.settings and leaf.latest_time >= old leaf.latest_time
 
   match call {
-    :send(to, flow, now) => _ = leaf.send(to, flow, now)
-    :receive(header, now) => leaf.receive(header, now)
-    :set_live(to, path, is_live) => leaf.set_live(to, path, is_live)
+    :send(to, flow, now) => return leaf.send(to, flow, now) catch _ { none }
+    :receive(header, now) => leaf.receive(header, now) catch _ {}
+    :set_live(to, path, is_live) => leaf.set_live(to, path, is_live) catch _ {}
   }
+
+  none
+}
+
+fn make_all(edit leaf: Leaf, calls: [Call]) {
+  claim is_same_switch(old leaf, leaf)
+  claim keeps_figures(old leaf, leaf, calls) and keeps_marks(old leaf, leaf, calls)
+
+  for index, call in calls {
+    invariant is_same_switch(old leaf, leaf)
+    invariant keeps_figures(old leaf, leaf, calls[..index])
+    invariant keeps_marks(old leaf, leaf, calls[..index])
+
+    make(edit leaf, call)
+  }
+}
+
+spec fn is_same_switch(before: Leaf, after: Leaf) -> Bool {
+  after.id == before.id
+    and after.settings == before.settings
+    and after.latest_time >= before.latest_time
 }

@@ -34,3 +34,28 @@ test "the worst figure lasts for just 15 steps" {
   expect stale_congestion(edit leaf, [], to: 1, path: 2, asked_at: 14_999) == 1
   expect stale_congestion(edit leaf, [:send(1, 7, 500)], to: 1, path: 2, asked_at: 15_000) == 0
 }
+
+test "a sender learns its packet's worst link, less the wait, and nothing of the way back" {
+  var sender = Leaf.new(0, small), receiver = Leaf.new(1, small)
+  trip = RoundTrip {
+    flow: 7,
+    sent_at: 0,
+    links: [4, 11, 6],
+    arrived_at: 10,
+    between: [:send(2, 7, 20)],
+    replied_at: 2010,
+    links_back: [15],
+    returned_at: 2020,
+  }
+
+  expect learned_from(edit sender, edit receiver, trip) is (1, some(9))
+}
+
+test "a mark can wait for one reply for each path, and is then sent once" {
+  var leaf = Leaf.new(0, small), calls = List<Call>()
+  header = Header { source: 1, destination: 0, path: 2 }
+  for path in [0, 1] { calls.push(:receive(Header { ..header, path }, 0)) }
+  (sent, reporting) = each((2, 0), (3, 1), (9, 1))
+  calls.grow_by(sent, :send(1, 7, 0))
+  expect replies_to(edit leaf, header, 0, calls) == Replies { sent, reporting }
+}

@@ -38,18 +38,6 @@ pub fn stale_congestion(
   leaf.congestion(to, path, asked_at)
 }
 
-fn make_all(edit leaf: Leaf, calls: [Call]) {
-  claim leaf.settings == old leaf.settings and leaf.latest_time >= old leaf.latest_time
-  claim keeps_figures(old leaf, leaf, calls)
-
-  for index, call in calls {
-    invariant leaf.settings == old leaf.settings and leaf.latest_time >= old leaf.latest_time
-    invariant keeps_figures(old leaf, leaf, calls[..index])
-
-    make(edit leaf, call) catch _ {}
-  }
-}
-
 spec fn keeps_figures(before: Leaf, after: Leaf, calls: [Call]) -> Bool {
   every to: LeafId, path: PathId, time: Nanos {
     has_feedback(calls, to, path)

@@ -31,7 +31,7 @@ pub fn send_both(edit leaf: Leaf, packets: TwoPackets) -> (PathId, PathId) {
         or is_held_live(leaf, to, flow, path, second_at)
     }
 
-    make(edit leaf, call) catch _ {}  // The rule holds whether or not a call is refused.
+    make(edit leaf, call)
   }
 
   (path, leaf.send(to, flow, second_at).header.path)

@@ -46,8 +46,20 @@ pub fn Rotation.pick(edit self, candidates: PathSet) -> PathId {
   require not candidates.is_empty()
   claim candidates.has(result)
 
+  // Each candidate that's passed over moves up the line.
+  claim every path: PathId, count: PathCount {
+    if candidates.has(path) and path != result and result < count {
+      @ahead_of(path, count) < (old self).ahead_of(path, count)
+    }
+  }
+
   ahead = candidates.bits & (u64.max_value() <<% @next)
   path = masks.first_set_bit(if ahead != 0 { ahead } else { candidates.bits })
   @next = (path + 1) % max_paths
   path
+}
+
+// How many of the first `count` paths have their turn before this one.
+pub spec fn Rotation.ahead_of(self, path: Int, count: Int) -> Int {
+  if path >= @next { path - @next } else { max(count - @next, 0) + path }
 }

@@ -1,0 +1,97 @@
+// The worst congestion that a packet met is what comes back to its sender, for that path.
+
+part of proved
+
+// A packet and a reply to it.
+pub data RoundTrip {
+  flow: FlowId,
+  sent_at: Nanos,
+  links: List<Congestion>,  // What the switches on the packet's way stamp it with.
+  arrived_at: Nanos,
+  between: List<Call>,  // What the receiver does before it replies.
+  replied_at: Nanos,
+  links_back: List<Congestion>,
+  returned_at: Nanos,
+}
+
+// Makes the trip between two leaves in any state. Returns the packet's path, and what the sender
+// then has recorded for it, if the reply was about that path.
+pub fn learned_from(
+  edit sender: Leaf,
+  edit receiver: Leaf,
+  trip: RoundTrip,
+) -> (PathId, Congestion?) {
+  spec worst = trip.links.max() else 0
+  spec steps_waited = (trip.replied_at - trip.arrived_at) / old receiver.settings.fade_step_ns
+
+  claim if succeeds and result is (path, some(learned)) {
+    has_mark(trip.between, sender.id, path) or learned == max(worst - steps_waited, 0)
+  }
+
+  packet = across(trip.links, sender.send(receiver.id, trip.flow, trip.sent_at).header)
+  receiver.receive(packet, trip.arrived_at)
+  make_all(edit receiver, trip.between)
+  reply = across(trip.links_back, receiver.send(sender.id, trip.flow, trip.replied_at).header)
+  sender.receive(reply, trip.returned_at)
+  if reply.feedback?.path != packet.path { return (packet.path, none) }
+  (packet.path, sender.congestion(receiver.id, packet.path, trip.returned_at))
+}
+
+// How many packets went back to a mark's source, and how many of those reported on its path.
+pub data Replies { sent: Size = 0, reporting: Size = 0 }
+
+// Gives a leaf a header and then makes other calls.
+pub fn replies_to(edit leaf: Leaf, header: Header, arrived_at: Nanos, calls: [Call]) -> Replies {
+  // No path's news waits for more than one reply for each path, and no mark is sent back twice.
+  claim if succeeds and result.sent >= leaf.settings.paths { result.reporting >= 1 }
+  claim if succeeds and not has_mark(calls, header.source, header.path) { result.reporting <= 1 }
+
+  Header { source, path, .. } = header
+  leaf.receive(header, arrived_at)
+  var replies = Replies {}
+  for index, call in calls {
+    invariant if replies.reporting == 0 {
+      leaf.owes(source, path)
+        and replies.sent + leaf.reports_ahead(source, path) < leaf.settings.paths
+    } else {
+      has_mark(calls[..index], source, path)
+        or (replies.reporting == 1 and not leaf.owes(source, path))
+    }
+
+    decision = make(edit leaf, call) else continue
+    if decision.header.destination != source { continue }
+    replies.sent += 1
+    if decision.header.feedback?.path == path { replies.reporting += 1 }
+  }
+
+  replies
+}
+
+// Takes a header through switches that each read it from the wire and stamp it.
+fn across(links: [Congestion], header: Header) -> Header {
+  claim result == Header { ..header, congestion: max(header.congestion, links.max() else 0) }
+
+  var carried = header
+  for index, congestion in links {
+    invariant carried
+      == Header { ..header, congestion: max(header.congestion, links[..index].max() else 0) }
+
+    carried = Header.decode(carried.encode()) else panic("a header reads back")
+    carried.stamp(congestion)
+  }
+
+  carried
+}
+
+// Whether any of these calls brings a newer mark for this path.
+spec fn has_mark(calls: [Call], from: LeafId, path: PathId) -> Bool {
+  any call in calls {
+    call is :receive(header, _) and header.source == from and header.path == path
+  }
+}
+
+spec fn keeps_marks(before: Leaf, after: Leaf, calls: [Call]) -> Bool {
+  every from: LeafId, path: PathId, time: Nanos {
+    has_mark(calls, from, path) or after.mark(from, path, time) == before.mark(from, path, time)
+  }
+}
