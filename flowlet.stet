@@ -92,7 +92,7 @@ pub type Leaf {
 }
   claim @peers.size == @settings.leaves
   claim every peer in @peers {
-    peer.flowlets.pause == @settings.pause_ns
+    peer.flowlets.is_made_for(@settings.buckets, @settings.pause_ns)
       and peer.outbound.is_made_for(@settings.paths, @settings.fade_step_ns)
       and peer.inbound.is_made_for(@settings.paths, @settings.fade_step_ns)
       and peer.live.is_below(@settings.paths)
@@ -122,6 +122,11 @@ pub type Leaf {
       @reports_ahead(to, path) == (old self).reports_ahead(to, path)
     }
   }
+  claim every method except [send] {
+    every to in 0..@peers.size {
+      identical(@peers[to].flowlets, (old self).peers[to].flowlets)
+    }
+  }
   claim every method except [send, receive] {
     every to: LeafId, path: PathId { @owes(to, path) == (old self).owes(to, path) }
   }
@@ -133,6 +138,9 @@ pub fn Leaf.new(id: LeafId, settings: Settings) -> Leaf {
   claim every to: LeafId, path: PathId { result.is_live(to, path) == result.has_path(to, path) }
   claim every to: LeafId, path: PathId, time: Nanos { result.recorded(to, path, time) == 0 }
   claim every to: LeafId, path: PathId { not result.owes(to, path) }
+  claim every to: LeafId, flow: FlowId, time: Nanos {
+    not result.has_slot(to, flow, time) and not result.overflows(to, flow, time)
+  }
 
   peers = List.filled_by(settings.leaves, peer => Peer {
     live: PathSet.first(settings.paths),
@@ -180,6 +188,27 @@ pub fn Leaf.send(edit self, to: LeafId, flow: FlowId, now: Nanos) -> Decision fa
   claim every leaf: LeafId, other: FlowId, path: PathId, time: Int {
     if (old self).holds(leaf, other, path, time) and now <= time < now + @settings.pause_ns {
       @holds(leaf, other, path, time) or not (old self).is_live(leaf, path)
+    }
+  }
+
+  // Only a slot or an overflow holds a flow. Each takes a packet, and ends a pause after it.
+  claim if succeeds and not (old self).overflows(to, flow, now) {
+    result.reason != :shared
+      and (result.reason == :new_flowlet) != (old self).has_slot(to, flow, now)
+  }
+
+  claim every leaf: LeafId, other: FlowId, time: Nanos {
+    if @has_slot(leaf, other, time) and not (old self).has_slot(leaf, other, time) {
+      leaf == to and other == flow and time < now + @settings.pause_ns
+    }
+  }
+
+  claim every leaf: LeafId, other: FlowId, time: Nanos {
+    if @overflows(leaf, other, time) and not (old self).overflows(leaf, other, time) {
+      leaf == to
+        and flowlets.share_bucket(other, flow, @settings.buckets)
+        and (old self).is_full_for(to, flow, now)
+        and time < now + @settings.pause_ns
     }
   }
 
@@ -348,6 +377,24 @@ pub spec fn Leaf.has_path(self, to: LeafId, path: PathId) -> Bool {
 // Whether a packet of this flow at this time would be part of a flowlet on this path.
 pub spec fn Leaf.holds(self, to: LeafId, flow: FlowId, path: PathId, time: Int) -> Bool {
   @has_peer(to) and @peers[to].flowlets.holds(flow, path, time)
+}
+
+// Whether this flow has a flowlet of its own under way.
+pub spec fn Leaf.has_slot(self, to: LeafId, flow: FlowId, time: Nanos) -> Bool {
+  @has_peer(to) and @peers[to].flowlets.has_slot(flow, time)
+}
+
+// Whether this flow's bucket has a shared flowlet under way.
+pub spec fn Leaf.overflows(self, to: LeafId, flow: FlowId, time: Nanos) -> Bool {
+  @has_peer(to) and @peers[to].flowlets.overflows(flow, time)
+}
+
+// Whether seven other flows of this flow's bucket have flowlets under way.
+pub spec fn Leaf.is_full_for(self, to: LeafId, flow: FlowId, time: Nanos) -> Bool {
+  any seven: [FlowId; 7] {
+    flowlets.crowd_out(seven, flow, @settings.buckets)
+      and every other in seven { @has_slot(to, other, time) }
+  }
 }
 
 pub spec fn Leaf.recorded(self, to: LeafId, path: PathId, now: Nanos) -> Int {

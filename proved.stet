@@ -1,8 +1,11 @@
 // The rules that span several calls. This module is only here for its proofs.
 
-part laws/fading, laws/marks, laws/order
+part laws/bursts, laws/fading, laws/marks, laws/order
 
-import ./flowlet { Congestion, Decision, FlowId, Header, Leaf, LeafId, Nanos, PathId }
+import ./flowlet {
+  BucketCount, Congestion, Decision, FlowId, Header, Leaf, LeafId, Nanos, PathId, Settings,
+}
+import ./src/flowlets { crowd_out, share_bucket }
 
 // Every call that can change a leaf.
 pub type Call =

@@ -1,7 +1,7 @@
 // A law says nothing if its calls are always refused, or its conditions can't be met. These tests
 // give each one a case in which it applies.
 
-import ./flowlet { Feedback, Settings }
+import ./flowlet { Feedback }
 
 const small = Settings { leaves: 3, paths: 3, pause_ns: 100, fade_step_ns: 1000, buckets: 1 }
 
@@ -58,4 +58,14 @@ test "a mark can wait for one reply for each path, and is then sent once" {
   (sent, reporting) = each((2, 0), (3, 1), (9, 1))
   calls.grow_by(sent, :send(1, 7, 0))
   expect replies_to(edit leaf, header, 0, calls) == Replies { sent, reporting }
+}
+
+test "a new flow only has to share after eight others, and for less than two pauses" {
+  var calls = List.filled_by(7, flow => Call.send(1, u64(flow), 0))
+  history = History { calls, to: 1, flow: 20, now: 99 }
+  expect replay(0, small, history).1.reason == :new_flowlet
+
+  calls.push(:send(1, 7, 99))
+  expect replay(0, small, History { ..history, calls, now: 198 }).1.reason == :shared
+  expect replay(0, small, History { ..history, calls, now: 199 }).1.reason == :new_flowlet
 }

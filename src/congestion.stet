@@ -66,6 +66,8 @@ pub fn CongestionTable.lowest(self, candidates: PathSet, now: Nanos) -> PathSet 
 }
 
 fn CongestionTable.steps_until(self, time: Int, now: Nanos) -> Int {
+  claim if time <= now + max_congestion * @fade_step { 0 <= result <= max_congestion }
+
   if time <= now { 0 } else { (time - now).ceil_div(@fade_step) }
 }
 

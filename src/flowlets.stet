@@ -32,9 +32,19 @@ type Bucket {
 }
   claim every path in @paths { path < max_paths }
 
+  // A slot that has been used is the first that names its flow.
+  claim every slot in 0..named_slots, earlier in 0..slot {
+    @ends[slot] == 0 or @flows[earlier] != @flows[slot]
+  }
+
 // The times that a table is given must never go back.
 pub type FlowletTable { pub readonly pause: Interval, buckets: List<Bucket> }
   where buckets.size >= 1
+  claim every index, bucket in @buckets {
+    every slot, flow in bucket.flows {
+      bucket.ends[slot] == 0 or bucket_index(flow, @buckets.size) == index
+    }
+  }
 
 pub fn FlowletTable.new(buckets: BucketCount, pause: Interval) -> FlowletTable {
   FlowletTable { pause, buckets: List.filled(buckets, Bucket {}) }
@@ -62,6 +72,22 @@ pub fn FlowletTable.route(
     }
   }
 
+  // A flow is only given a slot by its own packet, and only for a pause.
+  claim every other: FlowId, time: Nanos {
+    if @has_slot(other, time) and not (old self).has_slot(other, time) {
+      other == flow and time < now + @pause
+    }
+  }
+
+  // A bucket only overflows when a packet finds it full, and only for a pause.
+  claim every other: FlowId, time: Nanos {
+    if @overflows(other, time) and not (old self).overflows(other, time) {
+      share_bucket(other, flow, @buckets.size)
+        and (old self).is_full_for(flow, now)
+        and time < now + @pause
+    }
+  }
+
   edit bucket = @buckets[bucket_index(flow, @buckets.size)]
   slot = bucket.slot_of(flow)
   held = bucket.paths[slot]
@@ -79,6 +105,8 @@ pub fn FlowletTable.route(
 
 // Fibonacci hashing, which spreads out flows that are numbered in a row.
 fn bucket_index(flow: FlowId, buckets: BucketCount) -> Size {
+  claim result < buckets
+
   Int((flow *% 0x9e37_79b9_7f4a_7c15).mul_high(u64(buckets)))
 }
 
@@ -125,9 +153,49 @@ fn first_named_slot(matches: fn(Int) -> Bool) -> Slot {
 
 // Whether a packet of this flow at this time would be part of a flowlet on this path.
 pub spec fn FlowletTable.holds(self, flow: FlowId, path: Int, time: Int) -> Bool {
-  @buckets[bucket_index(flow, @buckets.size)].holds(flow, path, time)
+  @bucket_of(flow).holds(flow, path, time)
 }
 
 spec fn Bucket.holds(self, flow: FlowId, path: Int, time: Int) -> Bool {
   @paths[@slot_of(flow)] == path and time < @ends[@slot_of(flow)]
+}
+
+// Whether this flow has a flowlet of its own under way.
+pub spec fn FlowletTable.has_slot(self, flow: FlowId, time: Int) -> Bool {
+  bucket = @bucket_of(flow)
+  any slot in 0..named_slots { bucket.flows[slot] == flow and time < bucket.ends[slot] }
+}
+
+// Whether this flow's bucket has a shared flowlet under way.
+pub spec fn FlowletTable.overflows(self, flow: FlowId, time: Int) -> Bool {
+  time < @bucket_of(flow).ends[shared_slot]
+}
+
+// Whether seven other flows of this flow's bucket have flowlets under way.
+pub spec fn FlowletTable.is_full_for(self, flow: FlowId, time: Int) -> Bool {
+  crowd_out(@named_beside(flow), flow, @buckets.size)
+    and every other in @named_beside(flow) { @has_slot(other, time) }
+}
+
+pub spec fn FlowletTable.named_beside(self, flow: FlowId) -> [FlowId; 7] { @bucket_of(flow).flows }
+
+pub spec fn FlowletTable.is_made_for(self, buckets: Int, pause: Int) -> Bool {
+  @buckets.size == buckets and @pause == pause
+}
+
+spec fn FlowletTable.bucket_of(self, flow: FlowId) -> Bucket {
+  @buckets[bucket_index(flow, @buckets.size)]
+}
+
+// Whether these are eight different flows of one bucket.
+pub spec fn crowd_out(seven: [FlowId; 7], eighth: FlowId, buckets: BucketCount) -> Bool {
+  every index in 0..7 {
+    share_bucket(seven[index], eighth, buckets)
+      and seven[index] != eighth
+      and every earlier in 0..index { seven[earlier] != seven[index] }
+  }
+}
+
+pub spec fn share_bucket(a: FlowId, b: FlowId, buckets: BucketCount) -> Bool {
+  bucket_index(a, buckets) == bucket_index(b, buckets)
 }
