@@ -120,6 +120,7 @@ pub type Leaf {
   claim every method except [send] {
     every to: LeafId, path: PathId {
       @reports_ahead(to, path) == (old self).reports_ahead(to, path)
+        and @ties_ahead(to, path) == (old self).ties_ahead(to, path)
     }
   }
   claim every method except [send] {
@@ -209,6 +210,17 @@ pub fn Leaf.send(edit self, to: LeafId, flow: FlowId, now: Nanos) -> Decision fa
         and flowlets.share_bucket(other, flow, @settings.buckets)
         and (old self).is_full_for(to, flow, now)
         and time < now + @settings.pause_ns
+    }
+  }
+
+  // A least congested path that's passed over moves up the line.
+  claim every leaf: LeafId, path: PathId {
+    if succeeds and leaf == to and result.reason is :new_flowlet | :failed_over {
+      if path != result.header.path and @is_live(to, path) and @is_least_congested(to, path, now) {
+        @ties_ahead(to, path) < (old self).ties_ahead(to, path)
+      }
+    } else {
+      @ties_ahead(leaf, path) == (old self).ties_ahead(leaf, path)
     }
   }
 
@@ -405,6 +417,11 @@ pub spec fn Leaf.is_least_congested(self, to: LeafId, path: PathId, now: Nanos) 
   every other: PathId {
     if @is_live(to, other) { @recorded(to, path, now) <= @recorded(to, other, now) }
   }
+}
+
+// How many other paths can win a tie before this one does.
+pub spec fn Leaf.ties_ahead(self, to: LeafId, path: PathId) -> Int {
+  if @has_peer(to) { @peers[to].ties.ahead_of(path, @settings.paths) } else { 0 }
 }
 
 pub spec fn Leaf.faded(self, figure: Int, age: Int) -> Int {

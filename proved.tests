@@ -69,3 +69,11 @@ test "a new flow only has to share after eight others, and for less than two pau
   expect replay(0, small, History { ..history, calls, now: 198 }).1.reason == :shared
   expect replay(0, small, History { ..history, calls, now: 199 }).1.reason == :new_flowlet
 }
+
+test "a path that was jammed can be the last of a round to be retried" {
+  var leaf = Leaf.new(0, small)
+  leaf.receive(news_of(0, 15), now: 0)
+  (made, has_retried) = each((2, false), (3, true))
+  calls = List.filled_by(made, flow => Call.send(1, u64(flow), 15_000))
+  expect choices_once_stale(edit leaf, calls, to: 1, path: 0) == Choices { made, has_retried }
+}

@@ -1,4 +1,5 @@
-// A figure fades at a steady rate, and only newer feedback about its own path replaces it.
+// A figure fades at a steady rate, and only newer feedback about its own path replaces it. So no
+// live path is shunned for good.
 
 part of proved
 
@@ -36,6 +37,41 @@ pub fn stale_congestion(
 
   make_all(edit leaf, calls)
   leaf.congestion(to, path, asked_at)
+}
+
+// How many flowlets were given a path, and whether one of them took the path in question.
+pub data Choices { made: Size = 0, has_retried: Bool = false }
+
+// Makes the calls, and counts the choices that come after a path's figure has had time to fade.
+pub fn choices_once_stale(edit leaf: Leaf, calls: [Call], to: LeafId, path: PathId) -> Choices {
+  // However jammed a path was, it's retried within one round of the paths.
+  spec stays_live = (old leaf).is_live(to, path) and not calls.has(:set_live(to, path, false))
+  spec is_left_alone = stays_live and not has_feedback(calls, to, path)
+
+  claim if is_left_alone and result.made >= leaf.settings.paths { result.has_retried }
+
+  stale_at = leaf.latest_time + 15 * leaf.settings.fade_step_ns
+  var choices = Choices {}
+  for call in calls {
+    invariant choices.made == 0 or leaf.latest_time >= stale_at
+    invariant if is_left_alone {
+      leaf.is_live(to, path)
+        and every time: Nanos { time < stale_at or leaf.recorded(to, path, time) == 0 }
+    }
+
+    invariant if is_left_alone and not choices.has_retried {
+      choices.made + leaf.ties_ahead(to, path) < leaf.settings.paths
+    }
+
+    Decision { header, reason } = make(edit leaf, call) else continue
+    is_choice = header.destination == to and reason is :new_flowlet | :failed_over
+    if is_choice and leaf.latest_time >= stale_at {
+      choices.made += 1
+      if header.path == path { choices.has_retried = true }
+    }
+  }
+
+  choices
 }
 
 spec fn keeps_figures(before: Leaf, after: Leaf, calls: [Call]) -> Bool {
