@@ -75,3 +75,42 @@ test "a packet has to go between two different leaves of the fabric" {
   expect fabric.send(Packet { ..packet, to: 0 }) fails :not_a_peer(0)
   expect fabric.next_outcome() is none
 }
+
+// Runs the fabric until it's empty.
+fn Fabric.endings(edit self) -> List<(Fate, Int)> {
+  var endings = List<(Fate, Int)>()
+  while @next_outcome() is some(outcome) { endings.push((outcome.fate, outcome.ended_at)) }
+  endings
+}
+
+test "each direction of each cable has a queue of its own" {
+  spines = each(1, 2, 4)
+  var fabric = with_spines(spines)
+  for from in 0..3 {
+    for flow in 0..spines {
+      fabric.send(Packet { ..packet, from, to: (from + 1) % 3, flow: u64(flow) })
+    }
+  }
+
+  expect fabric.endings() == List.filled(3 * spines, (Fate.delivered, 4000))
+}
+
+test "repairing a cable that's up, or cutting another, disturbs no packet" {
+  var fabric = with_spines(1)
+  fabric.send(packet)
+  fabric.set_cable_up(2, 0, false)
+  _ = fabric.next_outcome(3000)
+  fabric.set_cable_up(1, 0, true)
+  expect fabric.endings() == [(:delivered, 4000)]
+}
+
+test "a packet on a cut cable is lost when it would have come off, and one that meets a cut at once" {
+  var fabric = with_spines(1)
+  fabric.send(packet)
+  (leaf, cut_at, lost_at) = each((0, 500, 2000), (1, 2500, 4000), (1, 500, 2000))
+  _ = fabric.next_outcome(cut_at)
+  fabric.set_cable_up(leaf, 0, false)
+  receiver = copy fabric.leaves[1]
+  expect fabric.endings() == [(:lost(:link_failed), lost_at)]
+  expect fabric.leaves[1] == receiver
+}

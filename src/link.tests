@@ -65,3 +65,10 @@ test "a packet that's offered to a link that's down doesn't count as load" {
   link.set_up(true)
   expect link.mark(200, now: 0) == 2
 }
+
+test "repairing a link that's up leaves its queue alone" {
+  var link = Link.new(cable)
+  _ = link.arrival(50, now: 0)
+  link.set_up(true)
+  expect link.arrival(1, now: 0) == 56
+}

@@ -25,3 +25,16 @@ test "a packet that's counted late adds its own load and no more" {
   expect meter.record(200, now: 0) == 5
   expect meter.record(0, now: 5000) == 5
 }
+
+test "a long silence doesn't hide the load that follows it" {
+  var meter = LinkMeter.new(8000, window_ns: 1500)
+  _ = meter.record(1500, now: 0)
+  expect meter.record(700, now: each(1500, 2000, 1_000_000)) == 7
+}
+
+test "a load is rounded to the nearest level, over 20 us by default" {
+  // This link carries 15,000 bytes in that time.
+  var meter = LinkMeter.new(6000)
+  (bytes, level) = each((499, 0), (501, 1), (14_499, 14), (14_501, 15))
+  expect meter.record(bytes, now: 0) == level
+}
