@@ -140,3 +140,20 @@ test "a busy path's marks don't keep another path's from being reported" {
 
   expect reported == [0, 2, 0]
 }
+
+test "leaves that start together don't all pick the same path" {
+  settings = Settings { ..small, leaves: 4 }
+  var hub = Leaf.new(0, settings), inward = Set<Int>(), outward = Set<Int>()
+  for id in 1..=3 {
+    var leaf = Leaf.new(id, settings)
+    inward.add(leaf.send(0, 7, now: 0).header.path)
+    outward.add(hub.send(id, 7, now: 0).header.path)
+  }
+
+  expect inward.size == 3 and outward.size == 3
+}
+
+test "the default settings are those in the README" {
+  expect Settings { leaves: 2, paths: 2 }
+    == Settings { leaves: 2, paths: 2, pause_ns: 500_000, fade_step_ns: 1_000_000, buckets: 128 }
+}

@@ -68,3 +68,18 @@ test "no flow moves in a burst, however crowded its bucket is" (packets: [(u8, u
     latest[flow] = (now, path)
   }
 }
+
+test "flows whose ids differ in one bit are different flows" {
+  var table = FlowletTable.new(1, pause)
+  _ = table.offer(0, now: 0, best: 1)
+  expect table.offer(u64(1) << each(0..64), now: 0, best: 2) == (2, :new_flowlet)
+}
+
+// The proofs take the hash as it is, so they'd allow one that put every flow in one bucket.
+test "flows whose ids differ in any one byte are spread over the buckets" {
+  var table = FlowletTable.new(128, pause)
+  shift = 8 * each(0..8)
+  for byte in 0..256 {
+    expect table.offer(u64(byte) << shift, now: 0, best: 0) == (0, :new_flowlet)
+  }
+}
