@@ -16,6 +16,13 @@ test "a flow that moves to a faster path after the pause still arrives in order"
   expect arrivals(edit leaf, packets, delays) == (99, 100)
 }
 
+test "a packet is caught up only if it's delayed by a whole pause more than the next" {
+  var leaf = Leaf.new(0, small)
+  packets = TwoPackets { to: 1, flow: 7, first_at: 0, between: [], second_at: 100 }
+  (delay, is_caught) = each((104, false), (105, true))
+  expect is_overtaken_on_another_path(edit leaf, packets, (delay, 5)) == is_caught
+}
+
 test "a figure goes on fading through other calls, and a repair of its path" {
   var leaf = Leaf.new(0, small)
   calls: List<Call> = [

@@ -40,15 +40,34 @@ pub fn send_both(edit leaf: Leaf, packets: TwoPackets) -> (PathId, PathId) {
 // Returns the times at which the two packets arrive, given each path's delay.
 pub fn arrivals(edit leaf: Leaf, packets: TwoPackets, delays: [Nanos; 64]) -> (Int, Int) {
   // Without failures, they stay in order whenever the delays differ by less than the pause.
-  spec has_failure = any call in packets.between { call is :set_live(_, _, false) }
   spec are_close = every a: PathId, b: PathId { delays[a] - delays[b] < old leaf.settings.pause_ns }
 
-  claim if succeeds and are_close and not has_failure {
+  claim if succeeds and are_close and not packets.has_failure() {
     result.0 < result.1 or (result.0 == result.1 and packets.first_at == packets.second_at)
   }
 
   (first_path, second_path) = send_both(edit leaf, packets)
   (packets.first_at + delays[first_path], packets.second_at + delays[second_path])
+}
+
+// The same, but each packet has a delay of its own, as it does behind a queue.
+pub fn is_overtaken_on_another_path(
+  edit leaf: Leaf,
+  packets: TwoPackets,
+  delays: (Nanos, Nanos),
+) -> Bool {
+  claim if succeeds
+      and delays.0 - delays.1 < old leaf.settings.pause_ns
+      and not packets.has_failure() {
+    not result
+  }
+
+  (first_path, second_path) = send_both(edit leaf, packets)
+  first_path != second_path and packets.second_at + delays.1 <= packets.first_at + delays.0
+}
+
+spec fn TwoPackets.has_failure(self) -> Bool {
+  any call in @between { call is :set_live(_, _, false) }
 }
 
 spec fn is_held_live(leaf: Leaf, to: LeafId, flow: FlowId, path: PathId, time: Int) -> Bool {
