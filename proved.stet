@@ -39,7 +39,6 @@ fn make_all(edit leaf: Leaf, calls: [Call]) {
   claim keeps_figures(old leaf, leaf, calls) and keeps_marks(old leaf, leaf, calls)
 
   for index, call in calls {
-    invariant is_same_switch(old leaf, leaf)
     invariant keeps_figures(old leaf, leaf, calls[..index])
     invariant keeps_marks(old leaf, leaf, calls[..index])
 
