@@ -92,24 +92,52 @@ to 10 million flows. On one Xeon core, a packet in a burst takes about 20 ns. A 
 
 ## What's proved
 
-- A flow changes path only after the pause or a failure of its own path, whatever else the leaf does
-  between its packets, and however full the table is.
-- So without failures, a flow's packets arrive in order if each path has a steady delay, and those
-  differ by less than the pause.
+Claims about one call are in [flowlet.stet](flowlet.stet). Those about several are in [laws/](laws),
+and hold whatever other calls the leaf gets in between.
+
+**Order**
+- A flow changes path only after the pause or a failure of its own path, however full the table is.
+- So without failures, a packet is never overtaken by one that took another path, if their delays
+  differ by less than the pause. If each path's delay is steady too, the whole flow arrives in order.
+
+**Choosing a path**
 - A packet for another leaf is only sent on a live path. It's refused only if there's none, or the
-  clock went back.
-- A packet that the table isn't holding to a path takes a live one with the lowest recorded congestion.
-- Feedback that a leaf accepts becomes its path's recorded congestion, and loses a level in each step
-  until it's 0.
-- A stamp keeps the worse figure, a header reads back as it was written, and no bytes make `decode` panic.
-- `send`, `receive` and `set_live` never allocate.
+  clock went back. All paths start live, and only `set_live` changes that, for the path that it names.
+- A flow that's new, or has been silent for the pause, starts a new flowlet. The one exception is an
+  overflow, which takes eight different flows of its bucket within the last two pauses.
+- Each new flowlet, and each that fails over, takes a live path with the lowest recorded congestion.
+
+**Marks**
+- When a reply reports on a path, the sender records the worst stamp on the latest packet to arrive by
+  that path, less a level for each step that it waited for the reply. Stamps on the reply don't alter it.
+- A path with a new mark is reported within the next `paths` packets to its sender. No mark is reported
+  twice, and none is made up.
+- A header reads back as it was written, and no bytes make `decode` panic.
+
+**Fading**
+- A recorded figure loses a level in each step, so it's 0 after 15. Only newer feedback about the same
+  path replaces it.
+- From then on, if the path stays live, one of the next `paths` flowlets to that leaf takes it.
+
+**Each call**
+- `receive`, `set_live` and `congestion` succeed just when they name another leaf of the fabric and
+  paths that it has, any time hasn't gone back, and any header is addressed to this leaf.
+- A call that's refused changes nothing.
+- `send`, `receive`, `set_live` and `congestion` never panic. The first three never allocate, and the
+  tables keep the sizes that they were made with.
+
+### Where the proofs stop
+
+- They take the hash as it is. That it spreads flows over the buckets is only tested.
+- They take each stamp as it's given. That a meter's figure matches its link's load is only tested.
+- They don't cover the network: that one path keeps its own packets in order, that a reply arrives, or
+  that you report failures.
 
 ## What's only tested
 
-- That a flow is let go after exactly the pause, and shares a path only after an overflow.
-- That each mark is sent back once, for the right path, and leaves other paths' figures alone.
-- That ties go in turn, and that `receive` accepts just the headers that belong to this leaf.
-- Order when delays vary with queues, the link meter, and the simulator.
+- Which `Refusal` a call gives, and whether a packet in a burst is called `:continued` or `:failed_over`.
+- That a flow leaves an overflow as soon as it finds room, and that leaves don't all start on one path.
+- The simulator: its timing, queues, cuts and marks, and that flows cross it in order.
 
-Outside the header's code, some indexes and ranges are checked at run time, and the proofs cover the
-calls that return.
+In the simulator, indexes, times and the arguments of `set_cable_up` are checked at run time, and panic
+if they're out of range. So is the id that's given to `Leaf.new`.
