@@ -87,14 +87,14 @@ test "each direction of each cable has a queue of its own" {
   spines = each(1, 2, 4)
   var fabric = with_spines(spines)
   for from in 0..3 {
-    for flow in 0..2 * spines {
+    for flow in 0..3 * spines {
       fabric.send(Packet { ..packet, from, to: (from + 1) % 3, flow: u64(flow) })
     }
   }
 
-  // The second packet goes up each cable while the first comes down it.
+  // The third packet is being sent up each cable as the first is sent down it.
   expect fabric.endings()
-    == [4000, 5000].flat_map(time => List.filled(3 * spines, (Fate.delivered, time)))
+    == [4000, 5000, 6000].flat_map(time => List.filled(3 * spines, (Fate.delivered, time)))
 }
 
 test "repairing a cable that's up, or cutting another, disturbs no packet" {
