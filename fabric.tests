@@ -116,3 +116,16 @@ test "a packet on a cut cable is lost when it would have come off, and one that 
   expect fabric.endings() == [(:lost(:link_failed), lost_at)]
   expect fabric.leaves[1] == receiver
 }
+
+test "a path that's still jammed by an earlier burst isn't reported as quiet" {
+  // The burst takes 190 us to send, and the packet joins it after 20.
+  var fabric = with_spines(1)
+  for _ in 0..190 { fabric.send(Packet { ..packet, to: 2 }) }
+  while fabric.next_outcome(20_000) is not none {}
+  fabric.send(packet)
+  expect fabric.endings().last() == (Fate.delivered, 194_000)
+
+  fabric.send(Packet { ..packet, from: 1, to: 0 })
+  _ = fabric.next_outcome()
+  expect fabric.leaves[0].congestion(1, 0, fabric.now) == 15
+}
