@@ -2,7 +2,7 @@
 
 import ./header { Header }
 import ./meter { LinkMeter, Mbps, default_window_ns }
-import ./units { Interval, Nanos }
+import ./units { Interval, Nanos, max_congestion }
 
 pub data Cable {
   mbps: Mbps = 10_000,
@@ -35,6 +35,14 @@ pub fn Link.new(cable: Cable) -> Link {
 
 // Stamps and queues a packet, and returns the time at which all of it reaches the far end.
 pub fn Link.carry(edit self, edit header: Header, bytes: u32, now: Nanos) -> Nanos fails Loss {
+  // A packet that's held up never says that the link is quiet. Its mark is at least the share of a
+  // window that it waited, and it keeps any worse one.
+  spec levels_waited = max_congestion * (old @busy_until - now) / old @cable.meter_window_ns
+
+  claim if succeeds { header.congestion >= min(levels_waited, max_congestion) }
+  claim header.congestion >= old header.congestion
+  claim header == Header { ..old header, congestion: header.congestion }
+
   if not @is_up { fail :link_failed }
 
   // A packet that's about to be dropped still counts, since it shows the demand for the link.
