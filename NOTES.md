@@ -28,7 +28,8 @@
   sent back once, and fades while it waits. If its packet is lost, the path's next mark replaces it.
 - Traffic with no replies teaches a leaf nothing, so its flowlets go round the live paths in turn.
 - A leaf refuses a time that's earlier than its latest packet's, and a packet addressed to itself.
-- Congestion is the share of a link's speed that's been asked for lately, and not its queue's length.
+- Congestion is the share of a link's speed that's been asked for lately. A simulated link stamps the
+  share of its meter's window that the packet has to wait, if that's more.
   A packet that a full queue drops still counts, but one that's offered to a cut cable doesn't.
 - A simulated link rounds a packet's sending time up to a whole nanosecond.
 - In the simulator, every leaf learns of a cut at once, and a packet that's lost on a cut cable is

@@ -2,7 +2,7 @@
 
 import ./header { Header }
 import ./meter { LinkMeter, Mbps, default_window_ns }
-import ./units { Interval, Nanos, max_congestion }
+import ./units { Congestion, Interval, Nanos, max_congestion }
 
 pub data Cable {
   mbps: Mbps = 10_000,
@@ -48,10 +48,18 @@ pub fn Link.carry(edit self, edit header: Header, bytes: u32, now: Nanos) -> Nan
   // A packet that's about to be dropped still counts, since it shows the demand for the link.
   header.stamp(@meter.record(bytes, now))
   start = max(now, @busy_until)
+  header.stamp(@queue_level(start - now))
   if start - now > @cable.max_wait_ns { fail :queue_full }
 
   @busy_until = start + (Int(bytes) * 8000).ceil_div(@cable.mbps)
   @busy_until + @cable.delay_ns
+}
+
+// The meter forgets a burst after a window, though the link may take much longer to send it. So a
+// queue counts too, as the share of the next window that it has already taken.
+fn Link.queue_level(self, wait: Nanos) -> Congestion {
+  window = @cable.meter_window_ns
+  max_congestion.mul_div(min(wait, window), window, :floor) else never
 }
 
 // Taking a link down empties its queue.

@@ -1,7 +1,8 @@
 // Measures how busy a link is, for the switch that stamps the packets which cross it.
 //
 // It watches the rate and not the queue, so it sees a link filling up before any packet has to
-// wait.
+// wait. A switch that counts packets as they join its queue, and not as they leave, has to stamp
+// them for the queue as well, or a link that's still sending a burst will look quiet.
 
 import ./units { Congestion, Interval, Nanos, max_congestion }
 
