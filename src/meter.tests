@@ -38,3 +38,8 @@ test "a load is rounded to the nearest level, over 20 us by default" {
   (bytes, level) = each((499, 0), (501, 1), (14_499, 14), (14_501, 15))
   expect meter.record(bytes, now: 0) == level
 }
+
+test "one packet doesn't make an idle slow link look busy" {
+  var meter = LinkMeter.new(each(100, 1000))
+  expect meter.record(1500, now: 0) == 1
+}
