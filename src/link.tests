@@ -72,3 +72,20 @@ test "repairing a link that's up leaves its queue alone" {
   link.set_up(true)
   expect link.arrival(1, now: 0) == 56
 }
+
+test "by default, a steady load is marked within a level of its share, at any speed" (
+  digits: u8,
+  load: u8,
+) {
+  mbps = (1 + Int(digits)) * each(1, 100, 10_000)
+  percent = 1 + Int(load) % 100
+  var link = Link.new(Cable { mbps }), meter = LinkMeter.new(mbps)
+  for packet in 0..200 + mbps / 100 {
+    now = packet * 1500 * 8000 * 100 / (mbps * percent)
+    marks = [link.mark(1500, now), meter.record(1500, now)]
+
+    // A meter may take 100 packets or 100 us to settle, whichever is longer.
+    if packet < 100 or now < 100_000 { continue }
+    for mark in marks { expect (100 * mark - 15 * percent).abs() <= 100 }
+  }
+}
