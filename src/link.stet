@@ -13,9 +13,11 @@ pub data Cable {
   // The depth of the queue. A packet that would have to wait longer is dropped.
   max_wait_ns: Nanos = 200_000,
 
-  // The time over which congestion is averaged. A slower cable needs a longer one.
-  meter_window_ns: Interval = default_window_ns,
+  // The time over which congestion is averaged. By default, it suits the cable's speed.
+  meter_window_ns: Interval? = none,
 }
+
+fn Cable.window(self) -> Interval { @meter_window_ns else default_window_ns(@mbps) }
 
 pub type Loss = queue_full | link_failed
 
@@ -30,14 +32,14 @@ pub type Link {
 }
 
 pub fn Link.new(cable: Cable) -> Link {
-  Link { cable, meter: LinkMeter.new(cable.mbps, cable.meter_window_ns) }
+  Link { cable, meter: LinkMeter.new(cable.mbps, cable.window()) }
 }
 
 // Stamps and queues a packet, and returns the time at which all of it reaches the far end.
 pub fn Link.carry(edit self, edit header: Header, bytes: u32, now: Nanos) -> Nanos fails Loss {
   // A packet that's held up never says that the link is quiet. Its mark is at least the share of a
   // window that it waited, and it keeps any worse one.
-  spec levels_waited = max_congestion * (old @busy_until - now) / old @cable.meter_window_ns
+  spec levels_waited = max_congestion * (old @busy_until - now) / (old @cable).window()
 
   claim if succeeds { header.congestion >= min(levels_waited, max_congestion) }
   claim header.congestion >= old header.congestion
@@ -58,7 +60,7 @@ pub fn Link.carry(edit self, edit header: Header, bytes: u32, now: Nanos) -> Nan
 // The meter forgets a burst after a window, though the link may take much longer to send it. So a
 // queue counts too, as the share of the next window that it has already taken.
 fn Link.queue_level(self, wait: Nanos) -> Congestion {
-  window = @cable.meter_window_ns
+  window = @cable.window()
   max_congestion.mul_div(min(wait, window), window, :floor) else never
 }
 

@@ -9,17 +9,19 @@ import ./units { Congestion, Interval, Nanos, max_congestion }
 // A link's speed, in megabits a second.
 pub type Mbps = Int where it >= 1
 
-// About 16 full packets at 10 Gb/s. With a much longer window, a link that has just filled still
-// looks quiet, and more flowlets pile onto it.
-pub const default_window_ns: Interval = 20_000
+// This is 20 us at 10 Gb/s or more, and on a slower link, the time for the same 16 full packets.
+// With a much shorter window, one packet makes a link look busy. With a much longer one, a link
+// that has just filled still looks quiet, and more flowlets pile onto it.
+pub fn default_window_ns(mbps: Mbps) -> Interval { max(20_000, 20_000 * 10_000 / mbps) }
 
 // A moving average of the share of a link's capacity that's asked for.
 pub type LinkMeter { load_per_byte: F64, decay_per_ns: F64, load: F64 = 0.0, updated_at: Nanos = 0 }
 
 // The average covers about the last window_ns, which should be long enough for a dozen packets.
-pub fn LinkMeter.new(mbps: Mbps, window_ns: Interval = default_window_ns) -> LinkMeter {
-  bytes_per_window = F64(mbps) * F64(window_ns) / 8000.0
-  LinkMeter { load_per_byte: 1.0 / bytes_per_window, decay_per_ns: 1.0 / F64(window_ns) }
+pub fn LinkMeter.new(mbps: Mbps, window_ns: Interval? = none) -> LinkMeter {
+  window = F64(window_ns else default_window_ns(mbps))
+  bytes_per_window = F64(mbps) * window / 8000.0
+  LinkMeter { load_per_byte: 1.0 / bytes_per_window, decay_per_ns: 1.0 / window }
 }
 
 // Counts a packet, and returns the link's congestion, including that packet. A packet with an

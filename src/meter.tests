@@ -32,9 +32,9 @@ test "a long silence doesn't hide the load that follows it" {
   expect meter.record(700, now: each(1500, 2000, 1_000_000)) == 7
 }
 
-test "a load is rounded to the nearest level, over 20 us by default" {
-  // This link carries 15,000 bytes in that time.
-  var meter = LinkMeter.new(6000)
+test "a load is rounded to the nearest level" {
+  // This link carries 15,000 bytes in its window.
+  var meter = LinkMeter.new(6000, window_ns: 20_000)
   (bytes, level) = each((499, 0), (501, 1), (14_499, 14), (14_501, 15))
   expect meter.record(bytes, now: 0) == level
 }
@@ -42,4 +42,9 @@ test "a load is rounded to the nearest level, over 20 us by default" {
 test "one packet doesn't make an idle slow link look busy" {
   var meter = LinkMeter.new(each(100, 1000))
   expect meter.record(1500, now: 0) == 1
+}
+
+test "the default window is 20 us, and longer below 10 Gb/s" {
+  (mbps, window_ns) = each((1, 200_000_000), (1000, 200_000), (10_000, 20_000), (400_000, 20_000))
+  expect LinkMeter.new(mbps) == LinkMeter.new(mbps, window_ns)
 }
