@@ -89,3 +89,12 @@ test "by default, a steady load is marked within a level of its share, at any sp
     for mark in marks { expect (100 * mark - 15 * percent).abs() <= 100 }
   }
 }
+
+test "a fast link that's 70% busy with small packets drops none" {
+  // Each takes 1.28 ns to send.
+  var link = Link.new(Cable { ..cable, mbps: 400_000 })
+  for packet in 0..1000 {
+    now = packet * 128 / 70
+    expect link.arrival(64, now) <= now + 3 + cable.delay_ns
+  }
+}
