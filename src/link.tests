@@ -98,3 +98,17 @@ test "a fast link that's 70% busy with small packets drops none" {
     expect link.arrival(64, now) <= now + 3 + cable.delay_ns
   }
 }
+
+test "a packet arrives in the nanosecond that exact arithmetic gives" (
+  speed: u16,
+  packets: [(u8, u8); 50],
+) {
+  // The model counts in ticks, of which there are mbps in a nanosecond, and 8000 in a byte.
+  mbps = (1 + Int(speed)) * each(1, 100)
+  var link = Link.new(Cable { ..cable, mbps, max_wait_ns: 1 << 40 }), now = 0, sent_by = 0
+  for (bytes, gap) in packets {
+    now += gap % 8
+    sent_by = max(sent_by, now * mbps) + Int(bytes) * 8000
+    expect link.arrival(bytes, now) == sent_by.ceil_div(mbps) + cable.delay_ns
+  }
+}
