@@ -32,6 +32,6 @@
   share of its meter's window that the packet has to wait, if that's more.
   A packet that a full queue drops still counts, but one that's offered to a cut cable doesn't.
 - A meter's window is 20 µs unless you choose one. Below 10 Gb/s, it's the time to send 25,000 bytes.
-- A simulated link rounds a packet's sending time up to a whole nanosecond.
+- A simulated link runs at its exact speed, and rounds each arrival up to a whole nanosecond.
 - In the simulator, every leaf learns of a cut at once, and a packet that's lost on a cut cable is
   reported when it would have come off it. Running its clock past 146 years panics.

@@ -24,8 +24,12 @@ pub type Loss = queue_full | link_failed
 pub type Link {
   cable: Cable,
   meter: LinkMeter,
-  busy_until: Nanos = 0,
   pub readonly is_up: Bool = true,
+
+  // When the queue will be empty, rounded up, and how much more could be sent by then. Without
+  // that, rounding would slow a fast link down. At 1 Mb/s, a millibit takes a nanosecond.
+  busy_until: Nanos = 0,
+  spare_millibits: Int = 0,
 
   // If this changes while a packet is on the link, the packet is lost.
   pub readonly failures: Int = 0,
@@ -53,7 +57,9 @@ pub fn Link.carry(edit self, edit header: Header, bytes: u32, now: Nanos) -> Nan
   header.stamp(@queue_level(start - now))
   if start - now > @cable.max_wait_ns { fail :queue_full }
 
-  @busy_until = start + (Int(bytes) * 8000).ceil_div(@cable.mbps)
+  millibits = Int(bytes) * 8000 - if start > now { @spare_millibits } else { 0 }
+  @busy_until = start + millibits.ceil_div(@cable.mbps)
+  @spare_millibits = (-millibits).floor_mod(@cable.mbps)
   @busy_until + @cable.delay_ns
 }
 
