@@ -129,3 +129,12 @@ test "a path that's still jammed by an earlier burst isn't reported as quiet" {
   _ = fabric.next_outcome()
   expect fabric.leaves[0].congestion(1, 0, fabric.now) == 15
 }
+
+test "a packet that can't arrive before the clock ends is lost" {
+  last_time = (1 << 62) - 1
+  (sent_at, delay_ns) = each((last_time, 0), (0, last_time), (0, last_time / 2))
+  var fabric = Fabric.new(Settings { leaves: 2, paths: 1 }, (_, _) => Cable { delay_ns })
+  _ = fabric.next_outcome(sent_at)
+  fabric.send(packet)
+  expect fabric.endings() is [(:lost(_), _)]
+}
