@@ -48,6 +48,7 @@ pub fn Link.carry(edit self, edit header: Header, bytes: u32, now: Nanos) -> Nan
   claim if succeeds { header.congestion >= min(levels_waited, max_congestion) }
   claim header.congestion >= old header.congestion
   claim header == Header { ..old header, congestion: header.congestion }
+  claim never panics
 
   if not @is_up { fail :link_failed }
 
