@@ -34,4 +34,5 @@
 - A meter's window is 20 µs unless you choose one. Below 10 Gb/s, it's the time to send 25,000 bytes.
 - A simulated link runs at its exact speed, and rounds each arrival up to a whole nanosecond.
 - In the simulator, every leaf learns of a cut at once, and a packet that's lost on a cut cable is
-  reported when it would have come off it. Running its clock past 146 years panics.
+  reported when it would have come off it.
+- The simulator's clock ends at 146 years. A packet that would arrive later is lost as `:out_of_time`.

@@ -136,5 +136,5 @@ test "a packet that can't arrive before the clock ends is lost" {
   var fabric = Fabric.new(Settings { leaves: 2, paths: 1 }, (_, _) => Cable { delay_ns })
   _ = fabric.next_outcome(sent_at)
   fabric.send(packet)
-  expect fabric.endings() is [(:lost(_), _)]
+  expect fabric.endings() is [(:lost(:out_of_time), _)]
 }

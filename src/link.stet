@@ -19,7 +19,8 @@ pub data Cable {
 
 fn Cable.window(self) -> Interval { @meter_window_ns else default_window_ns(@mbps) }
 
-pub type Loss = queue_full | link_failed
+// A packet is out of time if it would arrive later than a Nanos can count.
+pub type Loss = queue_full | link_failed | out_of_time
 
 pub type Link {
   cable: Cable,
@@ -34,6 +35,7 @@ pub type Link {
   // If this changes while a packet is on the link, the packet is lost.
   pub readonly failures: Int = 0,
 }
+  claim 0 <= @spare_millibits < @cable.mbps
 
 pub fn Link.new(cable: Cable) -> Link {
   Link { cable, meter: LinkMeter.new(cable.mbps, cable.window()) }
@@ -59,9 +61,11 @@ pub fn Link.carry(edit self, edit header: Header, bytes: u32, now: Nanos) -> Nan
   if start - now > @cable.max_wait_ns { fail :queue_full }
 
   millibits = Int(bytes) * 8000 - if start > now { @spare_millibits } else { 0 }
-  @busy_until = start + millibits.ceil_div(@cable.mbps)
+  sent_at = Nanos.of(start + millibits.ceil_div(@cable.mbps)) else fail :out_of_time
+  arrival = Nanos.of(sent_at + @cable.delay_ns) else fail :out_of_time
+  @busy_until = sent_at
   @spare_millibits = (-millibits).floor_mod(@cable.mbps)
-  @busy_until + @cable.delay_ns
+  arrival
 }
 
 // The meter forgets a burst after a window, though the link may take much longer to send it. So a

@@ -112,3 +112,10 @@ test "a packet arrives in the nanosecond that exact arithmetic gives" (
     expect link.arrival(bytes, now) == sent_by.ceil_div(mbps) + cable.delay_ns
   }
 }
+
+test "a packet can arrive in the clock's last nanosecond" {
+  var link = Link.new(cable)
+  last_time = (1 << 62) - 1
+  expect link.arrival(11, now: last_time - 15) fails :out_of_time
+  expect link.arrival(10, now: last_time - 15) == last_time
+}
