@@ -83,3 +83,19 @@ test "flows whose ids differ in any one byte are spread over the buckets" {
     expect table.offer(u64(byte) << shift, now: 0, best: 0) == (0, :new_flowlet)
   }
 }
+
+// Starts 400 flows at once, in a table that has 896 slots. If their ids were random, about one
+// would have to share.
+fn count_shared(id_of: fn(u64) -> FlowId) -> Int {
+  var table = FlowletTable.new(128, pause), shared = 0
+  for number in 0..400 {
+    if table.offer(id_of(u64(number)), now: 0, best: 0) is (_, :shared) { shared += 1 }
+  }
+
+  shared
+}
+
+test "flows whose ids are 136 or 323 apart don't overflow a half-empty table" {
+  stride = each(u64(136), 323)
+  expect count_shared(number => number * stride) <= 20
+}
