@@ -99,3 +99,8 @@ test "flows whose ids are 136 or 323 apart don't overflow a half-empty table" {
   stride = each(u64(136), 323)
   expect count_shared(number => number * stride) <= 20
 }
+
+test "evenly spaced ids spread over the buckets, whatever the spacing" (first: u64, step: u32) {
+  stride = (1 + u64(step)) << each(0, 8, 16, 22)
+  expect count_shared(number => first +% number * stride) <= 20
+}
