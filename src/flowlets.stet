@@ -4,6 +4,8 @@
 // stands for all the flows it doesn't name. A slot is never reused before its flowlet has ended,
 // since a forgotten flow could be moved in the middle of a burst.
 
+import splitmix
+
 import ./paths { PathSet }
 import ./units { FlowId, Interval, Nanos, PathId, max_paths }
 
@@ -103,11 +105,11 @@ pub fn FlowletTable.route(
   route
 }
 
-// Fibonacci hashing, which spreads out flows that are numbered in a row.
+// The id is scrambled in full. One multiplication would pile up ids with certain spacings.
 fn bucket_index(flow: FlowId, buckets: BucketCount) -> Size {
   claim result < buckets
 
-  Int((flow *% 0x9e37_79b9_7f4a_7c15).mul_high(u64(buckets)))
+  Int(splitmix.mix(flow).mul_high(u64(buckets)))
 }
 
 // A new bucket names flow 0 in every slot. That's harmless, since those flowlets have ended, and

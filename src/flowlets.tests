@@ -48,11 +48,17 @@ test "a flow keeps its path as it leaves the shared slot, and then the sharing e
   expect table.offer(9, now: 150, best: 21) == (21, :new_flowlet)
 }
 
-test "flows that are numbered in a row fill most of a table before any has to share" {
-  var table = FlowletTable.new(128, pause)
-  for flow in 0..640 {
+test "flows that are numbered in a row fill most of a table before many have to share" {
+  var table = FlowletTable.new(128, pause), shared = 0
+  for flow in 0..384 {
     expect table.offer(u64(flow), now: 0, best: 0) == (0, :new_flowlet)
   }
+
+  for flow in 384..640 {
+    if table.offer(u64(flow), now: 0, best: 0) != (0, :new_flowlet) { shared += 1 }
+  }
+
+  expect shared <= 20
 }
 
 test "no flow moves in a burst, however crowded its bucket is" (packets: [(u8, u8); 200]) {
