@@ -106,6 +106,8 @@ and hold whatever other calls the leaf gets in between.
 - A flow that's new, or has been silent for the pause, starts a new flowlet. The one exception is an
   overflow, which takes eight different flows of its bucket within the last two pauses.
 - Each new flowlet, and each that fails over, takes a live path with the lowest recorded congestion.
+- A packet is called `:failed_over` just when its flowlet's path is dead, and `:continued` only if the
+  flowlet is its flow's own.
 
 **Marks**
 - When a reply reports on a path, the sender records the worst stamp on the latest packet to arrive by
@@ -135,7 +137,7 @@ and hold whatever other calls the leaf gets in between.
 
 ## What's only tested
 
-- Which `Refusal` a call gives, and whether a packet in a burst is called `:continued` or `:failed_over`.
+- Which `Refusal` a call gives.
 - That a flow leaves an overflow as soon as it finds room, and that leaves don't all start on one path.
 - The simulator: its timing, queues, cuts and marks, and that flows cross it in order.
 

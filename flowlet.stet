@@ -181,6 +181,14 @@ pub fn Leaf.send(edit self, to: LeafId, flow: FlowId, now: Nanos) -> Decision fa
     }
   }
 
+  // The reason hides no overflow or failure, and makes no failure up.
+  claim if succeeds and result.reason == :continued { (old self).has_slot(to, flow, now) }
+  claim if succeeds {
+    (result.reason == :failed_over) == any path: PathId {
+      (old self).holds(to, flow, path, now) and not (old self).is_live(to, path)
+    }
+  }
+
   // The flow is then held for a pause, and no other is let go early.
   claim if succeeds {
     @holds(to, flow, result.header.path, now + @settings.pause_ns - 1)
