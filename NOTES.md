@@ -8,6 +8,9 @@
   be the least congested. Each such packet is reported as `:shared`. The alternative is to drop it.
 - **Does a switch count the load on its own uplinks?** The spec says "recorded congestion", and that
   it's learned from returning traffic, so only returned figures count. They include the first link.
+- **Should a late reply replace a newer figure?** It does. Replies on different paths can cross, so a
+  jammed path can look quiet until its next mark comes back. The alternative is to number the feedback,
+  which would change the header's bytes.
 
 ## Rules that must always hold
 1. My flow changes path only after it has paused for the set time, or its path has failed.

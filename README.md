@@ -117,8 +117,8 @@ and hold whatever other calls the leaf gets in between.
 - A header reads back as it was written, and no bytes make `decode` panic.
 
 **Fading**
-- A recorded figure loses a level in each step, so it's 0 after 15. Only newer feedback about the same
-  path replaces it.
+- A recorded figure loses a level in each step, so it's 0 after 15. Only feedback about the same
+  path replaces it. The last to arrive counts, even if it was sent first.
 - From then on, if the path stays live, one of the next `paths` flowlets to that leaf takes it.
 
 **Each call**

@@ -157,3 +157,15 @@ test "the default settings are those in the README" {
   expect Settings { leaves: 2, paths: 2 }
     == Settings { leaves: 2, paths: 2, pause_ns: 500_000, fade_step_ns: 1_000_000, buckets: 128 }
 }
+
+test "if two replies cross, the one that arrives last sets the figure" {
+  var sender = Leaf.new(0, small), receiver = Leaf.new(1, small), replies = List<Header>()
+  for now, congestion in [2, 15] {
+    receiver.receive(Header { source: 0, destination: 1, path: 0, congestion }, now)
+    replies.push(receiver.send(0, u64(now), now).header)
+  }
+
+  expect replies[0].path != replies[1].path
+  for reply in replies.reversed() { sender.receive(reply, now: 10) }
+  expect sender.congestion(1, 0, now: 10) == 2
+}
