@@ -5,9 +5,12 @@
   under way, so when it's full something has to give: delivery, order, or the choice of path. We give
   up the choice. Flows that find their bucket full share one flowlet, and until that flowlet pauses,
   a flow that the bucket doesn't know is taken to be part of it. Its path is live, but may no longer
-  be the least congested. Each such packet is reported as `:shared`. The alternative is to drop it.
+  be the least congested. Each such packet is reported as `:shared`. Under steady overload that flowlet
+  never pauses, so it can stay on a jammed path for good. The alternative is to drop the packet.
 - **Does a switch count the load on its own uplinks?** The spec says "recorded congestion", and that
   it's learned from returning traffic, so only returned figures count. They include the first link.
+  With no replies, a jammed uplink gets its full share of new flowlets. The alternative is to give each
+  leaf its uplinks' meters, and take the worse of the two figures.
 - **Should a late reply replace a newer figure?** It does. Replies on different paths can cross, so a
   jammed path can look quiet until its next mark comes back. The alternative is to number the feedback,
   which would change the header's bytes.

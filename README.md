@@ -56,9 +56,13 @@ Each can fail with a `Refusal`, such as `:no_live_path`, and then changes nothin
 | `fade_step_ns` | 1 ms | How long a figure takes to lose one level. |
 | `buckets` | 128 | The size of the flowlet table for each other leaf. A bucket holds 7 flowlets in 128 bytes. |
 
-**When a bucket overflows,** its extra flows share one flowlet until they pause or find room. They
-stay in order and on a live path, but a new burst among them can't pick the least congested one.
-Their packets have the reason `:shared`. If you see many, raise `buckets`.
+**When a bucket overflows,** its extra flows share one flowlet until they find room, or all pause at
+once. They stay in order and on a live path, but a new burst among them can't pick the least congested
+one. Their packets have the reason `:shared`. If you see many, raise `buckets`.
+
+Allow a bucket for every one or two flows that send to one leaf within a pause. With the default and
+200 short flows to a pause, 0.1% of them share. With 400 it's 5%, and with 600 it's 25%. The default
+takes about 17 KB for each leaf of the fabric, so lower it if you have thousands.
 
 ## The simulator and the demo
 
@@ -128,9 +132,15 @@ and hold whatever other calls the leaf gets in between.
 - `send`, `receive`, `set_live` and `congestion` never panic. The first three never allocate, and the
   tables keep the sizes that they were made with.
 
+**A simulated link**
+- A packet that it carries is marked at least by the share of the meter's window that it waited, rounded
+  down. So one that waits a whole window is marked 15. No mark is lowered, and no other field changes.
+- Offering it a packet never panics, whatever the cable, the size and the time.
+
 ### Where the proofs stop
 
-- They take the hash as it is. That it spreads flows over the buckets is only tested.
+- They take the hash as it is. That it spreads flows over the buckets is only tested. It has no
+  secret, so someone who can choose flow ids can overflow a bucket on purpose.
 - They take each stamp as it's given. That a meter's figure matches its link's load is only tested.
 - They don't cover the network: that one path keeps its own packets in order, that a reply arrives, or
   that you report failures.
@@ -139,7 +149,7 @@ and hold whatever other calls the leaf gets in between.
 
 - Which `Refusal` a call gives.
 - That a flow leaves an overflow as soon as it finds room, and that leaves don't all start on one path.
-- The simulator: its timing, queues, cuts and marks, and that flows cross it in order.
+- The simulator: its timing, queues and cuts, the rest of its marks, and that flows cross it in order.
 
-In the simulator, indexes, times and the arguments of `set_cable_up` are checked at run time, and panic
-if they're out of range. So is the id that's given to `Leaf.new`.
+In the simulator, indexes and the arguments of `set_cable_up` are checked at run time, and panic if
+they're out of range. So is the id that's given to `Leaf.new`.
