@@ -138,3 +138,32 @@ test "a packet that can't arrive before the clock ends is lost" {
   fabric.send(packet)
   expect fabric.endings() is [(:lost(:out_of_time), _)]
 }
+
+// Runs the fabric until it's empty, and returns the marks that its packets arrived with.
+fn Fabric.marks(edit self) -> List<Int> {
+  var marks = List<Int>()
+  while @next_outcome() is some(outcome) {
+    expect outcome.fate == :delivered
+    marks.push(outcome.header.congestion)
+  }
+
+  marks
+}
+
+test "a wait on a slow link is measured against that link's longer window" {
+  var fabric = Fabric.new(Settings { leaves: 2, paths: 1 }, (_, _) => Cable { mbps: 100 })
+  for _ in 0..2 { fabric.send(Packet { ..packet, bytes: 1500 }) }
+  expect fabric.marks() == [1, 2]
+}
+
+test "the share of a window that a packet waits is rounded down" {
+  var fabric = Fabric.new(Settings { leaves: 2, paths: 1 }, (leaf, _) => Cable {
+    mbps: if leaf == 0 { 10_000 } else { 400_000 },
+  })
+
+  // The second packet waits 3,000 ns for its uplink, which is 2.25 levels.
+  fabric.send(Packet { ..packet, bytes: 30_000 })
+  expect fabric.next_outcome(21_000) is none
+  fabric.send(Packet { ..packet, bytes: 64 })
+  expect fabric.marks() == [15, 2]
+}

@@ -43,12 +43,13 @@ pub fn Link.new(cable: Cable) -> Link {
 
 // Stamps and queues a packet, and returns the time at which all of it reaches the far end.
 pub fn Link.carry(edit self, edit header: Header, bytes: u32, now: Nanos) -> Nanos fails Loss {
-  // A packet that's held up never says that the link is quiet. Its mark is at least the share of a
-  // window that it waited, and it keeps any worse one.
+  // The stamp is the worse of the meter's figure and the share of a window that the packet waits,
+  // rounded down. Any less would hide a jam, and any more would steer flows off a quiet path.
   spec levels_waited = max_congestion * (old @busy_until - now) / (old @cable).window()
+  spec stamp = max(figure_after(old @meter, bytes, now), min(levels_waited, max_congestion))
 
-  claim if succeeds { header.congestion >= min(levels_waited, max_congestion) }
-  claim header.congestion >= old header.congestion
+  claim if succeeds { old @is_up }
+  claim header.congestion == max(old header.congestion, if old @is_up { stamp } else { 0 })
   claim header == Header { ..old header, congestion: header.congestion }
   claim never panics
 
@@ -82,4 +83,10 @@ pub fn Link.set_up(edit self, is_up: Bool) {
     @failures += 1
     @busy_until = 0
   }
+}
+
+// What a meter reads once it has counted this packet.
+spec fn figure_after(meter: LinkMeter, bytes: u32, now: Nanos) -> Int {
+  var counted = meter
+  counted.record(bytes, now)
 }
