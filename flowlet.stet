@@ -1,5 +1,6 @@
 // A data center forwarding layer that moves flows to less congested paths during their natural
-// pauses, and learns about congestion from marks that returning traffic carries.
+// pauses. It learns about congestion from marks that returning traffic carries, and from the
+// figures that a leaf is given for its own uplinks.
 //
 // The sender's Leaf gives each packet a Header, every switch on the way stamps it, and the
 // receiver's Leaf reads it. Nothing here reads a clock or touches a network.
@@ -67,7 +68,7 @@ pub Refusal is Shown {
       :not_a_peer(leaf) => "leaf {leaf} isn't one of the fabric's other leaves"
       :unknown_path(path) => "the fabric has no path {path}"
       :wrong_destination(leaf) => "the packet is for leaf {leaf}, and not for this one"
-      :time_went_back => "the time is earlier than the previous packet's"
+      :time_went_back => "the time is earlier than the previous packet's or uplink figure's"
     }
   }
 }
@@ -87,7 +88,8 @@ type Peer {
 pub type Leaf {
   pub readonly id: LeafId,
   pub readonly settings: Settings,
-  peers: List<Peer>,  // Indexed by LeafId. The leaf's own entry is unused.
+  peers: List<Peer>,         // Indexed by LeafId. The leaf's own entry is unused.
+  uplinks: CongestionTable,  // The first link of each path, which is the same for every peer.
   pub readonly latest_time: Nanos = 0,
 }
   claim @peers.size == @settings.leaves
@@ -101,6 +103,8 @@ pub type Leaf {
   claim every peer in @peers {
     peer.outbound.can_be_read_at(@latest_time) and peer.inbound.can_be_read_at(@latest_time)
   }
+  claim @uplinks.is_made_for(@settings.paths, @settings.fade_step_ns)
+  claim @uplinks.can_be_read_at(@latest_time)
 
   // What each call leaves alone. These also cover a method that's added later.
   claim every method {
@@ -113,9 +117,12 @@ pub type Leaf {
   }
   claim every method except [receive] {
     every to: LeafId, path: PathId, time: Nanos {
-      @recorded(to, path, time) == (old self).recorded(to, path, time)
+      @returned(to, path, time) == (old self).returned(to, path, time)
         and @mark(to, path, time) == (old self).mark(to, path, time)
     }
+  }
+  claim every method except [record_uplink] {
+    every path: PathId, time: Nanos { @uplink(path, time) == (old self).uplink(path, time) }
   }
   claim every method except [send] {
     every to: LeafId, path: PathId {
@@ -152,7 +159,7 @@ pub fn Leaf.new(id: LeafId, settings: Settings) -> Leaf {
     ties: Rotation { next: (id + peer) % settings.paths },
   })
 
-  Leaf { id, settings, peers }
+  Leaf { id, settings, peers, uplinks: CongestionTable.new(settings.paths, settings.fade_step_ns) }
 }
 
 // Chooses the path for a packet that's entering the fabric, and makes its header.
@@ -269,7 +276,7 @@ pub fn Leaf.send(edit self, to: LeafId, flow: FlowId, now: Nanos) -> Decision fa
 
   @latest_time = now
   route = peer.flowlets.route(flow, now, peer.live, () => {
-    peer.ties.pick(peer.outbound.lowest(peer.live, now))
+    peer.ties.pick(peer.outbound.lowest(@uplinks, peer.live, now))
   })
 
   feedback = peer.next_report(now)
@@ -288,17 +295,17 @@ pub fn Leaf.receive(edit self, header: Header, now: Nanos) fails Refusal {
       and now >= old @latest_time)
   claim if succeeds { @latest_time == now }
 
-  // Feedback becomes its path's recorded congestion, and loses a level in each step until it's 0.
+  // Feedback becomes its path's returned figure, and loses a level in each step until it's 0.
   claim every later: Nanos {
     if succeeds and later >= now and header.feedback is some(feedback) {
-      @recorded(header.source, feedback.path, later) == @faded(feedback.congestion, later - now)
+      @returned(header.source, feedback.path, later) == @faded(feedback.congestion, later - now)
     }
   }
 
   // No other path's figure changes.
   claim every to: LeafId, path: PathId, time: Nanos {
     (to == header.source and header.feedback?.path == path)
-      or @recorded(to, path, time) == (old self).recorded(to, path, time)
+      or @returned(to, path, time) == (old self).returned(to, path, time)
   }
 
   // The header's mark is owed to its source, and fades in the same way. No other mark changes.
@@ -330,6 +337,33 @@ pub fn Leaf.receive(edit self, header: Header, now: Nanos) fails Refusal {
   }
 }
 
+// Gives a figure for the first link of a path, which is the same link for every destination. It
+// steers later flowlets, and is never sent to another leaf.
+pub fn Leaf.record_uplink(edit self, path: PathId, congestion: Congestion, now: Nanos)
+    fails Refusal {
+  claim succeeds == (path < @settings.paths and now >= old @latest_time)
+  claim if succeeds { @latest_time == now }
+
+  // It replaces that uplink's figure, and loses a level in each step until it's 0.
+  claim every later: Nanos {
+    if succeeds and later >= now { @uplink(path, later) == @faded(congestion, later - now) }
+  }
+
+  // No other uplink's figure changes.
+  claim every other: PathId, time: Nanos {
+    other == path or @uplink(other, time) == (old self).uplink(other, time)
+  }
+
+  claim never allocates
+  claim never panics
+
+  @check_path(path)
+  @check_time(now)
+
+  @latest_time = now
+  @uplinks.record(path, congestion, now)
+}
+
 // Says whether a path to another leaf works. Each flow on a dead path moves at its next packet.
 pub fn Leaf.set_live(edit self, to: LeafId, path: PathId, is_live: Bool) fails Refusal {
   claim succeeds == @has_path(to, path)
@@ -351,7 +385,8 @@ pub fn Leaf.is_live(self, to: LeafId, path: PathId) -> Bool {
   @has_peer(to) and @peers[to].live.has(path)
 }
 
-// The recorded congestion of a path to another leaf: the latest figure to come back, after fading.
+// The recorded congestion of a path to another leaf: the worse of its uplink's figure and the
+// latest one to come back, after fading.
 pub fn Leaf.congestion(self, to: LeafId, path: PathId, now: Nanos) -> Congestion fails Refusal {
   claim succeeds == (@has_path(to, path) and now >= @latest_time)
   claim if succeeds { result == @recorded(to, path, now) }
@@ -360,7 +395,7 @@ pub fn Leaf.congestion(self, to: LeafId, path: PathId, now: Nanos) -> Congestion
   @check_peer(to)
   @check_path(path)
   @check_time(now)
-  @peers[to].outbound.get(path, now)
+  max(@uplinks.get(path, now), @peers[to].outbound.get(path, now))
 }
 
 // A mark fades while it waits and is reported only once. Otherwise returning traffic would keep
@@ -417,8 +452,16 @@ pub spec fn Leaf.is_full_for(self, to: LeafId, flow: FlowId, time: Nanos) -> Boo
   }
 }
 
-pub spec fn Leaf.recorded(self, to: LeafId, path: PathId, now: Nanos) -> Int {
+// The latest figure that was given for a path's first link, after fading.
+pub spec fn Leaf.uplink(self, path: PathId, now: Nanos) -> Int { @uplinks.level(path, now) }
+
+// The latest figure that a leaf has sent back for this path to it, after fading.
+pub spec fn Leaf.returned(self, to: LeafId, path: PathId, now: Nanos) -> Int {
   if @has_peer(to) { @peers[to].outbound.level(path, now) } else { 0 }
+}
+
+pub spec fn Leaf.recorded(self, to: LeafId, path: PathId, now: Nanos) -> Int {
+  max(@uplink(path, now), @returned(to, path, now))
 }
 
 pub spec fn Leaf.is_least_congested(self, to: LeafId, path: PathId, now: Nanos) -> Bool {

@@ -128,6 +128,9 @@ test "the last leaf and the last path work, with the longest times" {
   reply = leaf.send(65_535, u64.max_value(), latest).header
   expect reply == Header { source: 0, destination: 65_535, path: 63, feedback }
   expect leaf.congestion(65_535, 63, latest) == 15
+  leaf.record_uplink(63, 15, latest)
+  expect leaf.congestion(1, 63, latest) == 15
+  expect leaf.send(1, 7, latest).header.path == 1
 }
 
 test "a busy path's marks don't keep another path's from being reported" {
@@ -168,4 +171,77 @@ test "if two replies cross, the one that arrives last sets the figure" {
   expect replies[0].path != replies[1].path
   for reply in replies.reversed() { sender.receive(reply, now: 10) }
   expect sender.congestion(1, 0, now: 10) == 2
+}
+
+const two_paths = Settings { leaves: 3, paths: 2 }
+
+test "a jammed uplink is avoided for every destination, until its figure fades" {
+  var leaf = Leaf.new(0, two_paths)
+  leaf.record_uplink(1, 9, now: 0)
+  for to in [1, 2] {
+    for flow in 0..100 { expect leaf.send(to, u64(flow), now: 1000).header.path == 0 }
+  }
+
+  to = each(1, 2)
+  (now, figure) = each((999_999, 9), (1_000_000, 8), (9_000_000, 0))
+  expect leaf.congestion(to, 1, now) == figure
+}
+
+test "a path counts as the worse of its uplink's figure and its returned one" {
+  var leaf = Leaf.new(0, two_paths)
+  for path, figure in [4, 6] { leaf.record_uplink(path, figure, now: 0) }
+  for path, figure in [7, 2] { leaf.hear(path, figure, now: 0) }
+  expect leaf.congestion(1, 0, now: 0) == 7 and leaf.congestion(1, 1, now: 0) == 6
+  expect leaf.send(1, 7, now: 0).header.path == 1
+  expect leaf.congestion(2, 0, now: 0) == 4 and leaf.congestion(2, 1, now: 0) == 6
+  expect leaf.send(2, 7, now: 0).header.path == 0
+
+  leaf.record_uplink(0, 1, now: 0)
+  expect leaf.congestion(1, 0, now: 0) == 7 and leaf.congestion(2, 0, now: 0) == 1
+}
+
+test "an uplink's figure and a returned one each fade from their own time" {
+  var leaf = Leaf.new(0, two_paths)
+  leaf.record_uplink(0, 5, now: 0)
+  leaf.hear(0, 3, now: 2_500_000)
+  (now, figure) = each((3_000_000, 3), (3_500_000, 2), (5_000_000, 1), (5_500_000, 0))
+  expect leaf.congestion(1, 0, now) == figure
+}
+
+test "news of an uplink moves no flow in a burst, and marks no header" {
+  var leaf = Leaf.new(0, two_paths)
+  expect leaf.route(42, now: 0) == (1, :new_flowlet)
+  leaf.record_uplink(1, 15, now: 1000)
+  header = Header { source: 0, destination: 1, path: 1, congestion: 0 }
+  expect leaf.send(1, 42, now: 499_999) == Decision { header, reason: :continued }
+  expect leaf.route(42, now: 999_999) == (0, :new_flowlet)
+}
+
+test "an uplink's figure is refused for an unknown path, and then for an earlier time" {
+  var leaf = Leaf.new(0, two_paths)
+  leaf.record_uplink(0, 5, now: 1000)
+  before = copy leaf
+  expect leaf.record_uplink(2, 9, now: 2000) fails :unknown_path(2)
+  expect leaf.record_uplink(2, 9, now: 999) fails :unknown_path(2)
+  expect leaf.record_uplink(0, 9, now: 999) fails :time_went_back
+  expect leaf.send(1, 7, now: 999) fails :time_went_back
+  expect leaf.congestion(1, 0, now: 1000) == 5
+  expect leaf == before
+}
+
+test "a failover avoids a jammed uplink" {
+  var leaf = leaf_with([9, 2, 5])
+  _ = leaf.route(7, now: 0)
+  leaf.record_uplink(2, 10, now: 0)
+  leaf.set_live(1, 1, false)
+  expect leaf.route(7, now: 1) == (0, :failed_over)
+}
+
+test "a dead path's uplink can be given a figure, and the path stays dead" {
+  var leaf = Leaf.new(0, two_paths)
+  for to in [1, 2] { leaf.set_live(to, 1, false) }
+  leaf.record_uplink(1, 3, now: 0)
+  leaf.record_uplink(0, 15, now: 0)
+  expect leaf.congestion(1, 1, now: 0) == 3 and not leaf.is_live(1, 1)
+  expect leaf.route(7, now: 0) == (0, :new_flowlet)
 }

@@ -1,4 +1,5 @@
-// A table of the latest congestion figure for each path to or from one other leaf.
+// A table of the latest congestion figure for each path to or from one other leaf, or for each of a
+// leaf's own uplinks.
 //
 // A figure loses one level in each fade step. The table stores only the time at which it reaches
 // zero, so nothing has to sweep it, and the path that clears first is always among the lowest.
@@ -33,36 +34,53 @@ pub fn CongestionTable.get(self, path: PathId, now: Nanos) -> Congestion {
   @steps_until(@clears_at[path], now)
 }
 
-// Returns those of the candidates whose congestion is the lowest among them.
-pub fn CongestionTable.lowest(self, candidates: PathSet, now: Nanos) -> PathSet {
+// Returns those of the candidates whose congestion is the lowest among them. A path's congestion is
+// the worse of its figures here and in `uplinks`, which is the one that clears later.
+pub fn CongestionTable.lowest(
+  self,
+  uplinks: CongestionTable,
+  candidates: PathSet,
+  now: Nanos,
+) -> PathSet {
   require not candidates.is_empty()
+  require uplinks.clears_at.size == @clears_at.size, uplinks.fade_step == @fade_step
   claim every path: PathId {
-    result.has(path) == (path < @clears_at.size and @is_lowest(path, candidates, now))
+    result.has(path) == (path < @clears_at.size and @is_lowest(uplinks, path, candidates, now))
   }
 
   claim if candidates.is_below(@clears_at.size) { not result.is_empty() }
 
   var earliest = Int.max_value()
-  for path, clears_at in @clears_at {
-    invariant every seen in 0..path { not candidates.has(seen) or earliest <= @clears_at[seen] }
-    invariant (earliest == Int.max_value() and every seen in 0..path { not candidates.has(seen) })
-      or any seen in 0..path { candidates.has(seen) and earliest == @clears_at[seen] }
+  for path in 0..@clears_at.size {
+    invariant every seen in 0..path {
+      not candidates.has(seen) or earliest <= @both_clear_at(uplinks, seen)
+    }
 
+    invariant (earliest == Int.max_value() and every seen in 0..path { not candidates.has(seen) })
+      or any seen in 0..path {
+        candidates.has(seen) and earliest == @both_clear_at(uplinks, seen)
+      }
+
+    clears_at = @both_clear_at(uplinks, path)
     if candidates.has(path) { earliest = min(earliest, clears_at) }
   }
 
   // Paths that clear within the same step show the same figure.
   limit = now + @steps_until(earliest, now) * @fade_step
   var bits: u64 = 0
-  for path, clears_at in @clears_at {
+  for path in 0..@clears_at.size {
     invariant every bit in 0..64 {
-      has_bit(bits, bit) == (bit < path and @clears_at[bit] <= limit)
+      has_bit(bits, bit) == (bit < path and @both_clear_at(uplinks, bit) <= limit)
     }
 
-    bits |= if clears_at <= limit { u64(1) << path } else { 0 }
+    bits |= if @both_clear_at(uplinks, path) <= limit { u64(1) << path } else { 0 }
   }
 
   PathSet { bits: bits & candidates.bits }
+}
+
+fn CongestionTable.both_clear_at(self, uplinks: CongestionTable, path: Int) -> Int {
+  max(@clears_at[path], uplinks.clears_at[path])
 }
 
 fn CongestionTable.steps_until(self, time: Int, now: Nanos) -> Int {
@@ -76,9 +94,18 @@ pub spec fn CongestionTable.level(self, path: Int, now: Int) -> Int {
   max(((@clears_at.get(path) else 0) - now).ceil_div(@fade_step), 0)
 }
 
-spec fn CongestionTable.is_lowest(self, path: PathId, candidates: PathSet, now: Int) -> Bool {
+spec fn CongestionTable.is_lowest(
+  self,
+  uplinks: CongestionTable,
+  path: PathId,
+  candidates: PathSet,
+  now: Int,
+) -> Bool {
   candidates.has(path) and every other: PathId {
-    if other < @clears_at.size and candidates.has(other) { @level(path, now) <= @level(other, now) }
+    if other < @clears_at.size and candidates.has(other) {
+      max(@level(path, now), uplinks.level(path, now))
+        <= max(@level(other, now), uplinks.level(other, now))
+    }
   }
 }
 

@@ -17,26 +17,34 @@ test "the longest step and the latest time don't overflow" {
   var table = CongestionTable.new(1, fade_step: (1 << 58) - 1)
   table.record(0, 15, now)
   expect table.get(0, now) == 15
-  expect table.lowest(PathSet.first(1), now) == PathSet.first(1)
+  expect table.lowest(table, PathSet.first(1), now) == PathSet.first(1)
 }
 
-test "the lowest paths are the candidates with the smallest figure" (
+test "the lowest paths are the candidates whose worse figure is the smallest" (
   count: PathCount,
   chosen: u64,
   figures: [(Congestion, u8); 64],
+  uplink_figures: [(Congestion, u8)?; 64],
   fade_step: FadeStep,
 ) {
   var table = CongestionTable.new(count, fade_step), now = 0
+  var uplinks = CongestionTable.new(count, fade_step)
+  has_uplink_figures = each(false, true)
   for path, (congestion, wait) in figures[..count] {
     table.record(path, congestion, now)
     now += wait
+    if has_uplink_figures and uplink_figures[path] is some((uplink_congestion, uplink_wait)) {
+      uplinks.record(path, uplink_congestion, now)
+      now += uplink_wait
+    }
   }
 
   candidates = PathSet { bits: chosen & PathSet.first(count).bits }
   paths = List.filled_by(count, path => path).filter(path => candidates.has(path))
-  smallest = paths.map(path => table.get(path, now)).min() else return
-  lowest = table.lowest(candidates, now)
+  worse = List.filled_by(count, path => max(table.get(path, now), uplinks.get(path, now)))
+  smallest = paths.map(path => worse[path]).min() else return
+  lowest = table.lowest(uplinks, candidates, now)
   for path in 0..64 {
-    expect lowest.has(path) == (paths.has(path) and table.get(path, now) == smallest)
+    expect lowest.has(path) == (paths.has(path) and worse[path] == smallest)
   }
 }

@@ -17,12 +17,15 @@ data Flow { sent_at: Int, path: Int, has_lost_path: Bool = false }
 data Model {
   live: Set<Int>,
   flows: Map<u64, Flow> = Map(),
+  uplinks: Map<Int, Figure> = Map(),
   reported: Map<Int, Figure> = Map(),
   owed: Map<Int, Figure> = Map(),
   crowded_until: Int = 0,
 }
 
-fn Model.congestion(self, path: Int, now: Int) -> Int { @reported.get(path)?.faded(now) else 0 }
+fn Model.congestion(self, path: Int, now: Int) -> Int {
+  max(@uplinks.get(path)?.faded(now) else 0, @reported.get(path)?.faded(now) else 0)
+}
 
 fn Model.check_route(self, flow: u64, decision: Decision, now: Int) {
   path = decision.header.path
@@ -80,7 +83,7 @@ fn random_header(edit rng: random.Rng, source: Int, paths: PathCount) -> Header 
   }
 }
 
-fn run(seed: u64, paths: PathCount, flows: Int) {
+fn run(seed: u64, paths: PathCount, flows: Int, has_uplink_news: Bool) {
   settings = Settings { leaves: 3, paths, pause_ns: pause, fade_step_ns: fade_step, buckets: 1 }
   var leaf = Leaf.new(0, settings), rng = random.new(seed), now = 0
   var models = List.filled(3, Model { live: Set.of(List.filled_by(paths, path => path)) })
@@ -88,6 +91,13 @@ fn run(seed: u64, paths: PathCount, flows: Int) {
     now += if rng.chance(0.02) { rng.below(3 * pause) } else { rng.below(2) }
     peer = rng.between(1, 2)
     path = rng.below(paths)
+    if has_uplink_news and rng.chance(0.2) {
+      uplink = rng.below(paths)
+      level = rng.below(16)
+      leaf.record_uplink(uplink, level, now)
+      for edit model in models { model.uplinks[uplink] = Figure { level, at: now } }
+    }
+
     edit model = models[peer]
     match rng.below(20) {
       0 => {
@@ -120,9 +130,9 @@ fn run(seed: u64, paths: PathCount, flows: Int) {
 }
 
 test "a leaf follows the model while its flows fit" (seed: u64, paths: PathCount) {
-  run(seed, paths, flows: 7)
+  run(seed, paths, flows: 7, has_uplink_news: each(false, true))
 }
 
 test "a leaf follows the model when its flows overflow" (seed: u64, paths: PathCount) {
-  run(seed, paths, flows: 16)
+  run(seed, paths, flows: 16, has_uplink_news: each(false, true))
 }
