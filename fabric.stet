@@ -100,6 +100,15 @@ fn Fabric.forward(edit self, take trip: Trip, direction: Direction) {
   }
 
   event = Event { due, stage, link_failures: link.failures, trip }
+
+  // A header starts unmarked, so on its first link its mark is just that link's stamp.
+  if direction is :to_spine {
+    Header { source, path, congestion, .. } = event.trip.header
+    @leaves[source].record_uplink(path, congestion, now) catch _ {
+      panic("this leaf has just chosen the path")
+    }
+  }
+
   @events.push(event, is_sooner)
 }
 

@@ -14,6 +14,12 @@ test "a packet crosses two links, and isn't reported before it arrives" {
   expect fabric.next_outcome() is none and fabric.now == 4000
 }
 
+// Sends an empty packet up leaf 0's idle uplink, so that only a returned figure is left to read.
+fn Fabric.clear_uplink_figure(edit self) {
+  @send(Packet { ..packet, to: 2, bytes: 0 })
+  _ = @next_outcome()
+}
+
 test "a reply tells the sender about a jam on either link of the path" {
   var fabric = with_spines(1)
   rival = each(Packet { ..packet, to: 2 }, Packet { ..packet, from: 2 })
@@ -25,6 +31,7 @@ test "a reply tells the sender about a jam on either link of the path" {
 
   fabric.send(packet)
   while fabric.next_outcome() is some(outcome) { expect outcome.fate == :delivered }
+  fabric.clear_uplink_figure()
   expect fabric.leaves[0].congestion(1, 0, fabric.now) == 0
 
   fabric.send(Packet { ..packet, from: 1, to: 0 })
@@ -124,6 +131,8 @@ test "a path that's still jammed by an earlier burst isn't reported as quiet" {
   while fabric.next_outcome(20_000) is not none {}
   fabric.send(packet)
   expect fabric.endings().last() == (Fate.delivered, 194_000)
+  fabric.clear_uplink_figure()
+  expect fabric.leaves[0].congestion(1, 0, fabric.now) == 0
 
   fabric.send(Packet { ..packet, from: 1, to: 0 })
   _ = fabric.next_outcome()
@@ -166,4 +175,71 @@ test "the share of a window that a packet waits is rounded down" {
   expect fabric.next_outcome(21_000) is none
   fabric.send(Packet { ..packet, bytes: 64 })
   expect fabric.marks() == [15, 2]
+}
+
+test "a leaf keeps new flows off an uplink that it has just jammed" {
+  var fabric = Fabric.new(Settings { leaves: 2, paths: 2 }, (_, _) => Cable {})
+  full_size = Packet { ..packet, bytes: 1500 }
+  for _ in 0..20 {
+    expect fabric.send(Packet { ..full_size, flow: 1 }).header.path == 1
+  }
+
+  for flow in [u64(2), 3] {
+    expect fabric.send(Packet { ..full_size, flow }).header.path == 0
+  }
+
+  expect fabric.leaves[0].congestion(1, 0, now: 0) == 2
+  expect fabric.leaves[0].congestion(1, 1, now: 0) == 15
+}
+
+test "a packet that a full uplink drops still gives its leaf the stamp" {
+  var fabric = Fabric.new(Settings { leaves: 3, paths: 1 }, (_, _) => Cable { max_wait_ns: 0 })
+  fabric.send(packet)
+  expect fabric.leaves[0].congestion(2, 0, now: 0) == 1
+  fabric.send(Packet { ..packet, bytes: 10_000 })
+  expect fabric.leaves[0].congestion(2, 0, now: 0) == 7
+  expect fabric.next_outcome()?.fate == :lost(:queue_full)
+}
+
+test "a reply gives its leaf the uplink's stamp, and not the figure that it carries" {
+  var fabric = with_spines(1)
+  fabric.send(Packet { ..packet, bytes: 20_000 })
+  expect fabric.marks() == [12]
+  reply = fabric.send(Packet { ..packet, from: 1, to: 0, bytes: 5000 })
+  expect reply.header.feedback?.congestion == 12 and reply.header.congestion == 0
+  expect fabric.leaves[1].congestion(each(0, 2), 0, fabric.now) == 3
+}
+
+test "a lower stamp replaces an uplink's figure" {
+  var fabric = with_spines(1)
+  fabric.send(Packet { ..packet, bytes: 20_000 })
+  expect fabric.marks() == [12] and fabric.leaves[0].congestion(1, 0, fabric.now) == 12
+  fabric.send(packet)
+  expect fabric.leaves[0].congestion(1, 0, fabric.now) == 1
+}
+
+test "a link from a spine to a leaf tells nobody" {
+  var fabric = Fabric.new(Settings { leaves: 3, paths: 1 }, (leaf, _) => Cable {
+    mbps: if leaf == 0 { 400_000 } else { 10_000 },
+  })
+
+  fabric.send(Packet { ..packet, bytes: 30_000 })
+  expect fabric.marks() == [15]
+  expect fabric.leaves[0].congestion(1, 0, fabric.now) == 0
+  expect fabric.leaves[1].congestion(0, 0, fabric.now) == 0
+}
+
+test "with no replies, a slow uplink gets no more than it can carry" {
+  var fabric = Fabric.new(Settings { leaves: 3, paths: 4 }, (leaf, spine) => Cable {
+    mbps: if (leaf, spine) == (0, 0) { 2000 } else { 10_000 },
+  })
+
+  // Short flows to two leaves add up to 20 Gb/s, so an even share would be 5 Gb/s.
+  for number in 0..5000 {
+    flow = number / 10
+    while fabric.next_outcome(number * 500) is some(outcome) { expect outcome.fate == :delivered }
+    fabric.send(Packet { ..packet, to: 1 + flow % 2, flow: u64(flow) })
+  }
+
+  expect fabric.endings().all(((fate, _)) => fate == :delivered)
 }
