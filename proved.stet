@@ -11,6 +11,7 @@ import ./src/flowlets { crowd_out, share_bucket }
 pub type Call =
   | send(LeafId, FlowId, Nanos)
   | receive(Header, Nanos)
+  | record_uplink(PathId, Congestion, Nanos)
   | set_live(LeafId, PathId, Bool)
 
 // Returns the decision if a packet was sent. The laws hold whether or not a call is refused.
@@ -28,6 +29,7 @@ fn make(edit leaf: Leaf, call: Call) -> ignorable Decision? {
   match call {
     :send(to, flow, now) => return leaf.send(to, flow, now) catch _ { none }
     :receive(header, now) => leaf.receive(header, now) catch _ {}
+    :record_uplink(path, congestion, now) => leaf.record_uplink(path, congestion, now) catch _ {}
     :set_live(to, path, is_live) => leaf.set_live(to, path, is_live) catch _ {}
   }
 
@@ -37,10 +39,12 @@ fn make(edit leaf: Leaf, call: Call) -> ignorable Decision? {
 fn make_all(edit leaf: Leaf, calls: [Call]) {
   claim is_same_switch(old leaf, leaf)
   claim keeps_figures(old leaf, leaf, calls) and keeps_marks(old leaf, leaf, calls)
+  claim keeps_uplinks(old leaf, leaf, calls)
 
   for index, call in calls {
     invariant keeps_figures(old leaf, leaf, calls[..index])
     invariant keeps_marks(old leaf, leaf, calls[..index])
+    invariant keeps_uplinks(old leaf, leaf, calls[..index])
 
     make(edit leaf, call)
   }

@@ -35,9 +35,38 @@ test "a figure goes on fading through other calls, and a repair of its path" {
   expect congestion_after(edit leaf, news_of(2, 9), 0, calls, path: 2, asked_at: 4000) == 5
 }
 
+test "neither kind of figure replaces the other" {
+  var leaf = Leaf.new(0, small), other = Leaf.new(0, small)
+  (later, expected) = each((0, 5), (12, 9))
+  expect congestion_after(
+    edit leaf,
+    news_of(2, 9),
+    0,
+    [:record_uplink(2, later, 600)],
+    path: 2,
+    asked_at: 4000,
+  ) == expected
+  calls: List<Call> = [:receive(news_of(2, later), 600), :record_uplink(1, 15, 700)]
+  expect congestion_after_uplink(edit other, 2, 9, 0, calls, to: 1, asked_at: 4000) == expected
+}
+
+test "a flow stays on an uplink that jams, until it has paused" {
+  var leaf = Leaf.new(0, small)
+  (second_at, second_path) = each((99, 1), (100, 2))
+  packets = TwoPackets {
+    to: 1,
+    flow: 7,
+    first_at: 0,
+    between: [:record_uplink(1, 15, 50)],
+    second_at,
+  }
+
+  expect send_both(edit leaf, packets) == (1, second_path)
+}
+
 test "the worst figure lasts for just 15 steps" {
   var leaf = Leaf.new(0, small)
-  leaf.receive(news_of(2, 15), now: 0)
+  make(edit leaf, each(Call.receive(news_of(2, 15), 0), Call.record_uplink(2, 15, 0)))
   expect stale_congestion(edit leaf, [], to: 1, path: 2, asked_at: 14_999) == 1
   expect stale_congestion(edit leaf, [:send(1, 7, 500)], to: 1, path: 2, asked_at: 15_000) == 0
 }
@@ -79,7 +108,7 @@ test "a new flow only has to share after eight others, and for less than two pau
 
 test "a path that was jammed can be the last of a round to be retried" {
   var leaf = Leaf.new(0, small)
-  leaf.receive(news_of(0, 15), now: 0)
+  make(edit leaf, each(Call.receive(news_of(0, 15), 0), Call.record_uplink(0, 15, 0)))
   (made, has_retried) = each((2, false), (3, true))
   calls = List.filled_by(made, flow => Call.send(1, u64(flow), 15_000))
   expect choices_once_stale(edit leaf, calls, to: 1, path: 0) == Choices { made, has_retried }

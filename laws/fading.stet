@@ -1,5 +1,5 @@
-// A figure fades at a steady rate, and only newer feedback about its own path replaces it. So no
-// live path is shunned for good.
+// A figure fades at a steady rate, and only later news of the same kind about its own path replaces
+// it. So no live path is shunned for good.
 
 part of proved
 
@@ -15,12 +15,37 @@ pub fn congestion_after(
 ) -> Congestion {
   claim if succeeds and header.feedback is some(feedback) and feedback.path == path {
     has_feedback(calls, header.source, path)
-      or result == max(feedback.congestion - (asked_at - heard_at) / leaf.settings.fade_step_ns, 0)
+      or leaf.returned(header.source, path, asked_at)
+        == leaf.faded(feedback.congestion, asked_at - heard_at)
+  }
+
+  claim if succeeds {
+    result == max(leaf.uplink(path, asked_at), leaf.returned(header.source, path, asked_at))
   }
 
   leaf.receive(header, heard_at)
   make_all(edit leaf, calls)
   leaf.congestion(header.source, path, asked_at)
+}
+
+// Gives a leaf a figure for an uplink and then makes other calls. Returns the congestion of that
+// path to any leaf after all that.
+pub fn congestion_after_uplink(
+  edit leaf: Leaf,
+  path: PathId,
+  figure: Congestion,
+  given_at: Nanos,
+  calls: [Call],
+  to: LeafId,
+  asked_at: Nanos,
+) -> Congestion {
+  claim if succeeds and not has_uplink_figure(calls, path) {
+    result == max(leaf.faded(figure, asked_at - given_at), leaf.returned(to, path, asked_at))
+  }
+
+  leaf.record_uplink(path, figure, given_at)
+  make_all(edit leaf, calls)
+  leaf.congestion(to, path, asked_at)
 }
 
 // Whatever a leaf has heard of a path so far, it has forgotten 15 steps later.
@@ -33,7 +58,7 @@ pub fn stale_congestion(
 ) -> Congestion {
   spec is_stale = asked_at >= old leaf.latest_time + 15 * old leaf.settings.fade_step_ns
 
-  claim if succeeds and is_stale and not has_feedback(calls, to, path) { result == 0 }
+  claim if succeeds and is_stale and not has_news(calls, to, path) { result == 0 }
 
   make_all(edit leaf, calls)
   leaf.congestion(to, path, asked_at)
@@ -46,7 +71,7 @@ pub data Choices { made: Size = 0, has_retried: Bool = false }
 pub fn choices_once_stale(edit leaf: Leaf, calls: [Call], to: LeafId, path: PathId) -> Choices {
   // However jammed a path was, it's retried within one round of the paths.
   spec stays_live = (old leaf).is_live(to, path) and not calls.has(:set_live(to, path, false))
-  spec is_left_alone = stays_live and not has_feedback(calls, to, path)
+  spec is_left_alone = stays_live and not has_news(calls, to, path)
 
   claim if is_left_alone and result.made >= leaf.settings.paths { result.has_retried }
 
@@ -77,8 +102,22 @@ pub fn choices_once_stale(edit leaf: Leaf, calls: [Call], to: LeafId, path: Path
 spec fn keeps_figures(before: Leaf, after: Leaf, calls: [Call]) -> Bool {
   every to: LeafId, path: PathId, time: Nanos {
     has_feedback(calls, to, path)
-      or after.recorded(to, path, time) == before.recorded(to, path, time)
+      or after.returned(to, path, time) == before.returned(to, path, time)
   }
+}
+
+spec fn keeps_uplinks(before: Leaf, after: Leaf, calls: [Call]) -> Bool {
+  every path: PathId, time: Nanos {
+    has_uplink_figure(calls, path) or after.uplink(path, time) == before.uplink(path, time)
+  }
+}
+
+spec fn has_news(calls: [Call], to: LeafId, path: PathId) -> Bool {
+  has_feedback(calls, to, path) or has_uplink_figure(calls, path)
+}
+
+spec fn has_uplink_figure(calls: [Call], path: PathId) -> Bool {
+  any call in calls { call is :record_uplink(uplink, _, _) and uplink == path }
 }
 
 // Whether any of these calls brings feedback about this path.

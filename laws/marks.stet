@@ -25,7 +25,9 @@ pub fn learned_from(
   spec steps_waited = (trip.replied_at - trip.arrived_at) / old receiver.settings.fade_step_ns
 
   claim if succeeds and result is (path, some(learned)) {
-    has_mark(trip.between, sender.id, path) or learned == max(worst - steps_waited, 0)
+    returned = sender.returned(receiver.id, path, trip.returned_at)
+    (has_mark(trip.between, sender.id, path) or returned == max(worst - steps_waited, 0))
+      and learned == max(returned, (old sender).uplink(path, trip.returned_at))
   }
 
   packet = across(trip.links, sender.send(receiver.id, trip.flow, trip.sent_at).header)

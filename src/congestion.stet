@@ -94,6 +94,16 @@ pub spec fn CongestionTable.level(self, path: Int, now: Int) -> Int {
   max(((@clears_at.get(path) else 0) - now).ceil_div(@fade_step), 0)
 }
 
+// Of a path's two figures, the one that clears later is the worse at any time.
+spec fn CongestionTable.worse_level(self, uplinks: CongestionTable, path: Int, now: Int) -> Int {
+  claim if uplinks.fade_step == @fade_step {
+    result == max(@level(path, now), uplinks.level(path, now))
+  }
+
+  clears_at = max(@clears_at.get(path) else 0, uplinks.clears_at.get(path) else 0)
+  max((clears_at - now).ceil_div(@fade_step), 0)
+}
+
 spec fn CongestionTable.is_lowest(
   self,
   uplinks: CongestionTable,
@@ -103,8 +113,7 @@ spec fn CongestionTable.is_lowest(
 ) -> Bool {
   candidates.has(path) and every other: PathId {
     if other < @clears_at.size and candidates.has(other) {
-      max(@level(path, now), uplinks.level(path, now))
-        <= max(@level(other, now), uplinks.level(other, now))
+      @worse_level(uplinks, path, now) <= @worse_level(uplinks, other, now)
     }
   }
 }
