@@ -6,7 +6,8 @@ It's a Stet package, in the style of CONGA (Alizadeh et al., SIGCOMM 2014).
 A *flowlet* is a burst of a flow's packets, with a pause before it that's long enough to change paths
 safely. The sender's leaf switch gives each new flowlet the live path with the lowest recorded
 congestion. Every switch on the way stamps the header with the worst congestion so far, from 0 to 15,
-and returning packets carry that figure back. Figures fade, so a path that was jammed gets retried.
+and returning packets carry that figure back. A leaf also counts its own uplinks, and a path's recorded
+congestion is the worse of the two figures. Figures fade, so a path that was jammed gets retried.
 
 ## Using it
 
@@ -25,7 +26,11 @@ fn main() {
   // Each switch stamps the packet from the meter of the link that it leaves by. This one is busy.
   var meter = LinkMeter.new(mbps: 10_000)
   _ = meter.record(bytes: 20_000, now: 0)
-  header.stamp(meter.record(bytes: 1500, now: 1000))
+  congestion = meter.record(bytes: 1500, now: 1000)
+  header.stamp(congestion)
+
+  // That link is the sender's own uplink, so its leaf needn't wait for a reply to learn of it.
+  shop.record_uplink(header.path, congestion, now: 1000)
 
   // The header crosses the wire as 8 bytes, and a reply carries its mark back.
   arrived = Header.decode(header.encode()) else return
@@ -44,8 +49,9 @@ fn main() {
 |-|-|
 | `leaf.send(to, flow, now)` | Returns a packet's header, and the reason for its path. A flow is any u64, such as a hash of its addresses and ports. |
 | `leaf.receive(header, now)` | Learns from a packet that has arrived. |
+| `leaf.record_uplink(path, congestion, now)` | Gives a figure for a path's first link, which counts for every destination. It replaces that uplink's last one, and is never sent on. |
 | `leaf.set_live(to, path, is_live)` | Reports a failure or a repair. Detecting one is your job. |
-| `leaf.congestion(to, path, now)` | Returns a path's recorded congestion. |
+| `leaf.congestion(to, path, now)` | Returns a path's recorded congestion: the worse of its uplink's figure and its returned one. |
 
 Each can fail with a `Refusal`, such as `:no_live_path`, and then changes nothing.
 
@@ -67,32 +73,33 @@ takes about 17 KB for each leaf of the fabric, so lower it if you have thousands
 ## The simulator and the demo
 
 `import net/flowlet/fabric` gives a simulated leaf and spine network, whose cables have speeds, delays
-and queues, and can be cut. [demo/main.stet](demo/main.stet) runs a shopping festival on it. Build and
-run that with `stet build demo/main.stet -o tmp/demo && tmp/demo`:
+and queues, and can be cut. Each packet that's offered to an uplink gives its leaf that link's stamp.
+[demo/main.stet](demo/main.stet) runs a shopping festival on it. Build and run that with
+`stet build demo/main.stet -o tmp/demo && tmp/demo`:
 
 ```text
 Load with each flow held to one path
-  spine 0  111%  ###########################
-  spine 1   22%  #####
-  spine 2   92%  #######################
-  spine 3   49%  ############
-  86179 delivered, 5932 dropped, 0 out of order
-  mean delay 79 us
+  spine 0   67%  ################
+  spine 1   52%  #############
+  spine 2   24%  ######
+  spine 3  131%  ################################
+  81359 delivered, 10752 dropped, 0 out of order
+  mean delay 76 us
 
 Load with flows rerouted between bursts
-  spine 0   69%  #################
-  spine 1   70%  #################
-  spine 2   69%  #################
-  spine 3   67%  ################
-  91994 delivered, 117 dropped, 0 out of order
-  mean delay 24 us
+  spine 0   68%  #################
+  spine 1   68%  #################
+  spine 2   70%  #################
+  spine 3   68%  #################
+  91919 delivered, 192 dropped, 0 out of order
+  mean delay 18 us
 ```
 
 ## Speed
 
 `stet build bench/main.stet -o tmp/bench && tmp/bench` times one leaf of 64, with 1 MB of tables and up
 to 10 million flows. On one Xeon core, a packet in a burst takes about 20 ns. A new flowlet takes about
-40 ns with 16 paths, and 75 ns with 64.
+40 ns with 16 paths, and 90 ns with 64. `record_uplink` writes one figure, however many leaves there are.
 
 ## What's proved
 
@@ -100,7 +107,8 @@ Claims about one call are in [flowlet.stet](flowlet.stet). Those about several a
 and hold whatever other calls the leaf gets in between.
 
 **Order**
-- A flow changes path only after the pause or a failure of its own path, however full the table is.
+- A flow changes path only after the pause or a failure of its own path, however full the table is,
+  and whatever news its leaf gets of an uplink.
 - So without failures, a packet is never overtaken by one that took another path, if their delays
   differ by less than the pause. If each path's delay is steady too, the whole flow arrives in order.
 
@@ -110,38 +118,47 @@ and hold whatever other calls the leaf gets in between.
 - A flow that's new, or has been silent for the pause, starts a new flowlet. The one exception is an
   overflow, which takes eight different flows of its bucket within the last two pauses.
 - Each new flowlet, and each that fails over, takes a live path with the lowest recorded congestion.
+  That's the worse of its uplink's figure and its returned one, and each is 0 until there's news.
 - A packet is called `:failed_over` just when its flowlet's path is dead, and `:continued` only if the
   flowlet is its flow's own.
 
 **Marks**
-- When a reply reports on a path, the sender records the worst stamp on the latest packet to arrive by
-  that path, less a level for each step that it waited for the reply. Stamps on the reply don't alter it.
+- When a reply reports on a path, its returned figure becomes the worst stamp on the latest packet to
+  arrive by that path, less a level for each step that it waited for the reply. Stamps on the reply don't
+  alter it.
+- An uplink's figure changes no header's mark, and no figure that's sent back.
 - A path with a new mark is reported within the next `paths` packets to its sender. No mark is reported
   twice, and none is made up.
 - A header reads back as it was written, and no bytes make `decode` panic.
 
 **Fading**
-- A recorded figure loses a level in each step, so it's 0 after 15. Only feedback about the same
-  path replaces it. The last to arrive counts, even if it was sent first.
-- From then on, if the path stays live, one of the next `paths` flowlets to that leaf takes it.
+- Each figure loses a level in each step from its own time. Only feedback about the same path replaces
+  a returned one, and only `record_uplink` for the same uplink replaces an uplink's. The last to arrive
+  counts, even if it was sent first.
+- Fifteen steps after the last news of a path, of either kind, it reads 0.
+- From then on, if the path stays live and there's no more news of it, one of the next `paths` flowlets
+  to that leaf takes it.
 
 **Each call**
 - `receive`, `set_live` and `congestion` succeed just when they name another leaf of the fabric and
   paths that it has, any time hasn't gone back, and any header is addressed to this leaf.
+- `record_uplink` succeeds just when the fabric has the path, live or dead, and the time hasn't gone back.
 - A call that's refused changes nothing.
-- `send`, `receive`, `set_live` and `congestion` never panic. The first three never allocate, and the
-  tables keep the sizes that they were made with.
+- `send`, `receive`, `record_uplink`, `set_live` and `congestion` never panic. The first four never
+  allocate, and the tables keep the sizes that they were made with.
 
 **A simulated link**
-- A packet that it carries is marked at least by the share of the meter's window that it waited, rounded
-  down. So one that waits a whole window is marked 15. No mark is lowered, and no other field changes.
+- While it's up, it stamps exactly the worse of its meter's figure and the share of its window that the
+  packet waits, rounded down. So one that waits a whole window is marked 15. No mark is lowered, and no
+  other field changes.
 - Offering it a packet never panics, whatever the cable, the size and the time.
 
 ### Where the proofs stop
 
 - They take the hash as it is. That it spreads flows over the buckets is only tested. It has no
   secret, so someone who can choose flow ids can overflow a bucket on purpose.
-- They take each stamp as it's given. That a meter's figure matches its link's load is only tested.
+- They take each stamp as it's given. That a meter's figure matches its link's load is only tested,
+  and so is the length of a link's window.
 - They don't cover the network: that one path keeps its own packets in order, that a reply arrives, or
   that you report failures.
 
@@ -149,7 +166,8 @@ and hold whatever other calls the leaf gets in between.
 
 - Which `Refusal` a call gives.
 - That a flow leaves an overflow as soon as it finds room, and that leaves don't all start on one path.
-- The simulator: its timing, queues and cuts, the rest of its marks, and that flows cross it in order.
+- The simulator: its timing, queues and cuts, that it gives each leaf its own uplinks' stamps and no
+  others, and that flows cross it in order.
 
 In the simulator, indexes and the arguments of `set_cable_up` are checked at run time, and panic if
 they're out of range. So is the id that's given to `Leaf.new`.
