@@ -62,13 +62,24 @@ Each can fail with a `Refusal`, such as `:no_live_path`, and then changes nothin
 | `fade_step_ns` | 1 ms | How long a figure takes to lose one level. |
 | `buckets` | 128 | The size of the flowlet table for each other leaf. A bucket holds 7 flowlets in 128 bytes. |
 
-**When a bucket overflows,** its extra flows share one flowlet until they find room, or all pause at
-once. They stay in order and on a live path, but a new burst among them can't pick the least congested
-one. Their packets have the reason `:shared`. If you see many, raise `buckets`.
+## Limits
+
+**When a bucket overflows,** no packet is dropped. Its extra flows share one flowlet until they find
+room, or all pause at once. They stay in order and on a live path, but a new burst among them can't pick
+the least congested one. Under steady overload that flowlet never pauses, so it can stay on a jammed
+path for good. Their packets have the reason `:shared`. If you see many, raise `buckets`.
 
 Allow a bucket for every one or two flows that send to one leaf within a pause. With the default and
-200 short flows to a pause, 0.1% of them share. With 400 it's 5%, and with 600 it's 25%. The default
-takes about 17 KB for each leaf of the fabric, so lower it if you have thousands.
+200 short flows to a pause, 0.1% of them share. With 400 it's 5%, and with 600 it's 25%.
+
+**A leaf has tables for each other leaf.** The default takes about 17 KB for each, or 1.1 GB in a fabric
+of 65,536, so lower `buckets` if you have thousands.
+
+**The hash has no secret,** so someone who can choose flow ids can overflow a bucket on purpose. Ids in a
+row spread only as well as random ones: of 640 at once, about 16 share.
+
+**The last reply to arrive counts,** since the header's eight bytes don't number the feedback. If two
+replies cross, the older figure stays, and a jammed path can look quiet until its next mark comes back.
 
 ## The simulator and the demo
 
@@ -155,8 +166,7 @@ and hold whatever other calls the leaf gets in between.
 
 ### Where the proofs stop
 
-- They take the hash as it is. That it spreads flows over the buckets is only tested. It has no
-  secret, so someone who can choose flow ids can overflow a bucket on purpose.
+- They take the hash as it is. That it spreads flows over the buckets is only tested.
 - They take each stamp as it's given. That a meter's figure matches its link's load is only tested,
   and so is the length of a link's window.
 - They don't cover the network: that one path keeps its own packets in order, that a reply arrives, or
