@@ -21,6 +21,7 @@ pub type Feedback = wire.Feedback
 pub type FlowId = units.FlowId
 pub type Header = wire.Header
 pub type Interval = units.Interval
+pub type Kind = wire.Kind
 pub type LeafId = units.LeafId
 pub type LinkMeter = meter.LinkMeter
 pub type Mbps = meter.Mbps

@@ -7,6 +7,20 @@ test "a header's bytes are as documented" {
   expect returning.encode() == [1, 2, 0xff, 0xfe, 63, 9, 5, 15]
 }
 
+test "a report or a probe says so beside its mark" {
+  report = Header { ..plain, kind: :report, feedback: Feedback { path: 5, congestion: 15 } }
+  expect report.encode() == [1, 2, 0xff, 0xfe, 63, 0x49, 5, 15]
+  expect Header { ..plain, kind: :probe }.encode() == [1, 2, 0xff, 0xfe, 63, 0x89, 0xff, 0]
+}
+
+test "an unknown kind, a report without feedback and a probe with it are refused" {
+  var bytes = [u8(0); header_size]
+  (mark, feedback_path) = each((0xc0, 0), (0xc0, 0xff), (0x50, 0), (0x40, 0xff), (0x80, 0))
+  bytes[5] = u8(mark)
+  bytes[6] = u8(feedback_path)
+  expect Header.decode(bytes) is none
+}
+
 test "a header reads back, whatever follows it" (header: Header, payload: List<u8>) {
   expect Header.decode(concat([header.encode(), payload])) == header
 }
