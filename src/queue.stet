@@ -1,0 +1,146 @@
+// A line of the paths, to any leaf, that each have something to be sent.
+//
+// Every path has a place of its own, which is linked to those ahead of it and behind it. So a path
+// can join, leave from anywhere or be found at the front in a few steps, with no allocation.
+
+import ./units { LeafId, PathId, max_paths }
+
+// One of the paths to one other leaf.
+pub data Lane { leaf: u16, path: u8 where it < max_paths }
+
+pub fn Lane.new(leaf: LeafId, path: PathId) -> Lane { Lane { leaf: u16(leaf), path: u8(path) } }
+
+// Turns count up, so they show that the links run in the order of joining.
+spec data Turn { number: Int }
+
+type Place {
+  is_taken: Bool = false,
+  due: Int = 0,
+  ahead: Lane? = none,
+  behind: Lane? = none,
+  turn: ProofOnly<Turn> = proof_only(Turn { number: 0 }),
+}
+
+pub type LaneQueue {
+  places: List<List<Place>>,  // Indexed by leaf, and then by path.
+  front: Lane? = none,
+  back: Lane? = none,
+  next_turn: ProofOnly<Turn> = proof_only(Turn { number: 0 }),
+}
+  claim every lane: Lane {
+    if @has(lane) {
+      @turn(lane) < @next_turn.number
+        and @are_neighbors(@place(lane).ahead, lane)
+        and @are_neighbors(lane, @place(lane).behind)
+    }
+  }
+  claim @are_neighbors(none, @front) and @are_neighbors(@back, none)
+  claim every a: Lane, b: Lane {
+    if @has(a) and @has(b) and @turn(a) == @turn(b) { a == b }
+  }
+
+pub fn LaneQueue.new(leaves: Size, paths: Size) -> LaneQueue {
+  claim result.is_made_for(leaves, paths)
+  claim every lane: Lane { not result.has(lane) }
+
+  LaneQueue { places: List.filled(leaves, List.filled(paths, Place {})) }
+}
+
+// Puts a lane at the back. One that's in line already keeps its place and its time.
+pub fn LaneQueue.join(edit self, lane: Lane, due: Int) {
+  proved require @has_room_for(lane)
+  claim @has(lane)
+  claim if (old self).has(lane) {
+    identical(self, old self)
+  } else {
+    @due(lane) == due and every other: Lane {
+      if (old self).has(other) { @turn(other) < @turn(lane) }
+    }
+  }
+
+  claim @keeps_all_but(lane, old self)
+
+  edit place = @places[lane.leaf][lane.path]
+  if place.is_taken { return }
+  place = Place { is_taken: true, due, ahead: @back, turn: @next_turn }
+  if @back is some(back) { @places[back.leaf][back.path].behind = lane } else { @front = lane }
+  @back = lane
+  @next_turn = proof_only(Turn { number: @next_turn.number + 1 })
+}
+
+// Takes a lane out of line, if it's there.
+pub fn LaneQueue.leave(edit self, lane: Lane) {
+  proved require @has_room_for(lane)
+  claim not @has(lane) and @keeps_all_but(lane, old self)
+
+  Place { is_taken, ahead, behind, .. } = @places[lane.leaf][lane.path]
+  if not is_taken { return }
+  @places[lane.leaf][lane.path].is_taken = false
+  if ahead is some(other) {
+    @places[other.leaf][other.path].behind = behind
+  } else {
+    @front = behind
+  }
+
+  if behind is some(other) { @places[other.leaf][other.path].ahead = ahead } else { @back = ahead }
+
+  prove @keeps_all_but(lane, old self)
+  prove @are_neighbors(ahead, behind)
+  prove every a: Lane?, b: Lane? {
+    if (old self).are_neighbors(a, b) and a != lane and b != lane { @are_neighbors(a, b) }
+  }
+}
+
+// Takes out the lane at the front, if it's due.
+pub fn LaneQueue.take_due(edit self, now: Int) -> Lane? {
+  if (try @front_due()) > now { return none }
+  lane = try @front
+  @leave(lane)
+  lane
+}
+
+// When the lane at the front is due.
+pub fn LaneQueue.front_due(self) -> Int? {
+  lane = try @front
+  @places[lane.leaf][lane.path].due
+}
+
+pub spec fn LaneQueue.is_made_for(self, leaves: Int, paths: Int) -> Bool {
+  @places.size == leaves and every row in @places { row.size == paths }
+}
+
+pub spec fn LaneQueue.has_room_for(self, lane: Lane) -> Bool {
+  lane.leaf < @places.size and lane.path < @places[lane.leaf].size
+}
+
+spec fn LaneQueue.place(self, lane: Lane) -> Place {
+  if @has_room_for(lane) { @places[lane.leaf][lane.path] } else { Place {} }
+}
+
+pub spec fn LaneQueue.has(self, lane: Lane) -> Bool { @place(lane).is_taken }
+
+pub spec fn LaneQueue.due(self, lane: Lane) -> Int { @place(lane).due }
+
+// Of two lanes in line, the one that joined first has the lower turn.
+pub spec fn LaneQueue.turn(self, lane: Lane) -> Int { @place(lane).turn.number }
+
+pub spec fn LaneQueue.keeps_all_but(self, lane: Lane, before: LaneQueue) -> Bool {
+  every other: Lane {
+    other == lane
+      or (@has(other) == before.has(other)
+        and @due(other) == before.due(other)
+        and @turn(other) == before.turn(other))
+  }
+}
+
+// Whether these are linked both ways, with no lane between them. An end of the line is none.
+spec fn LaneQueue.are_neighbors(self, ahead: Lane?, behind: Lane?) -> Bool {
+  (if ahead is some(a) { @has(a) and @place(a).behind == behind } else { @front == behind })
+    and (if behind is some(b) { @has(b) and @place(b).ahead == ahead } else { @back == ahead })
+    and (if ahead is some(a) and behind is some(b) { @turn(a) < @turn(b) } else { true })
+    and every lane: Lane {
+      not @has(lane)
+        or (ahead is some(a) and @turn(lane) <= @turn(a))
+        or (behind is some(b) and @turn(b) <= @turn(lane))
+    }
+}
