@@ -12,6 +12,7 @@ import ./src/flowlets { FlowletTable }
 import ./src/header as wire
 import ./src/meter
 import ./src/paths { PathSet, Rotation }
+import ./src/queue { Lane, LaneQueue }
 import ./src/units
 
 pub type BucketCount = flowlets.BucketCount
@@ -49,6 +50,9 @@ pub data Settings {
 
   // The size of the flowlet table for each other leaf. A bucket holds 7 flowlets in 128 bytes.
   buckets: BucketCount = 128,
+
+  // How long a mark waits for a reply before it's sent back in a report. With none, it only waits.
+  report_ns: Nanos? = none,
 }
 
 // The packet leaves by header.path.
@@ -69,7 +73,7 @@ pub Refusal is Shown {
       :not_a_peer(leaf) => "leaf {leaf} isn't one of the fabric's other leaves"
       :unknown_path(path) => "the fabric has no path {path}"
       :wrong_destination(leaf) => "the packet is for leaf {leaf}, and not for this one"
-      :time_went_back => "the time is earlier than the previous packet's or uplink figure's"
+      :time_went_back => "the time is earlier than one that the leaf was given before"
     }
   }
 }
@@ -82,7 +86,7 @@ type Peer {
   inbound: CongestionTable,          // The marks on the packets that came from it.
   unreported: PathSet = PathSet {},  // The paths whose latest mark hasn't been sent back yet.
   ties: Rotation,
-  reports: Rotation = Rotation {},
+  replies: Rotation = Rotation {},
 }
 
 // The forwarding state of one leaf switch. It takes all its memory when it's made.
@@ -91,6 +95,7 @@ pub type Leaf {
   pub readonly settings: Settings,
   peers: List<Peer>,         // Indexed by LeafId. The leaf's own entry is unused.
   uplinks: CongestionTable,  // The first link of each path, which is the same for every peer.
+  due_reports: LaneQueue,    // The unreported marks, but for those whose reports were skipped.
   pub readonly latest_time: Nanos = 0,
 }
   claim @peers.size == @settings.leaves
@@ -160,7 +165,18 @@ pub fn Leaf.new(id: LeafId, settings: Settings) -> Leaf {
     ties: Rotation { next: (id + peer) % settings.paths },
   })
 
-  Leaf { id, settings, peers, uplinks: CongestionTable.new(settings.paths, settings.fade_step_ns) }
+  Leaf {
+    id,
+    settings,
+    peers,
+    uplinks: CongestionTable.new(settings.paths, settings.fade_step_ns),
+    due_reports: LaneQueue.new(settings.leaves_if_set(settings.report_ns), settings.paths),
+  }
+}
+
+// A table takes no memory if its time is off.
+fn Settings.leaves_if_set(self, time: Nanos?) -> Size {
+  if time is none { 0 } else { @leaves }
 }
 
 // Chooses the path for a packet that's entering the fabric, and makes its header.
@@ -280,13 +296,17 @@ pub fn Leaf.send(edit self, to: LeafId, flow: FlowId, now: Nanos) -> Decision fa
     peer.ties.pick(peer.outbound.lowest(@uplinks, peer.live, now))
   })
 
-  feedback = peer.next_report(now)
+  feedback = peer.next_feedback(now)
+  if @settings.report_ns is not none and feedback is some(taken) {
+    @due_reports.leave(Lane.new(to, taken.path))
+  }
+
   header = Header { source: @id, destination: to, path: route.path, feedback }
   Decision { header, reason: route.reason }
 }
 
 // Learns from the header of a packet that's leaving the fabric here. Its mark is kept to be sent
-// back, and its feedback steers later flowlets.
+// back, unless it's a report's, and its feedback steers later flowlets.
 pub fn Leaf.receive(edit self, header: Header, now: Nanos) fails Refusal {
   // It accepts just the headers that another leaf of this fabric could have sent here.
   claim succeeds
@@ -331,11 +351,41 @@ pub fn Leaf.receive(edit self, header: Header, now: Nanos) fails Refusal {
 
   @latest_time = now
   edit peer = @peers[header.source]
-  peer.inbound.record(header.path, header.congestion, now)
-  peer.unreported.add(header.path)
+  if header.kind is not :report {
+    peer.inbound.record(header.path, header.congestion, now)
+    peer.unreported.add(header.path)
+    if @settings.report_ns is some(report_ns) {
+      @due_reports.join(Lane.new(header.source, header.path), due: now + report_ns)
+    }
+  }
+
   if header.feedback is some(feedback) {
     peer.outbound.record(feedback.path, feedback.congestion, now)
   }
+}
+
+// Returns the oldest report that's due, to any leaf, for you to send by its path. Call this until
+// it returns none.
+pub fn Leaf.next_due(edit self, now: Nanos) -> Header? fails Refusal {
+  claim never allocates
+  claim never panics
+
+  @check_time(now)
+
+  @latest_time = now
+  while @due_reports.take_due(now) is some(lane) {
+    edit peer = @peers[lane.leaf]
+    path: PathId = if peer.live.has(lane.path) {
+      lane.path
+    } else {
+      peer.live.least() else continue
+    }
+
+    feedback = peer.take_mark(lane.path, now)
+    return Header { source: @id, destination: lane.leaf, path, feedback, kind: :report }
+  }
+
+  none
 }
 
 // Gives a figure for the first link of a path, which is the same link for every destination. It
@@ -399,11 +449,15 @@ pub fn Leaf.congestion(self, to: LeafId, path: PathId, now: Nanos) -> Congestion
   max(@uplinks.get(path, now), @peers[to].outbound.get(path, now))
 }
 
+fn Peer.next_feedback(edit self, now: Nanos) -> Feedback? {
+  if @unreported.is_empty() { return none }
+  path = @replies.pick(@unreported)
+  @take_mark(path, now)
+}
+
 // A mark fades while it waits and is reported only once. Otherwise returning traffic would keep
 // renewing the old figure of a path that nothing uses, and that path would never be retried.
-fn Peer.next_report(edit self, now: Nanos) -> Feedback? {
-  if @unreported.is_empty() { return none }
-  path = @reports.pick(@unreported)
+fn Peer.take_mark(edit self, path: PathId, now: Nanos) -> Feedback {
   @unreported.remove(path)
   Feedback { path, congestion: @inbound.get(path, now) }
 }
@@ -492,5 +546,5 @@ pub spec fn Leaf.owes(self, to: LeafId, path: PathId) -> Bool {
 
 // How many other paths' marks can be sent back before this one's.
 pub spec fn Leaf.reports_ahead(self, to: LeafId, path: PathId) -> Int {
-  if @has_peer(to) { @peers[to].reports.ahead_of(path, @settings.paths) } else { 0 }
+  if @has_peer(to) { @peers[to].replies.ahead_of(path, @settings.paths) } else { 0 }
 }

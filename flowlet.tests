@@ -157,8 +157,14 @@ test "leaves that start together don't all pick the same path" {
 }
 
 test "the default settings are those in the README" {
-  expect Settings { leaves: 2, paths: 2 }
-    == Settings { leaves: 2, paths: 2, pause_ns: 500_000, fade_step_ns: 1_000_000, buckets: 128 }
+  expect Settings { leaves: 2, paths: 2 } == Settings {
+    leaves: 2,
+    paths: 2,
+    pause_ns: 500_000,
+    fade_step_ns: 1_000_000,
+    buckets: 128,
+    report_ns: none,
+  }
 }
 
 test "if two replies cross, the one that arrives last sets the figure" {

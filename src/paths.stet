@@ -23,6 +23,11 @@ pub fn PathSet.is_empty(self) -> Bool {
 
 pub fn PathSet.has(self, path: PathId) -> Bool { ((@bits >> path) & 1) == 1 }
 
+// The member with the lowest number.
+pub fn PathSet.least(self) -> PathId? {
+  if @is_empty() { none } else { masks.first_set_bit(@bits) }
+}
+
 pub fn PathSet.add(edit self, path: PathId) {
   claim every other in 0..64 { @has(other) == ((old self).has(other) or other == path) }
 

@@ -12,24 +12,19 @@ pub fn Lane.new(leaf: LeafId, path: PathId) -> Lane { Lane { leaf: u16(leaf), pa
 
 // Turns count up, so they show that the links run in the order of joining.
 spec data Turn { number: Int }
+spec data Turns { given: SpecMap<Lane, Turn>, next: Turn }
 
-type Place {
-  is_taken: Bool = false,
-  due: Int = 0,
-  ahead: Lane? = none,
-  behind: Lane? = none,
-  turn: ProofOnly<Turn> = proof_only(Turn { number: 0 }),
-}
+type Place { is_taken: Bool = false, due: Int = 0, ahead: Lane? = none, behind: Lane? = none }
 
 pub type LaneQueue {
   places: List<List<Place>>,  // Indexed by leaf, and then by path.
   front: Lane? = none,
   back: Lane? = none,
-  next_turn: ProofOnly<Turn> = proof_only(Turn { number: 0 }),
+  turns: ProofOnly<Turns> = proof_only(Turns { given: SpecMap(), next: Turn { number: 0 } }),
 }
   claim every lane: Lane {
     if @has(lane) {
-      @turn(lane) < @next_turn.number
+      @turn(lane) < @turns.next.number
         and @are_neighbors(@place(lane).ahead, lane)
         and @are_neighbors(lane, @place(lane).behind)
     }
@@ -38,6 +33,13 @@ pub type LaneQueue {
   claim every a: Lane, b: Lane {
     if @has(a) and @has(b) and @turn(a) == @turn(b) { a == b }
   }
+
+// Only proofs have the turns, so they can't be compared.
+pub LaneQueue is Equal {
+  fn equals(self, other: LaneQueue) -> Bool {
+    @places == other.places and @front == other.front and @back == other.back
+  }
+}
 
 pub fn LaneQueue.new(leaves: Size, paths: Size) -> LaneQueue {
   claim result.is_made_for(leaves, paths)
@@ -62,10 +64,15 @@ pub fn LaneQueue.join(edit self, lane: Lane, due: Int) {
 
   edit place = @places[lane.leaf][lane.path]
   if place.is_taken { return }
-  place = Place { is_taken: true, due, ahead: @back, turn: @next_turn }
+  place = Place { is_taken: true, due, ahead: @back }
   if @back is some(back) { @places[back.leaf][back.path].behind = lane } else { @front = lane }
   @back = lane
-  @next_turn = proof_only(Turn { number: @next_turn.number + 1 })
+  @turns = proof_only(
+    Turns {
+      given: @turns.given.with_entry(lane, @turns.next),
+      next: Turn { number: @turns.next.number + 1 },
+    }
+  )
 }
 
 // Takes a lane out of line, if it's there.
@@ -122,7 +129,7 @@ pub spec fn LaneQueue.has(self, lane: Lane) -> Bool { @place(lane).is_taken }
 pub spec fn LaneQueue.due(self, lane: Lane) -> Int { @place(lane).due }
 
 // Of two lanes in line, the one that joined first has the lower turn.
-pub spec fn LaneQueue.turn(self, lane: Lane) -> Int { @place(lane).turn.number }
+pub spec fn LaneQueue.turn(self, lane: Lane) -> Int { @turns.given.get(lane)?.number else 0 }
 
 pub spec fn LaneQueue.keeps_all_but(self, lane: Lane, before: LaneQueue) -> Bool {
   every other: Lane {

@@ -1,7 +1,7 @@
 // Checks each thing that a leaf does against a plain model, which remembers every flow and every
 // figure, and shares no code with the package.
 
-import flowlet { Congestion, Decision, Feedback, Header, Leaf, PathCount, Settings }
+import flowlet { Congestion, Decision, Feedback, Header, Kind, Leaf, PathCount, Settings }
 import random
 
 const pause = 40
@@ -59,7 +59,10 @@ fn Model.sent(edit self, flow: u64, header: Header, now: Int) {
 }
 
 fn Model.received(edit self, header: Header, now: Int) {
-  @owed[header.path] = Figure { level: header.congestion, at: now }
+  if header.kind != :report {
+    @owed[header.path] = Figure { level: header.congestion, at: now }
+  }
+
   if header.feedback is some(feedback) {
     @reported[feedback.path] = Figure { level: feedback.congestion, at: now }
   }
@@ -72,19 +75,66 @@ fn Model.lose_path(edit self, path: Int) {
   }
 }
 
+data Errand { peer: Int, path: Int, at: Int }
+
+// What leaf 0 has to send of its own accord, to any leaf, in the order of the calls that caused it.
+data Agenda { report_ns: Int?, reports: List<Errand> = [] }
+
+fn Agenda.sent(edit self, header: Header) {
+  @reports.retain(it => it.peer != header.destination or it.path != header.feedback?.path)
+}
+
+fn Agenda.received(edit self, header: Header, now: Int) {
+  report_ns = @report_ns else return
+  if header.kind != :report {
+    add_once(edit @reports, header.source, header.path, now + report_ns)
+  }
+}
+
+fn add_once(edit errands: List<Errand>, peer: Int, path: Int, at: Int) {
+  if not errands.any(it => it.peer == peer and it.path == path) {
+    errands.push(Errand { peer, path, at })
+  }
+}
+
+fn Agenda.next(edit self, edit models: List<Model>, now: Int) -> Header? {
+  while @reports.find_where(it => it.at <= now) is some(index) {
+    Errand { peer, path, .. } = @reports.remove(index)
+    edit model = models[peer]
+    way = if model.live.has(path) { path } else { model.live.keys().min() else continue }
+    mark = model.owed.swap_remove(path) else panic("a report has a mark")
+    feedback = Feedback { path, congestion: mark.faded(now) }
+    return Header { source: 0, destination: peer, path: way, feedback, kind: :report }
+  }
+
+  none
+}
+
 fn random_header(edit rng: random.Rng, source: Int, paths: PathCount) -> Header {
+  kind: Kind = if rng.chance(0.8) { :packet } else if rng.chance(0.5) { :report } else { :probe }
+  has_feedback = kind == :report or (kind == :packet and rng.chance(0.8))
   feedback = Feedback { path: rng.below(paths), congestion: rng.below(16) }
   Header {
     source,
     destination: 0,
     path: rng.below(paths),
     congestion: rng.below(16),
-    feedback: if rng.chance(0.8) { feedback } else { none },
+    feedback: if has_feedback { feedback } else { none },
+    kind,
   }
 }
 
-fn run(seed: u64, paths: PathCount, flows: Int, has_uplink_news: Bool) {
-  settings = Settings { leaves: 3, paths, pause_ns: pause, fade_step_ns: fade_step, buckets: 1 }
+fn run(seed: u64, paths: PathCount, flows: Int, has_uplink_news: Bool, report_ns: Int? = none) {
+  settings = Settings {
+    leaves: 3,
+    paths,
+    pause_ns: pause,
+    fade_step_ns: fade_step,
+    buckets: 1,
+    report_ns,
+  }
+
+  var agenda = Agenda { report_ns }
   var leaf = Leaf.new(0, settings), rng = random.new(seed), now = 0
   var models = List.filled(3, Model { live: Set.of(List.filled_by(paths, path => path)) })
   for _ in 0..500 {
@@ -97,6 +147,8 @@ fn run(seed: u64, paths: PathCount, flows: Int, has_uplink_news: Bool) {
       leaf.record_uplink(uplink, level, now)
       for edit model in models { model.uplinks[uplink] = Figure { level, at: now } }
     }
+
+    while rng.chance(0.2) { expect leaf.next_due(now) == agenda.next(edit models, now) }
 
     edit model = models[peer]
     match rng.below(20) {
@@ -112,15 +164,17 @@ fn run(seed: u64, paths: PathCount, flows: Int, has_uplink_news: Bool) {
         header = random_header(edit rng, peer, paths)
         leaf.receive(header, now)
         model.received(header, now)
+        agenda.received(header, now)
       }
       _ if model.live.is_empty() => expect leaf.send(peer, 0, now) fails :no_live_path(_)
       else => {
         flow = u64(rng.below(flows))
         decision = leaf.send(peer, flow, now)
         expect decision.header.source == 0 and decision.header.destination == peer
-        expect decision.header.congestion == 0
+        expect decision.header.congestion == 0 and decision.header.kind == :packet
         model.check_route(flow, decision, now)
         model.sent(flow, decision.header, now)
+        agenda.sent(decision.header)
       }
     }
 
@@ -135,4 +189,9 @@ test "a leaf follows the model while its flows fit" (seed: u64, paths: PathCount
 
 test "a leaf follows the model when its flows overflow" (seed: u64, paths: PathCount) {
   run(seed, paths, flows: 16, has_uplink_news: each(false, true))
+}
+
+test "a leaf follows the model with reports" (seed: u64, many_paths: PathCount) {
+  paths = each(1 + many_paths % 4, many_paths)
+  run(seed, paths, flows: 7, has_uplink_news: true, report_ns: each(0, 10))
 }

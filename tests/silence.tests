@@ -1,0 +1,89 @@
+// Reports, silence and probes, as one or two leaves see them.
+
+import flowlet { Congestion, Feedback, Header, Leaf, LeafId, Nanos, PathId, Settings }
+
+const watchful = Settings { leaves: 2, paths: 2, report_ns: 100_000 }
+
+// Receives a header that has crossed the wire as bytes.
+fn deliver(edit leaf: Leaf, header: Header?, now: Nanos) {
+  sent = header else panic("there's nothing to deliver")
+  leaf.receive(Header.decode(sent.encode()) else panic("a header reads back"), now)
+}
+
+fn arrive(edit leaf: Leaf, from: LeafId, path: PathId, mark: Congestion, now: Nanos) {
+  deliver(edit leaf, Header { source: from, destination: leaf.id, path, congestion: mark }, now)
+}
+
+fn report(from: LeafId, to: LeafId, on: PathId, about: PathId, mark: Congestion) -> Header {
+  feedback = Feedback { path: about, congestion: mark }
+  Header { source: from, destination: to, path: on, feedback, kind: :report }
+}
+
+test "the latest mark is reported once, a report time after the first" {
+  var sender = Leaf.new(0, watchful), receiver = Leaf.new(1, watchful)
+  arrive(edit receiver, from: 0, path: 1, mark: 9, now: 0)
+  arrive(edit receiver, from: 0, path: 1, mark: 6, now: 60_000)
+  expect receiver.next_due(99_999) is none
+  header = receiver.next_due(100_000)
+  expect header == report(from: 1, to: 0, on: 1, about: 1, mark: 6)
+  expect receiver.next_due(100_000) is none
+
+  deliver(edit sender, header, now: 101_000)
+  expect sender.congestion(1, 1, now: 101_000) == 6
+  expect sender.next_due(300_000) is none
+  expect sender.send(1, 7, now: 300_000).header.feedback is none
+}
+
+test "reports come oldest first, go around a dead path, and leave out what a reply took" {
+  var leaf = Leaf.new(0, Settings { ..watchful, leaves: 3 })
+  arrive(edit leaf, from: 2, path: 1, mark: 4, now: 0)
+  arrive(edit leaf, from: 1, path: 0, mark: 5, now: 10)
+  arrive(edit leaf, from: 1, path: 1, mark: 7, now: 20)
+  expect leaf.send(1, 7, now: 50_000).header.feedback == Feedback { path: 0, congestion: 5 }
+  leaf.set_live(2, 1, false)
+  expect leaf.next_due(1_000_020) == report(from: 0, to: 2, on: 0, about: 1, mark: 3)
+  expect leaf.next_due(1_000_020) == report(from: 0, to: 1, on: 1, about: 1, mark: 6)
+  expect leaf.next_due(1_000_020) is none
+  expect leaf.next_due(1_000_019) fails :time_went_back
+}
+
+test "marks that arrive together are reported in the order of their calls" {
+  var leaf = Leaf.new(0, Settings { ..watchful, leaves: 3 })
+  lanes = [(2, 1), (1, 1), (2, 0), (1, 0)]
+  for (from, path) in lanes { arrive(edit leaf, from, path, mark: 3, now: 0) }
+  for (to, path) in lanes {
+    expect leaf.next_due(100_000) == report(0, to, path, path, mark: 3)
+  }
+}
+
+test "with no path live, a mark stays for a reply, and the next packet starts the time afresh" {
+  var leaf = Leaf.new(0, watchful)
+  arrive(edit leaf, from: 1, path: 1, mark: 9, now: 0)
+  for path in [0, 1] { leaf.set_live(1, path, false) }
+  expect leaf.next_due(100_000) is none
+  leaf.set_live(1, 1, true)
+  expect leaf.next_due(200_000) is none
+  if each(false, true) {
+    expect leaf.send(1, 7, now: 200_000).header.feedback == Feedback { path: 1, congestion: 9 }
+  } else {
+    arrive(edit leaf, from: 1, path: 1, mark: 4, now: 200_000)
+    expect leaf.next_due(299_999) is none
+    expect leaf.next_due(300_000) == report(from: 0, to: 1, on: 1, about: 1, mark: 4)
+  }
+}
+
+test "a report's own mark doesn't replace one that's waiting" {
+  var leaf = Leaf.new(0, watchful)
+  arrive(edit leaf, from: 1, path: 1, mark: 9, now: 0)
+  deliver(edit leaf, Header { ..report(1, 0, on: 1, about: 0, mark: 5), congestion: 2 }, now: 10)
+  expect leaf.next_due(100_000) == report(from: 0, to: 1, on: 1, about: 1, mark: 9)
+}
+
+test "asking moves the time on even if nothing is due, and a refusal changes nothing" {
+  var leaf = Leaf.new(0, each(watchful, Settings { leaves: 2, paths: 2 }))
+  expect leaf.next_due(50) is none
+  before = copy leaf
+  expect leaf.send(1, 7, now: 49) fails :time_went_back
+  expect leaf.next_due(49) fails :time_went_back
+  expect leaf == before
+}
