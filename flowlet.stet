@@ -14,6 +14,7 @@ import ./src/meter
 import ./src/paths { PathSet, Rotation }
 import ./src/queue { Lane, LaneQueue }
 import ./src/units
+import ./src/waits { WaitTable }
 
 pub type BucketCount = flowlets.BucketCount
 pub type Congestion = units.Congestion
@@ -53,6 +54,10 @@ pub data Settings {
 
   // How long a mark waits for a reply before it's sent back in a report. With none, it only waits.
   report_ns: Nanos? = none,
+
+  // How long a path may go without feedback before it counts as silent. With none, it never does.
+  // Make this longer than the other leaves' report time plus a round trip, counting queues.
+  silence_ns: Interval? = none,
 }
 
 // The packet leaves by header.path.
@@ -87,6 +92,7 @@ type Peer {
   unreported: PathSet = PathSet {},  // The paths whose latest mark hasn't been sent back yet.
   ties: Rotation,
   replies: Rotation = Rotation {},
+  waits: WaitTable?,  // Only a leaf with a silence time has these.
 }
 
 // The forwarding state of one leaf switch. It takes all its memory when it's made.
@@ -163,6 +169,9 @@ pub fn Leaf.new(id: LeafId, settings: Settings) -> Leaf {
     inbound: CongestionTable.new(settings.paths, settings.fade_step_ns),
     // If these all began at 0, so would the first flowlet between every pair of leaves.
     ties: Rotation { next: (id + peer) % settings.paths },
+    waits: settings.silence_ns.map(wait_ns => {
+      WaitTable.new(settings.paths, wait_ns, fade_ns: units.max_congestion * settings.fade_step_ns)
+    }),
   })
 
   Leaf {
@@ -293,8 +302,16 @@ pub fn Leaf.send(edit self, to: LeafId, flow: FlowId, now: Nanos) -> Decision fa
 
   @latest_time = now
   route = peer.flowlets.route(flow, now, peer.live, () => {
-    peer.ties.pick(peer.outbound.lowest(@uplinks, peer.live, now))
+    peer.ties.pick(
+      if peer.waits is some(waits) {
+        waits.best(peer.outbound, @uplinks, peer.live, now)
+      } else {
+        peer.outbound.lowest(@uplinks, peer.live, now)
+      }
+    )
   })
+
+  if edit peer.waits is some(waits) { waits.start(route.path, now) }
 
   feedback = peer.next_feedback(now)
   if @settings.report_ns is not none and feedback is some(taken) {
@@ -361,6 +378,7 @@ pub fn Leaf.receive(edit self, header: Header, now: Nanos) fails Refusal {
 
   if header.feedback is some(feedback) {
     peer.outbound.record(feedback.path, feedback.congestion, now)
+    if edit peer.waits is some(waits) { waits.answer(feedback.path) }
   }
 }
 
@@ -436,8 +454,8 @@ pub fn Leaf.is_live(self, to: LeafId, path: PathId) -> Bool {
   @has_peer(to) and @peers[to].live.has(path)
 }
 
-// The recorded congestion of a path to another leaf: the worse of its uplink's figure and the
-// latest one to come back, after fading.
+// The recorded congestion of a path to another leaf: the worse of its uplink's figure and its
+// returned one, after fading. That's the latest to come back, or 15 from when a wait last ran out.
 pub fn Leaf.congestion(self, to: LeafId, path: PathId, now: Nanos) -> Congestion fails Refusal {
   claim succeeds == (@has_path(to, path) and now >= @latest_time)
   claim if succeeds { result == @recorded(to, path, now) }
@@ -446,7 +464,26 @@ pub fn Leaf.congestion(self, to: LeafId, path: PathId, now: Nanos) -> Congestion
   @check_peer(to)
   @check_path(path)
   @check_time(now)
-  max(@uplinks.get(path, now), @peers[to].outbound.get(path, now))
+  max(@uplinks.get(path, now), @peers[to].returned_figure(path, now))
+}
+
+// Whether a wait for feedback about this path has run out, and its figure has neither faded nor
+// been replaced. A silent path stays live.
+pub fn Leaf.is_silent(self, to: LeafId, path: PathId, now: Nanos) -> Bool fails Refusal {
+  claim succeeds == (@has_path(to, path) and now >= @latest_time)
+  claim never panics
+
+  @check_peer(to)
+  @check_path(path)
+  @check_time(now)
+  @peers[to].waits is some(waits) and waits.is_silent(path, now)
+}
+
+// Feedback ends a silence, so a silence's figure is always the newer one, and can't be the lower.
+fn Peer.returned_figure(self, path: PathId, now: Nanos) -> Congestion {
+  heard = @outbound.get(path, now)
+  waits = @waits else return heard
+  max(heard, @outbound.steps_until(waits.silent_until(path, now), now))
 }
 
 fn Peer.next_feedback(edit self, now: Nanos) -> Feedback? {

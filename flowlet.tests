@@ -164,6 +164,7 @@ test "the default settings are those in the README" {
     fade_step_ns: 1_000_000,
     buckets: 128,
     report_ns: none,
+    silence_ns: none,
   }
 }
 

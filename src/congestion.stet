@@ -50,19 +50,27 @@ pub fn CongestionTable.lowest(
 
   claim if candidates.is_below(@clears_at.size) { not result.is_empty() }
 
+  @lowest_by(candidates, now, path => @both_clear_at(uplinks, path))
+}
+
+// The same, given the time at which each path's congestion reaches zero.
+pub fn CongestionTable.lowest_by(
+  self,
+  candidates: PathSet,
+  now: Nanos,
+  clears_at: fn(PathId) -> Int,
+) -> PathSet {
+  require not candidates.is_empty()
+
   var earliest = Int.max_value()
   for path in 0..@clears_at.size {
-    invariant every seen in 0..path {
-      not candidates.has(seen) or earliest <= @both_clear_at(uplinks, seen)
-    }
+    invariant every seen in 0..path { not candidates.has(seen) or earliest <= clears_at(seen) }
 
     invariant (earliest == Int.max_value() and every seen in 0..path { not candidates.has(seen) })
-      or any seen in 0..path {
-        candidates.has(seen) and earliest == @both_clear_at(uplinks, seen)
-      }
+      or any seen in 0..path { candidates.has(seen) and earliest == clears_at(seen) }
 
-    clears_at = @both_clear_at(uplinks, path)
-    if candidates.has(path) { earliest = min(earliest, clears_at) }
+    time = clears_at(path)
+    if candidates.has(path) { earliest = min(earliest, time) }
   }
 
   // Paths that clear within the same step show the same figure.
@@ -70,20 +78,20 @@ pub fn CongestionTable.lowest(
   var bits: u64 = 0
   for path in 0..@clears_at.size {
     invariant every bit in 0..64 {
-      has_bit(bits, bit) == (bit < path and @both_clear_at(uplinks, bit) <= limit)
+      has_bit(bits, bit) == (bit < path and clears_at(bit) <= limit)
     }
 
-    bits |= if @both_clear_at(uplinks, path) <= limit { u64(1) << path } else { 0 }
+    bits |= if clears_at(path) <= limit { u64(1) << path } else { 0 }
   }
 
   PathSet { bits: bits & candidates.bits }
 }
 
-fn CongestionTable.both_clear_at(self, uplinks: CongestionTable, path: Int) -> Int {
+pub fn CongestionTable.both_clear_at(self, uplinks: CongestionTable, path: Int) -> Int {
   max(@clears_at[path], uplinks.clears_at[path])
 }
 
-fn CongestionTable.steps_until(self, time: Int, now: Nanos) -> Int {
+pub fn CongestionTable.steps_until(self, time: Int, now: Nanos) -> Int {
   claim if time <= now + max_congestion * @fade_step { 0 <= result <= max_congestion }
 
   if time <= now { 0 } else { (time - now).ceil_div(@fade_step) }

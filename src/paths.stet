@@ -40,6 +40,12 @@ pub fn PathSet.remove(edit self, path: PathId) {
   @bits &= ~(u64(1) << path)
 }
 
+pub fn PathSet.without(self, others: PathSet) -> PathSet {
+  claim every path in 0..64 { result.has(path) == (@has(path) and not others.has(path)) }
+
+  PathSet { bits: @bits & ~others.bits }
+}
+
 pub spec fn PathSet.is_below(self, count: Int) -> Bool {
   every path: PathId { path < count or not @has(path) }
 }

@@ -21,6 +21,26 @@ data Model {
   reported: Map<Int, Figure> = Map(),
   owed: Map<Int, Figure> = Map(),
   crowded_until: Int = 0,
+  silence_ns: Int?,
+  waiting_since: Map<Int, Int> = Map(),
+  silent: Set<Int> = Set(),
+}
+
+// Ends the waits and the silences whose time has come.
+fn Model.pass_time(edit self, now: Int) {
+  silence_ns = @silence_ns else return
+  for path, since in copy @waiting_since {
+    if now - since < silence_ns { continue }
+    _ = @waiting_since.swap_remove(path)
+    @reported[path] = Figure { level: 15, at: since + silence_ns }
+    @silent.add(path)
+  }
+
+  @silent.retain(path => @reported[path].faded(now) > 0)
+}
+
+fn Model.start_wait(edit self, path: Int, now: Int) {
+  if not @waiting_since.has(path) { @waiting_since[path] = now }
 }
 
 fn Model.congestion(self, path: Int, now: Int) -> Int {
@@ -29,7 +49,10 @@ fn Model.congestion(self, path: Int, now: Int) -> Int {
 
 fn Model.check_route(self, flow: u64, decision: Decision, now: Int) {
   path = decision.header.path
-  is_lowest = @live.all(other => @congestion(path, now) <= @congestion(other, now))
+  is_lowest = @live.all(other => {
+    (@congestion(path, now), @silent.has(path)) <= (@congestion(other, now), @silent.has(other))
+  })
+
   is_crowded = now < @crowded_until
   expect @live.has(path)
   if decision.reason is :shared { expect is_crowded }
@@ -49,6 +72,7 @@ fn Model.check_route(self, flow: u64, decision: Decision, now: Int) {
 
 fn Model.sent(edit self, flow: u64, header: Header, now: Int) {
   @flows[flow] = Flow { sent_at: now, path: header.path }
+  @start_wait(header.path, now)
   if @flows.count((_, known) => now - known.sent_at < pause) > 7 { @crowded_until = now + pause }
 
   if header.feedback is some(feedback) {
@@ -65,6 +89,8 @@ fn Model.received(edit self, header: Header, now: Int) {
 
   if header.feedback is some(feedback) {
     @reported[feedback.path] = Figure { level: feedback.congestion, at: now }
+    _ = @waiting_since.swap_remove(feedback.path)
+    _ = @silent.swap_remove(feedback.path)
   }
 }
 
@@ -124,7 +150,14 @@ fn random_header(edit rng: random.Rng, source: Int, paths: PathCount) -> Header 
   }
 }
 
-fn run(seed: u64, paths: PathCount, flows: Int, has_uplink_news: Bool, report_ns: Int? = none) {
+fn run(
+  seed: u64,
+  paths: PathCount,
+  flows: Int,
+  has_uplink_news: Bool,
+  report_ns: Int? = none,
+  silence_ns: Int? = none,
+) {
   settings = Settings {
     leaves: 3,
     paths,
@@ -132,13 +165,16 @@ fn run(seed: u64, paths: PathCount, flows: Int, has_uplink_news: Bool, report_ns
     fade_step_ns: fade_step,
     buckets: 1,
     report_ns,
+    silence_ns,
   }
 
   var agenda = Agenda { report_ns }
   var leaf = Leaf.new(0, settings), rng = random.new(seed), now = 0
-  var models = List.filled(3, Model { live: Set.of(List.filled_by(paths, path => path)) })
+  var models =
+    List.filled(3, Model { live: Set.of(List.filled_by(paths, path => path)), silence_ns })
   for _ in 0..500 {
     now += if rng.chance(0.02) { rng.below(3 * pause) } else { rng.below(2) }
+    for edit model in models { model.pass_time(now) }
     peer = rng.between(1, 2)
     path = rng.below(paths)
     if has_uplink_news and rng.chance(0.2) {
@@ -179,6 +215,7 @@ fn run(seed: u64, paths: PathCount, flows: Int, has_uplink_news: Bool, report_ns
     }
 
     expect leaf.congestion(peer, path, now) == model.congestion(path, now)
+    expect leaf.is_silent(peer, path, now) == model.silent.has(path)
     expect leaf.is_live(peer, path) == model.live.has(path)
   }
 }
@@ -194,4 +231,16 @@ test "a leaf follows the model when its flows overflow" (seed: u64, paths: PathC
 test "a leaf follows the model with reports" (seed: u64, many_paths: PathCount) {
   paths = each(1 + many_paths % 4, many_paths)
   run(seed, paths, flows: 7, has_uplink_news: true, report_ns: each(0, 10))
+}
+
+test "a leaf follows the model with silence" (seed: u64, many_paths: PathCount, wait: u8) {
+  paths = each(1 + many_paths % 4, many_paths)
+  run(
+    seed,
+    paths,
+    flows: 7,
+    has_uplink_news: true,
+    report_ns: each(none, 10),
+    silence_ns: 1 + wait % 60,
+  )
 }

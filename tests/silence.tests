@@ -2,7 +2,7 @@
 
 import flowlet { Congestion, Feedback, Header, Leaf, LeafId, Nanos, PathId, Settings }
 
-const watchful = Settings { leaves: 2, paths: 2, report_ns: 100_000 }
+const watchful = Settings { leaves: 2, paths: 2, report_ns: 100_000, silence_ns: 1_000_000 }
 
 // Receives a header that has crossed the wire as bytes.
 fn deliver(edit leaf: Leaf, header: Header?, now: Nanos) {
@@ -32,6 +32,7 @@ test "the latest mark is reported once, a report time after the first" {
   expect sender.congestion(1, 1, now: 101_000) == 6
   expect sender.next_due(300_000) is none
   expect sender.send(1, 7, now: 300_000).header.feedback is none
+  expect not receiver.is_silent(0, each(0, 1), now: 2_000_000)
 }
 
 test "reports come oldest first, go around a dead path, and leave out what a reply took" {
@@ -86,4 +87,75 @@ test "asking moves the time on even if nothing is due, and a refusal changes not
   expect leaf.send(1, 7, now: 49) fails :time_went_back
   expect leaf.next_due(49) fails :time_went_back
   expect leaf == before
+}
+
+// A path's congestion to leaf 1, and whether it's silent.
+fn reading(leaf: Leaf, path: PathId, now: Nanos) -> (Int, Bool) {
+  (leaf.congestion(1, path, now), leaf.is_silent(1, path, now))
+}
+
+test "a path is silent from when a wait runs out until its figure fades, and a burst stays on it" {
+  var leaf = Leaf.new(0, watchful)
+  for now in [0, 400_000, 800_000] { expect leaf.send(1, 42, now).header.path == 1 }
+  expect reading(leaf, 1, now: 999_999) == (0, false)
+  expect reading(leaf, 1, now: 1_000_000) == (15, true) and leaf.is_live(1, 1)
+
+  decision = leaf.send(1, 42, now: 1_200_000)
+  expect decision.header.path == 1 and decision.reason == :continued
+  expect leaf.next_due(1_200_000) is none
+  expect reading(leaf, 1, now: 2_000_000) == (14, true)
+  expect reading(leaf, 1, now: 2_200_000) == (15, true)
+  expect reading(leaf, 1, now: 17_199_999) == (1, true)
+  expect reading(leaf, 1, now: 17_200_000) == (0, false)
+}
+
+test "only feedback about a path ends its wait, whichever way it comes" {
+  var leaf = Leaf.new(0, watchful)
+  expect leaf.send(1, 42, now: 0).header.path == 1
+  (on, about, expected) = each((0, 1, (3, false)), (1, 0, (15, true)))
+  deliver(edit leaf, report(from: 1, to: 0, on, about, mark: 3), now: 999_999)
+  expect reading(leaf, 1, now: 1_000_000) == expected
+}
+
+test "a wait goes on through a failure and a repair" {
+  var leaf = Leaf.new(0, watchful)
+  expect leaf.send(1, 42, now: 0).header.path == 1
+  leaf.set_live(1, 1, false)
+  leaf.set_live(1, 1, each(false, true))
+  expect reading(leaf, 1, now: 1_000_000) == (15, true)
+}
+
+test "a silent path loses a tie, but beats a path that reads higher" {
+  var leaf = Leaf.new(0, watchful)
+  expect leaf.send(1, 42, now: 0).header.path == 1
+  (figure, path) = each((14, 0), (15, 1))
+  leaf.record_uplink(0, figure, now: 2_000_000)
+  for flow in 0..3 {
+    expect leaf.send(1, u64(flow), now: 2_000_000).header.path == path
+  }
+}
+
+test "a silent path is used if it's the only one" {
+  var leaf = Leaf.new(0, Settings { ..watchful, paths: 1 })
+  _ = leaf.send(1, 1, now: 0)
+  expect leaf.is_silent(1, 0, now: 1_000_000)
+  expect leaf.send(1, 2, now: 1_000_000).header.path == 0
+  expect leaf.next_due(1_000_000) is none
+}
+
+test "with both times off, nothing is due or silent, and a mark waits for a reply" {
+  var leaf = Leaf.new(0, Settings { leaves: 2, paths: 1 })
+  _ = leaf.send(1, 1, now: 0)
+  arrive(edit leaf, from: 1, path: 0, mark: 9, now: 0)
+  expect leaf.next_due(2_000_000) is none
+  expect reading(leaf, 0, now: 2_000_000) == (0, false)
+  expect leaf.send(1, 1, now: 2_000_000).header.feedback == Feedback { path: 0, congestion: 7 }
+}
+
+test "silence can't be asked about for an unknown path or an earlier time" {
+  var leaf = Leaf.new(0, watchful)
+  _ = leaf.send(1, 1, now: 50)
+  expect leaf.is_silent(0, 0, now: 50) fails :not_a_peer(0)
+  expect leaf.is_silent(1, 2, now: 50) fails :unknown_path(2)
+  expect leaf.is_silent(1, 0, now: 49) fails :time_went_back
 }
