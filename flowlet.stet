@@ -102,6 +102,7 @@ pub type Leaf {
   peers: List<Peer>,         // Indexed by LeafId. The leaf's own entry is unused.
   uplinks: CongestionTable,  // The first link of each path, which is the same for every peer.
   due_reports: LaneQueue,    // The unreported marks, but for those whose reports were skipped.
+  due_probes: LaneQueue,
   pub readonly latest_time: Nanos = 0,
 }
   claim @peers.size == @settings.leaves
@@ -180,6 +181,7 @@ pub fn Leaf.new(id: LeafId, settings: Settings) -> Leaf {
     peers,
     uplinks: CongestionTable.new(settings.paths, settings.fade_step_ns),
     due_reports: LaneQueue.new(settings.leaves_if_set(settings.report_ns), settings.paths),
+    due_probes: LaneQueue.new(settings.leaves_if_set(settings.silence_ns), settings.paths),
   }
 }
 
@@ -311,7 +313,14 @@ pub fn Leaf.send(edit self, to: LeafId, flow: FlowId, now: Nanos) -> Decision fa
     )
   })
 
-  if edit peer.waits is some(waits) { waits.start(route.path, now) }
+  if edit peer.waits is some(waits) {
+    waits.start(route.path, now)
+    for path in 0..@settings.paths {
+      if peer.live.has(path) and waits.needs_probe(path, now) {
+        @due_probes.join(Lane.new(to, path), due: now)
+      }
+    }
+  }
 
   feedback = peer.next_feedback(now)
   if @settings.report_ns is not none and feedback is some(taken) {
@@ -382,8 +391,8 @@ pub fn Leaf.receive(edit self, header: Header, now: Nanos) fails Refusal {
   }
 }
 
-// Returns the oldest report that's due, to any leaf, for you to send by its path. Call this until
-// it returns none.
+// Returns the oldest report that's due, to any leaf, or else the oldest probe. Send it by its path,
+// with no payload, and call this again until it returns none.
 pub fn Leaf.next_due(edit self, now: Nanos) -> Header? fails Refusal {
   claim never allocates
   claim never panics
@@ -401,6 +410,16 @@ pub fn Leaf.next_due(edit self, now: Nanos) -> Header? fails Refusal {
 
     feedback = peer.take_mark(lane.path, now)
     return Header { source: @id, destination: lane.leaf, path, feedback, kind: :report }
+  }
+
+  while @due_probes.take_due(now) is some(lane) {
+    edit peer = @peers[lane.leaf]
+    if edit peer.waits is some(waits)
+        and peer.live.has(lane.path)
+        and waits.needs_probe(lane.path, now) {
+      waits.start(lane.path, now)
+      return Header { source: @id, destination: lane.leaf, path: lane.path, kind: :probe }
+    }
   }
 
   none

@@ -51,6 +51,10 @@ pub fn WaitTable.is_silent(self, path: PathId, now: Nanos) -> Bool {
   now < @silent_until(path, now)
 }
 
+pub fn WaitTable.needs_probe(self, path: PathId, now: Nanos) -> Bool {
+  @is_silent(path, now) and not @is_waiting(path, now)
+}
+
 pub fn WaitTable.silent_paths(self, now: Nanos) -> PathSet {
   var silent = PathSet {}
   for path in 0..@waits.size {

@@ -43,6 +43,10 @@ fn Model.start_wait(edit self, path: Int, now: Int) {
   if not @waiting_since.has(path) { @waiting_since[path] = now }
 }
 
+fn Model.paths_to_probe(self) -> List<Int> {
+  @silent.keys().filter(path => @live.has(path) and not @waiting_since.has(path)).sorted()
+}
+
 fn Model.congestion(self, path: Int, now: Int) -> Int {
   max(@uplinks.get(path)?.faded(now) else 0, @reported.get(path)?.faded(now) else 0)
 }
@@ -104,10 +108,11 @@ fn Model.lose_path(edit self, path: Int) {
 data Errand { peer: Int, path: Int, at: Int }
 
 // What leaf 0 has to send of its own accord, to any leaf, in the order of the calls that caused it.
-data Agenda { report_ns: Int?, reports: List<Errand> = [] }
+data Agenda { report_ns: Int?, reports: List<Errand> = [], probes: List<Errand> = [] }
 
-fn Agenda.sent(edit self, header: Header) {
+fn Agenda.sent(edit self, header: Header, model: Model, now: Int) {
   @reports.retain(it => it.peer != header.destination or it.path != header.feedback?.path)
+  for path in model.paths_to_probe() { add_once(edit @probes, header.destination, path, now) }
 }
 
 fn Agenda.received(edit self, header: Header, now: Int) {
@@ -131,6 +136,13 @@ fn Agenda.next(edit self, edit models: List<Model>, now: Int) -> Header? {
     mark = model.owed.swap_remove(path) else panic("a report has a mark")
     feedback = Feedback { path, congestion: mark.faded(now) }
     return Header { source: 0, destination: peer, path: way, feedback, kind: :report }
+  }
+
+  while not @probes.is_empty() {
+    Errand { peer, path, .. } = @probes.remove(0)
+    if not models[peer].paths_to_probe().has(path) { continue }
+    models[peer].start_wait(path, now)
+    return Header { source: 0, destination: peer, path, kind: :probe }
   }
 
   none
@@ -210,7 +222,7 @@ fn run(
         expect decision.header.congestion == 0 and decision.header.kind == :packet
         model.check_route(flow, decision, now)
         model.sent(flow, decision.header, now)
-        agenda.sent(decision.header)
+        agenda.sent(decision.header, model, now)
       }
     }
 
@@ -233,7 +245,11 @@ test "a leaf follows the model with reports" (seed: u64, many_paths: PathCount) 
   run(seed, paths, flows: 7, has_uplink_news: true, report_ns: each(0, 10))
 }
 
-test "a leaf follows the model with silence" (seed: u64, many_paths: PathCount, wait: u8) {
+test "a leaf follows the model with silence and probes" (
+  seed: u64,
+  many_paths: PathCount,
+  wait: u8,
+) {
   paths = each(1 + many_paths % 4, many_paths)
   run(
     seed,

@@ -159,3 +159,80 @@ test "silence can't be asked about for an unknown path or an earlier time" {
   expect leaf.is_silent(1, 2, now: 50) fails :unknown_path(2)
   expect leaf.is_silent(1, 0, now: 49) fails :time_went_back
 }
+
+fn probe(to: LeafId, path: PathId) -> Header {
+  Header { source: 0, destination: to, path, kind: :probe }
+}
+
+test "a probe and its report bring a silent path back" {
+  var sender = Leaf.new(0, watchful), receiver = Leaf.new(1, watchful)
+  expect sender.send(1, 1, now: 0).header.path == 1
+  expect sender.next_due(1_000_000) is none
+  sender.record_uplink(0, 15, now: 1_000_000)
+  for path in [0, 1] { expect sender.congestion(1, path, now: 1_000_000) == 15 }
+  for flow in [u64(2), 3] { expect sender.send(1, flow, now: 1_000_000).header.path == 0 }
+  header = sender.next_due(1_000_000) else panic("a probe is due")
+  expect header == probe(to: 1, path: 1) and sender.next_due(1_000_000) is none
+
+  deliver(edit receiver, Header { ..header, congestion: 2 }, now: 1_002_000)
+  deliver(edit sender, receiver.next_due(1_102_000), now: 1_104_000)
+  expect reading(sender, 1, now: 1_104_000) == (2, false)
+  expect sender.send(1, 4, now: 1_104_000).header.path == 1
+}
+
+// Leaf 0 of three, whose paths 1 and 2 to each other leaf go silent at 1,000,000.
+fn leaf_with_silent_paths() -> Leaf {
+  var leaf = Leaf.new(0, Settings { ..watchful, leaves: 3, paths: 3 })
+  leaf.record_uplink(0, 1, now: 0)
+  for to in [1, 2] {
+    for flow in [u64(1), 2] { expect leaf.send(to, flow, now: 0).header.path != 0 }
+  }
+
+  leaf
+}
+
+fn all_due(edit leaf: Leaf, now: Nanos) -> List<Header> {
+  var headers = List<Header>()
+  while leaf.next_due(now) is some(header) { headers.push(header) }
+  headers
+}
+
+test "probes follow reports, in the order of their packets and then of their paths" {
+  var leaf = leaf_with_silent_paths()
+  for to in [2, 1, 2] { _ = leaf.send(to, 3, now: 1_000_000) }
+  arrive(edit leaf, from: 1, path: 2, mark: 4, now: 1_000_000)
+  expect all_due(edit leaf, now: 1_100_000)
+    == [report(0, 1, on: 2, about: 2, mark: 4), probe(2, 1), probe(2, 2), probe(1, 1), probe(1, 2)]
+}
+
+test "a probe is skipped if its path has since died, been heard of, been used or faded" {
+  var leaf = leaf_with_silent_paths(), now = 1_000_000
+  _ = leaf.send(1, 3, now)
+  var left: List<Header> = [probe(1, 2)]
+  match each(0..4) {
+    0 => leaf.set_live(1, 1, false)
+    1 => deliver(edit leaf, report(from: 1, to: 0, on: 0, about: 1, mark: 15), now)
+    2 => {
+      for path in [0, 2] { leaf.set_live(1, path, false) }
+      expect leaf.send(1, 3, now).header.path == 1
+      leaf.set_live(1, 2, true)
+    }
+    else => {
+      now = 16_000_000
+      left.clear()
+    }
+  }
+
+  expect all_due(edit leaf, now) == left
+}
+
+test "a probe starts a wait, and the next one needs that to run out and another packet" {
+  var leaf = leaf_with_silent_paths()
+  _ = leaf.send(1, 3, now: 1_000_000)
+  expect all_due(edit leaf, now: 1_000_500).size == 2
+  deliver(edit leaf, report(from: 1, to: 0, on: 0, about: 0, mark: 0), now: 1_100_000)
+  _ = leaf.send(1, 3, now: 2_000_499)
+  expect leaf.next_due(2_000_500) is none
+  _ = leaf.send(1, 3, now: 2_000_500)
+  expect all_due(edit leaf, now: 2_000_500) == [probe(1, 1), probe(1, 2)]
+}
