@@ -7,14 +7,16 @@
 
 pub module
 
+import hint
+
 import ./src/congestion { CongestionTable }
-import ./src/flowlets { FlowletTable }
+import ./src/flowlets { FlowletTable, Route }
 import ./src/header as wire
 import ./src/meter
 import ./src/paths { PathSet, Rotation }
 import ./src/queue { Lane, LaneQueue }
 import ./src/units
-import ./src/waits { WaitTable }
+import ./src/waits as waiting { WaitTable }
 
 pub type BucketCount = flowlets.BucketCount
 pub type Congestion = units.Congestion
@@ -92,7 +94,6 @@ type Peer {
   unreported: PathSet = PathSet {},  // The paths whose latest mark hasn't been sent back yet.
   ties: Rotation,
   replies: Rotation = Rotation {},
-  waits: WaitTable?,  // Only a leaf with a silence time has these.
 }
 
 // The forwarding state of one leaf switch. It takes all its memory when it's made.
@@ -102,6 +103,7 @@ pub type Leaf {
   peers: List<Peer>,         // Indexed by LeafId. The leaf's own entry is unused.
   uplinks: CongestionTable,  // The first link of each path, which is the same for every peer.
   due_reports: LaneQueue,    // The unreported marks, but for those whose reports were skipped.
+  waits: List<WaitTable>,    // One for each peer, or none if there's no silence time.
   due_probes: LaneQueue,
   pub readonly latest_time: Nanos = 0,
 }
@@ -170,24 +172,27 @@ pub fn Leaf.new(id: LeafId, settings: Settings) -> Leaf {
     inbound: CongestionTable.new(settings.paths, settings.fade_step_ns),
     // If these all began at 0, so would the first flowlet between every pair of leaves.
     ties: Rotation { next: (id + peer) % settings.paths },
-    waits: settings.silence_ns.map(wait_ns => {
-      WaitTable.new(settings.paths, wait_ns, fade_ns: units.max_congestion * settings.fade_step_ns)
-    }),
   })
+
+  waits: List<WaitTable> = if settings.silence_ns is some(wait_ns) {
+    fade_ns = units.max_congestion * settings.fade_step_ns
+    List.filled(settings.leaves, WaitTable.new(settings.paths, wait_ns, fade_ns))
+  } else {
+    []
+  }
 
   Leaf {
     id,
     settings,
     peers,
     uplinks: CongestionTable.new(settings.paths, settings.fade_step_ns),
-    due_reports: LaneQueue.new(settings.leaves_if_set(settings.report_ns), settings.paths),
-    due_probes: LaneQueue.new(settings.leaves_if_set(settings.silence_ns), settings.paths),
+    due_reports: LaneQueue.new(
+      if settings.report_ns is none { 0 } else { settings.leaves },
+      settings.paths,
+    ),
+    waits,
+    due_probes: LaneQueue.new(waits.size, settings.paths),
   }
-}
-
-// A table takes no memory if its time is off.
-fn Settings.leaves_if_set(self, time: Nanos?) -> Size {
-  if time is none { 0 } else { @leaves }
 }
 
 // Chooses the path for a packet that's entering the fabric, and makes its header.
@@ -303,27 +308,18 @@ pub fn Leaf.send(edit self, to: LeafId, flow: FlowId, now: Nanos) -> Decision fa
   if peer.live.is_empty() { fail :no_live_path(to) }
 
   @latest_time = now
-  route = peer.flowlets.route(flow, now, peer.live, () => {
-    peer.ties.pick(
-      if peer.waits is some(waits) {
-        waits.best(peer.outbound, @uplinks, peer.live, now)
-      } else {
-        peer.outbound.lowest(@uplinks, peer.live, now)
-      }
-    )
-  })
-
-  if edit peer.waits is some(waits) {
-    waits.start(route.path, now)
-    for path in 0..@settings.paths {
-      if peer.live.has(path) and waits.needs_probe(path, now) {
-        @due_probes.join(Lane.new(to, path), due: now)
-      }
-    }
+  route = if edit @waits.get(to) is some(waits) {
+    hint.cold_path()
+    peer.route_watched(edit waits, edit @due_probes, @uplinks, to, flow, now)
+  } else {
+    peer.flowlets.route(flow, now, peer.live, () => {
+      peer.ties.pick(peer.outbound.lowest(@uplinks, peer.live, now))
+    })
   }
 
   feedback = peer.next_feedback(now)
-  if @settings.report_ns is not none and feedback is some(taken) {
+  if feedback is some(taken) and @settings.report_ns is not none {
+    hint.cold_path()
     @due_reports.leave(Lane.new(to, taken.path))
   }
 
@@ -387,7 +383,7 @@ pub fn Leaf.receive(edit self, header: Header, now: Nanos) fails Refusal {
 
   if header.feedback is some(feedback) {
     peer.outbound.record(feedback.path, feedback.congestion, now)
-    if edit peer.waits is some(waits) { waits.answer(feedback.path) }
+    if edit @waits.get(header.source) is some(waits) { waits.answer(feedback.path) }
   }
 }
 
@@ -413,10 +409,8 @@ pub fn Leaf.next_due(edit self, now: Nanos) -> Header? fails Refusal {
   }
 
   while @due_probes.take_due(now) is some(lane) {
-    edit peer = @peers[lane.leaf]
-    if edit peer.waits is some(waits)
-        and peer.live.has(lane.path)
-        and waits.needs_probe(lane.path, now) {
+    edit waits = @waits[lane.leaf]
+    if @peers[lane.leaf].live.has(lane.path) and waits.needs_probe(lane.path, now) {
       waits.start(lane.path, now)
       return Header { source: @id, destination: lane.leaf, path: lane.path, kind: :probe }
     }
@@ -483,7 +477,11 @@ pub fn Leaf.congestion(self, to: LeafId, path: PathId, now: Nanos) -> Congestion
   @check_peer(to)
   @check_path(path)
   @check_time(now)
-  max(@uplinks.get(path, now), @peers[to].returned_figure(path, now))
+  heard = max(@uplinks.get(path, now), @peers[to].outbound.get(path, now))
+  waits = @waits.get(to) else return heard
+
+  // Feedback ends a silence, so a silence's figure is newer than any feedback, and can't be lower.
+  max(heard, @uplinks.steps_until(waits.silent_until(path, now), now))
 }
 
 // Whether a wait for feedback about this path has run out, and its figure has neither faded nor
@@ -495,14 +493,38 @@ pub fn Leaf.is_silent(self, to: LeafId, path: PathId, now: Nanos) -> Bool fails 
   @check_peer(to)
   @check_path(path)
   @check_time(now)
-  @peers[to].waits is some(waits) and waits.is_silent(path, now)
+  @waits.get(to) is some(waits) and waits.is_silent(path, now)
 }
 
-// Feedback ends a silence, so a silence's figure is always the newer one, and can't be the lower.
-fn Peer.returned_figure(self, path: PathId, now: Nanos) -> Congestion {
-  heard = @outbound.get(path, now)
-  waits = @waits else return heard
-  max(heard, @outbound.steps_until(waits.silent_until(path, now), now))
+// Routes a packet for a leaf that has a silence time. It starts the packet's wait, and makes a
+// probe due on each live path that needs one.
+fn Peer.route_watched(
+  edit self,
+  edit waits: WaitTable,
+  edit probes: LaneQueue,
+  uplinks: CongestionTable,
+  to: LeafId,
+  flow: FlowId,
+  now: Nanos,
+) -> Route {
+  // Inlined, this would slow down a leaf that has none.
+  hint.no_inline()
+
+  route = @flowlets.route(flow, now, @live, () => {
+    @ties.pick(waits.best(@outbound, uplinks, @live, now))
+  })
+
+  waits.start(route.path, now)
+  waits.renew_calm(now)
+  if not waits.is_calm(now) {
+    for path in 0..waits.size() {
+      if @live.has(path) and waits.needs_probe(path, now) {
+        probes.join(Lane.new(to, path), due: now)
+      }
+    }
+  }
+
+  route
 }
 
 fn Peer.next_feedback(edit self, now: Nanos) -> Feedback? {

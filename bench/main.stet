@@ -40,6 +40,24 @@ fn scrambled(flow: Int) -> u64 {
   product ^ (product >> 31)
 }
 
+// Each packet gets a reply at once, so no path goes silent.
+fn time_watched(paths: PathCount, gap_ns: Int) {
+  settings = Settings { leaves, paths, report_ns: 100_000, silence_ns: 1_000_000 }
+  var leaf = Leaf.new(0, settings), rng = random.new(1), reports = 0
+  start = Clock.monotonic()
+  for packet in 0..packets {
+    now = packet * gap_ns
+    flow = rng.below(10_000)
+    to = 1 + flow % (leaves - 1)
+    path = leaf.send(to, scrambled(flow), now).header.path
+    feedback = Feedback { path, congestion: rng.below(16) }
+    leaf.receive(Header { source: to, destination: 0, path, feedback }, now)
+    while leaf.next_due(now) is not none { reports += 1 }
+  }
+
+  report("both times on, {paths} paths", start, "with a reply and an ask, {reports} reports")
+}
+
 fn time_stamp() {
   var meter = LinkMeter.new(400_000), total = 0
   var frames = List.filled_by(64, path => Header { source: 0, destination: 1, path }.encode())
@@ -67,5 +85,7 @@ fn main() {
   time_send("10,000 sparse flows", paths: 64, flows: 10_000, gap_ns: 2000)
   time_send("10 million flows", paths: 16, flows: 10_000_000, gap_ns: 30)
   time_send("a flood of flows", paths: 16, flows: 10_000_000, gap_ns: 2)
+  time_watched(paths: 16, gap_ns: 10)
+  time_watched(paths: 64, gap_ns: 2000)
   time_stamp()
 }

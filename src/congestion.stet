@@ -36,7 +36,7 @@ pub fn CongestionTable.get(self, path: PathId, now: Nanos) -> Congestion {
 
 // Returns those of the candidates whose congestion is the lowest among them. A path's congestion is
 // the worse of its figures here and in `uplinks`, which is the one that clears later.
-pub fn CongestionTable.lowest(
+pub inline fn CongestionTable.lowest(
   self,
   uplinks: CongestionTable,
   candidates: PathSet,
@@ -53,8 +53,9 @@ pub fn CongestionTable.lowest(
   @lowest_by(candidates, now, path => @both_clear_at(uplinks, path))
 }
 
-// The same, given the time at which each path's congestion reaches zero.
-pub fn CongestionTable.lowest_by(
+// The same, given the time at which each path's congestion reaches zero. Unless both of these are
+// inline, each new flowlet takes some 50 more instructions.
+pub inline fn CongestionTable.lowest_by(
   self,
   candidates: PathSet,
   now: Nanos,

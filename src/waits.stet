@@ -22,16 +22,22 @@ pub type WaitTable {
   // How long a silence lasts, which is the time that the worst figure takes to fade.
   fade_ns: Nanos,
   waits: List<Wait>,
+
+  // No path can be silent before this, so most packets needn't look at each one.
+  calm_until: Int = not_waiting,
 } where waits.size <= max_paths
 
 pub fn WaitTable.new(paths: PathCount, wait_ns: Interval, fade_ns: Nanos) -> WaitTable {
   WaitTable { wait_ns, fade_ns, waits: List.filled(paths, Wait {}) }
 }
 
+pub fn WaitTable.size(self) -> Size { @waits.size }
+
 // Starts a wait, unless one is running.
 pub fn WaitTable.start(edit self, path: PathId, now: Nanos) {
   if @is_waiting(path, now) { return }
   @waits[path] = Wait { ends_at: now + @wait_ns, silent_until: @silent_until(path, now) }
+  @calm_until = min(@calm_until, now + @wait_ns)
 }
 
 // Feedback ends a path's wait, and its silence.
@@ -55,7 +61,21 @@ pub fn WaitTable.needs_probe(self, path: PathId, now: Nanos) -> Bool {
   @is_silent(path, now) and not @is_waiting(path, now)
 }
 
-pub fn WaitTable.silent_paths(self, now: Nanos) -> PathSet {
+pub fn WaitTable.is_calm(self, now: Nanos) -> Bool { now < @calm_until }
+
+// Finds out how long the calm will last, now that feedback may have ended some waits.
+pub fn WaitTable.renew_calm(edit self, now: Nanos) {
+  if @is_calm(now) { return }
+  var until = not_waiting
+  for path, wait in @waits {
+    if @is_silent(path, now) { return }
+    if now < wait.ends_at { until = min(until, wait.ends_at) }
+  }
+
+  @calm_until = until
+}
+
+fn WaitTable.silent_paths(self, now: Nanos) -> PathSet {
   var silent = PathSet {}
   for path in 0..@waits.size {
     if @is_silent(path, now) { silent.add(path) }
@@ -74,6 +94,8 @@ pub fn WaitTable.best(
   now: Nanos,
 ) -> PathSet {
   require not candidates.is_empty()
+
+  if @is_calm(now) { return returned.lowest(uplinks, candidates, now) }
 
   lowest = returned.lowest_by(candidates, now, path => {
     max(returned.both_clear_at(uplinks, path), @silent_until(path, now))
