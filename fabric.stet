@@ -2,7 +2,8 @@
 // between two leaves is the one through spine n.
 //
 // The leaves are the package's real ones. The caller plays the servers: it sends packets, lets time
-// pass, and sends the replies that carry feedback. The same calls always give the same run.
+// pass, and sends the replies that carry feedback. The leaves' own reports and probes go as they
+// fall due. The same calls always give the same run.
 
 pub module
 
@@ -25,7 +26,13 @@ type Direction = to_spine | to_leaf
 // A packet's next event: it comes off a link, or it's reported as having failed to get on one.
 type Stage = crossing(Direction) | dropped(Loss)
 
-type Trip { number: Int, packet: Packet, header: Header, sent_at: Nanos }
+// A report or a probe has no packet of the caller's.
+type Trip { number: Int, packet: Packet?, header: Header, sent_at: Nanos }
+
+const report_or_probe_bytes: u32 = 64
+
+// A time at which a leaf may have a report to send.
+type Alarm { due: Nanos, leaf: LeafId }
 
 type Event { due: Nanos, stage: Stage, link_failures: Int, trip: Trip }
 
@@ -33,8 +40,11 @@ pub type Fabric {
   pub readonly settings: Settings,
   pub readonly leaves: List<Leaf>,
   pub readonly now: Nanos = 0,
+  pub readonly reports_sent: Int = 0,
+  pub readonly probes_sent: Int = 0,
   links: List<Link>,
   events: Heap<Event> = Heap(),
+  alarms: Deque<Alarm> = Deque(),  // All are set for the same time ahead, so they stay in order.
   packets_sent: Int = 0,
 }
 
@@ -53,21 +63,20 @@ pub fn Fabric.new(settings: Settings, cable_between: fn(LeafId, PathId) -> Cable
 pub fn Fabric.send(edit self, packet: Packet) -> ignorable Decision fails Refusal {
   if packet.from >= @leaves.size { fail :not_a_peer(packet.from) }
   decision = @leaves[packet.from].send(packet.to, packet.flow, @now)
-  @packets_sent += 1
-  @forward(
-    Trip { number: @packets_sent, packet, header: decision.header, sent_at: @now },
-    :to_spine,
-  )
+  @launch(packet, decision.header)
+  @send_due(packet.from)
   decision
 }
 
 // Runs until a packet is delivered or lost. If that doesn't happen by the deadline, it moves the
 // clock on to the deadline and returns none. With no deadline, none means that the fabric is empty.
 pub fn Fabric.next_outcome(edit self, deadline: Nanos? = none) -> Outcome? {
-  while @pop_event(deadline) is some(event) {
+  loop {
+    @ring_alarms(deadline)
+    event = @pop_event(deadline) else break
     @now = event.due
     fate = @handle(event) else continue
-    Trip { packet, header, sent_at, .. } = event.trip
+    Trip { packet: some(packet), header, sent_at, .. } = event.trip else continue
     return Outcome { packet, fate, header, sent_at, ended_at: @now }
   }
 
@@ -89,12 +98,41 @@ pub fn Fabric.set_cable_up(edit self, leaf: LeafId, spine: PathId, is_up: Bool) 
   }
 }
 
+// Sends the reports that fall due by the deadline, and no later than the next event.
+fn Fabric.ring_alarms(edit self, deadline: Nanos?) {
+  while @alarms.first() is some(Alarm { due, leaf }) {
+    if due > (deadline else due) or due > (@events.peek()?.due else due) { return }
+    @alarms.pop_front()
+
+    // If its mark has gone back already, the clock has no reason to move.
+    if @leaves[leaf].is_report_due(due) {
+      @now = due
+      @send_due(leaf)
+    }
+  }
+}
+
+fn Fabric.send_due(edit self, leaf: LeafId) {
+  loop {
+    due = @leaves[leaf].next_due(@now) catch _ { panic("the fabric's clock doesn't go back") }
+    header = due else return
+    if header.kind is :report { @reports_sent += 1 } else { @probes_sent += 1 }
+    @launch(none, header)
+  }
+}
+
+fn Fabric.launch(edit self, packet: Packet?, header: Header) {
+  @packets_sent += 1
+  @forward(Trip { number: @packets_sent, packet, header, sent_at: @now }, :to_spine)
+}
+
 // Puts a packet on its next link.
 fn Fabric.forward(edit self, take trip: Trip, direction: Direction) {
   now = @now
   edit link = @link_for(trip.header, direction)
   var stage = Stage.crossing(direction)
-  due = link.carry(edit trip.header, trip.packet.bytes, now) catch loss {
+  bytes = trip.packet?.bytes else report_or_probe_bytes
+  due = link.carry(edit trip.header, bytes, now) catch loss {
     stage = :dropped(loss)
     now
   }
@@ -127,6 +165,10 @@ fn Fabric.handle(edit self, event: Event) -> Fate? {
     :crossing(:to_leaf) => {
       @leaves[header.destination].receive(header, @now) catch _ {
         panic("a leaf of this fabric made the header")
+      }
+
+      if @settings.report_ns is some(report_ns) and Nanos.of(@now + report_ns) is some(due) {
+        @alarms.push_back(Alarm { due, leaf: header.destination })
       }
 
       :delivered

@@ -243,3 +243,75 @@ test "with no replies, a slow uplink gets no more than it can carry" {
 
   expect fabric.endings().all(((fate, _)) => fate == :delivered)
 }
+
+const watchful = Settings { leaves: 2, paths: 2, report_ns: 100_000, silence_ns: 1_000_000 }
+
+test "with no reply, a report takes the mark back, and has no outcome" {
+  var fabric =
+    Fabric.new(watchful, (leaf, _) => Cable { mbps: if leaf == 0 { 400_000 } else { 10_000 } })
+  expect fabric.send(Packet { ..packet, bytes: 25_000 }).header.path == 1
+  outcome = fabric.next_outcome()
+  expect outcome is some(Outcome { fate: :delivered, ended_at: 22_500, .. })
+  expect outcome?.header.congestion == 15
+  for (now, figure) in [(124_553, 0), (124_554, 15)] {
+    expect fabric.next_outcome(now) is none and fabric.leaves[0].congestion(1, 1, now) == figure
+  }
+
+  expect fabric.next_outcome() is none
+  expect fabric.reports_sent == 1 and fabric.probes_sent == 0
+}
+
+test "a report is sent at its time, and a run with no deadline sees it arrive" {
+  var fabric = Fabric.new(watchful, (_, _) => Cable {})
+  fabric.send(packet)
+  expect fabric.next_outcome()?.ended_at == 4000
+  expect fabric.next_outcome(103_999) is none and fabric.reports_sent == 0
+  if each(false, true) {
+    expect fabric.next_outcome(104_000) is none and fabric.reports_sent == 1
+  }
+
+  expect fabric.next_outcome() is none and fabric.now == 106_104
+}
+
+test "a mark that has gone back already doesn't keep the fabric running" {
+  var fabric = Fabric.new(watchful, (_, _) => Cable {})
+  for _ in 0..10 { fabric.send(packet) }
+  expect fabric.endings().size == 10
+  expect fabric.reports_sent == 1 and fabric.now == 106_104
+}
+
+test "a report goes before a packet that arrives in the same nanosecond" {
+  var fabric = Fabric.new(watchful, (_, _) => Cable {})
+  fabric.send(packet)
+  while fabric.next_outcome(100_000) is not none {}
+  fabric.send(packet)
+  expect fabric.endings() == [(:delivered, 104_000)] and fabric.reports_sent == 2
+}
+
+test "a report waits in its uplink's queue, and gives its leaf the stamp" {
+  var fabric = Fabric.new(Settings { ..watchful, leaves: 3, paths: 1 }, (_, _) => Cable {})
+  fabric.send(Packet { ..packet, bytes: 5000 })
+  while fabric.next_outcome(100_000) is not none {}
+
+  // This leaves the uplink at 120,000, and the report joins its queue at 110,000.
+  fabric.send(Packet { from: 1, to: 2, flow: 7, bytes: 25_000 })
+  expect fabric.next_outcome(110_000) is none and fabric.leaves[1].congestion(0, 0, 110_000) == 8
+  expect fabric.next_outcome(122_103) is none and fabric.leaves[0].is_silent(1, 0, 1_000_000)
+  expect fabric.next_outcome(122_104) is none and not fabric.leaves[0].is_silent(1, 0, 1_000_000)
+}
+
+test "a probe follows the packet that made it due, and a run ends even if none is answered" {
+  var fabric = Fabric.new(Settings { ..watchful, report_ns: none }, (_, _) => Cable {})
+  fabric.send(packet)
+  while fabric.next_outcome(1_000_000) is not none {}
+  expect fabric.probes_sent == 0
+  expect fabric.send(packet).header.path == 0 and fabric.probes_sent == 1
+  expect fabric.endings() == [(:delivered, 1_004_000)]
+  expect fabric.reports_sent == 0 and fabric.probes_sent == 1
+}
+
+test "a report that would fall due after the clock ends isn't sent" {
+  var fabric = Fabric.new(Settings { ..watchful, report_ns: (1 << 62) - 1 }, (_, _) => Cable {})
+  fabric.send(packet)
+  expect fabric.endings() == [(:delivered, 4000)] and fabric.reports_sent == 0
+}

@@ -419,6 +419,11 @@ pub fn Leaf.next_due(edit self, now: Nanos) -> Header? fails Refusal {
   none
 }
 
+// Lets the simulator look ahead without moving the leaf's time on.
+internal fn Leaf.is_report_due(self, now: Nanos) -> Bool {
+  @due_reports.front_due() is some(due) and due <= now
+}
+
 // Gives a figure for the first link of a path, which is the same link for every destination. It
 // steers later flowlets, and is never sent to another leaf.
 pub fn Leaf.record_uplink(edit self, path: PathId, congestion: Congestion, now: Nanos)
