@@ -43,6 +43,7 @@ pub type Fabric {
   pub readonly reports_sent: Int = 0,
   pub readonly probes_sent: Int = 0,
   links: List<Link>,
+  known_cuts: Set<(LeafId, PathId)> = Set(),  // The cables that the leaves have been told are down.
   events: Heap<Event> = Heap(),
   alarms: Deque<Alarm> = Deque(),  // All are set for the same time ahead, so they stay in order.
   packets_sent: Int = 0,
@@ -89,13 +90,21 @@ pub fn Fabric.set_cable_up(edit self, leaf: LeafId, spine: PathId, is_up: Bool) 
   require leaf < @settings.leaves, spine < @settings.paths
 
   for direction in Direction.all { @link(leaf, spine, direction).set_up(is_up) }
+  if is_up { _ = @known_cuts.swap_remove((leaf, spine)) } else { @known_cuts.add((leaf, spine)) }
   for other in 0..@settings.leaves {
     if other == leaf { continue }
-    is_live = is_up and @link(other, spine, :to_spine).is_up
+    is_live = is_up and not @known_cuts.has((other, spine))
     for (from, to) in [(leaf, other), (other, leaf)] {
       @leaves[from].set_live(to, spine, is_live) catch _ { panic("all leaves have these settings") }
     }
   }
+}
+
+// Cuts a cable, and tells no leaf. `set_cable_up` repairs it.
+pub fn Fabric.cut_silently(edit self, leaf: LeafId, spine: PathId) {
+  require leaf < @settings.leaves, spine < @settings.paths
+
+  for direction in Direction.all { @link(leaf, spine, direction).set_up(false) }
 }
 
 // Sends the reports that fall due by the deadline, and no later than the next event.
@@ -139,8 +148,9 @@ fn Fabric.forward(edit self, take trip: Trip, direction: Direction) {
 
   event = Event { due, stage, link_failures: link.failures, trip }
 
-  // A header starts unmarked, so on its first link its mark is just that link's stamp.
-  if direction is :to_spine {
+  // A header starts unmarked, so on its first link its mark is just that link's stamp. A cut
+  // cable has none to give.
+  if direction is :to_spine and link.is_up {
     Header { source, path, congestion, .. } = event.trip.header
     @leaves[source].record_uplink(path, congestion, now) catch _ {
       panic("this leaf has just chosen the path")

@@ -315,3 +315,63 @@ test "a report that would fall due after the clock ends isn't sent" {
   fabric.send(packet)
   expect fabric.endings() == [(:delivered, 4000)] and fabric.reports_sent == 0
 }
+
+test "new flows keep off a silently cut path until a probe finds it repaired" {
+  var fabric = Fabric.new(watchful, (_, _) => Cable {}), outcomes = List<Outcome>()
+  var probe_times = List<Int>()
+  fabric.cut_silently(1, 1)
+  for now in 0..=3_200_000 by 100_000 {
+    while fabric.next_outcome(now) is some(outcome) { outcomes.push(outcome) }
+    if now == 2_500_000 { fabric.set_cable_up(1, 1, true) }
+    if now % 200_000 == 0 { fabric.send(Packet { from: 0, to: 1, flow: u64(now) }) }
+    probe_times.grow_to(fabric.probes_sent, now)
+  }
+
+  while fabric.next_outcome() is some(outcome) { outcomes.push(outcome) }
+  lost = Fate.lost(:link_failed)
+  expect outcomes.filter(it => it.header.path == 1).map(it => (it.sent_at, it.fate))
+    == [(0, lost), (400_000, lost), (800_000, lost), (3_200_000, :delivered)]
+  expect outcomes.size == 17 and outcomes.count(it => it.fate == :delivered) == 14
+  expect probe_times == [1_000_000, 2_000_000, 3_000_000]
+  expect fabric.probes_sent == 3 and fabric.reports_sent == 15
+}
+
+test "a silently cut uplink gives no figure, and another cable's repair doesn't give it away" {
+  var fabric = Fabric.new(watchful, (_, _) => Cable {})
+  expect fabric.send(Packet { from: 0, to: 1, flow: 1, bytes: 25_000 }).header.path == 1
+  while fabric.next_outcome(100_000) is not none {}
+  fabric.cut_silently(0, 1)
+  expect fabric.next_outcome(200_000) is none and fabric.reports_sent == 1
+
+  decision = fabric.send(Packet { from: 0, to: 1, flow: 1 })
+  expect decision.header.path == 1 and decision.reason == :continued
+  expect fabric.next_outcome(200_000)?.fate == :lost(:link_failed)
+  expect fabric.leaves[0].congestion(1, 1, now: 200_000) == 15
+
+  fabric.set_cable_up(1, 1, false)
+  expect not fabric.leaves[0].is_live(1, 1)
+  fabric.set_cable_up(1, 1, true)
+  expect fabric.leaves[0].is_live(1, 1) and fabric.leaves[1].is_live(0, 1)
+
+  // The report never came, so the first packet's wait runs out.
+  expect fabric.leaves[0].is_silent(1, 1, now: 1_000_000)
+}
+
+test "a silent cut loses the packet on the cable" {
+  var fabric = with_spines(1)
+  fabric.send(packet)
+  (leaf, cut_at, lost_at) = each((0, 500, 2000), (1, 2500, 4000))
+  _ = fabric.next_outcome(cut_at)
+  fabric.cut_silently(leaf, 0)
+  expect fabric.endings() == [(:lost(:link_failed), lost_at)] and fabric.leaves[0].is_live(1, 0)
+}
+
+test "a cable that's cut both ways is known to be down, whichever came first" {
+  var fabric = with_spines(1)
+  is_silent_first = each(false, true)
+  if is_silent_first { fabric.cut_silently(0, 0) }
+  fabric.set_cable_up(0, 0, false)
+  if not is_silent_first { fabric.cut_silently(0, 0) }
+  fabric.set_cable_up(1, 0, true)
+  expect fabric.send(packet) fails :no_live_path(1)
+}

@@ -8,12 +8,18 @@ import ../fabric { Cable, Fabric, Outcome, Packet }
 const pause = 20_000
 const settings = Settings { leaves: 3, paths: 4, pause_ns: pause, fade_step_ns: 50_000, buckets: 1 }
 
+// The silence time is too short, so that working paths keep going silent and being probed.
+const jumpy = Settings { ..settings, report_ns: 5000, silence_ns: 10_000 }
+
 // Sends packets whose tags count up, and returns their outcomes in the order that they happened.
 fn run_traffic(edit rng: random.Rng, flows: Int, has_failures: Bool) -> List<Outcome> {
   // A link takes at most 9,999 ns: 4,799 to carry a packet, 4,000 in its queue and 1,200 to send
   // it. So two paths differ by less than the pause.
-  var fabric =
-    Fabric.new(settings, (_, _) => Cable { delay_ns: rng.below(4800), max_wait_ns: 4000 })
+  var fabric = Fabric.new(each(settings, jumpy), (_, _) => Cable {
+    delay_ns: rng.below(4800),
+    max_wait_ns: 4000,
+  })
+
   var outcomes = List<Outcome>(), accepted = List<Int>()
   for tag in 0..600 {
     until = fabric.now + rng.below(if rng.chance(0.01) { 2 * pause } else { 300 })
@@ -21,6 +27,8 @@ fn run_traffic(edit rng: random.Rng, flows: Int, has_failures: Bool) -> List<Out
     if has_failures and rng.chance(0.1) {
       fabric.set_cable_up(rng.below(3), rng.below(4), rng.chance(0.6))
     }
+
+    if has_failures and rng.chance(0.01) { fabric.cut_silently(rng.below(3), rng.below(4)) }
 
     from = rng.below(3)
     to = (from + rng.between(1, 2)) % 3
