@@ -1,8 +1,9 @@
 // A shopping festival. A rack of storefront servers sends to a rack of checkout servers over four
 // spines, and a few of its flows turn hot when the sale opens. The same traffic is run with each
-// flow held to one path, and then with flowlets.
+// flow held to one path, and then with flowlets. Last, a cable fails with nobody told, first with
+// reports and silence off and then with them on.
 
-import flowlet { Interval, Nanos, Settings }
+import flowlet { Nanos, Settings }
 import random
 
 import ../fabric { Cable, Fabric, Outcome, Packet }
@@ -16,6 +17,12 @@ const sale_opens: Nanos = 2_000_000
 const sale_ends: Nanos = 42_000_000
 const cable = Cable { mbps: 10_000 }
 const seed = 1111
+const cut_spine = 3
+const rerouting = Settings { leaves: 2, paths: spines }
+const watchful = Settings { ..rerouting, report_ns: 100_000, silence_ns: 1_000_000 }
+
+// No flow pauses for as long as the whole run, so none can move.
+const holding = Settings { ..rerouting, pause_ns: sale_ends }
 
 data Departure { at: Nanos, flow: u64 }
 
@@ -79,10 +86,17 @@ fn Tally.print(self, title: Str) {
   Console.print("  mean delay {@total_delay_ns / @delivered / 1000} us")
 }
 
-fn run(traffic: [Departure], pause_ns: Interval) -> Tally {
-  var fabric = Fabric.new(Settings { leaves: 2, paths: spines, pause_ns }, (_, _) => cable)
-  var tally = Tally {}
+// The silent cut, if there is one, comes as the sale opens.
+fn run(traffic: [Departure], settings: Settings, has_cut: Bool = false) -> Tally {
+  var fabric = Fabric.new(settings, (_, _) => cable)
+  var tally = Tally {}, is_cut_to_come = has_cut
   for tag, departure in traffic {
+    if is_cut_to_come and departure.at >= sale_opens {
+      serve_checkout(edit fabric, edit tally, sale_opens)
+      fabric.cut_silently(checkout, cut_spine)
+      is_cut_to_come = false
+    }
+
     serve_checkout(edit fabric, edit tally, departure.at)
     fabric.send(Packet { from: storefront, to: checkout, flow: departure.flow, tag })
   }
@@ -104,9 +118,12 @@ fn serve_checkout(edit fabric: Fabric, edit tally: Tally, until: Nanos?) {
 
 fn main() {
   traffic = festival_traffic()
-
-  // No flow pauses for as long as the whole run, so none can move.
-  run(traffic, pause_ns: sale_ends).print("Load with each flow held to one path")
+  run(traffic, holding).print("Load with each flow held to one path")
   Console.print("")
-  run(traffic, pause_ns: 500_000).print("Load with flows rerouted between bursts")
+  run(traffic, rerouting).print("Load with flows rerouted between bursts")
+  for (settings, state) in [(rerouting, "off"), (watchful, "on")] {
+    Console.print("")
+    title = "Load with a silent cut at spine {cut_spine}, and reports and silence {state}"
+    run(traffic, settings, has_cut: true).print(title)
+  }
 }
