@@ -16,7 +16,7 @@ import ./src/meter
 import ./src/paths { PathSet, Rotation }
 import ./src/queue { Lane, LaneQueue }
 import ./src/units
-import ./src/waits as waiting { WaitTable }
+import ./src/waits as waiting { Wait, WaitTable }
 
 pub type BucketCount = flowlets.BucketCount
 pub type Congestion = units.Congestion
@@ -120,6 +120,24 @@ pub type Leaf {
   }
   claim @uplinks.is_made_for(@settings.paths, @settings.fade_step_ns)
   claim @uplinks.can_be_read_at(@latest_time)
+  claim @waits.size == if @settings.silence_ns is none { 0 } else { @settings.leaves }
+  claim every waits in @waits {
+    waits.is_made_for(@settings.paths, @settings.silence_ns, @settings.fade_step_ns)
+      and waits.can_be_read_at(@latest_time)
+  }
+  claim @due_reports.is_made_for(
+    if @settings.report_ns is none { 0 } else { @settings.leaves },
+    @settings.paths,
+  )
+  claim @due_reports.is_all_due_by(@latest_time + (@settings.report_ns else 0))
+  claim every lane: Lane {
+    if @due_reports.has(lane) { @owes(lane.leaf, lane.path) }
+  }
+  claim @due_probes.is_made_for(@waits.size, @settings.paths)
+  claim @due_probes.is_all_due_by(@latest_time)
+  claim every lane: Lane {
+    if @due_probes.has(lane) { @has_peer(lane.leaf) }
+  }
 
   // What each call leaves alone. These also cover a method that's added later.
   claim every method {
@@ -150,8 +168,17 @@ pub type Leaf {
       identical(@peers[to].flowlets, (old self).peers[to].flowlets)
     }
   }
-  claim every method except [send, receive] {
-    every to: LeafId, path: PathId { @owes(to, path) == (old self).owes(to, path) }
+  claim every method except [send, receive, next_due] {
+    every to: LeafId, path: PathId {
+      @owes(to, path) == (old self).owes(to, path)
+        and @report_time(to, path) == (old self).report_time(to, path)
+        and @wait(to, path) == (old self).wait(to, path)
+    }
+  }
+  claim every method except [send, next_due] {
+    every to: LeafId, path: PathId {
+      @has_probe_due(to, path) == (old self).has_probe_due(to, path)
+    }
   }
 
 // Makes a leaf whose paths are all live and idle.
@@ -160,7 +187,12 @@ pub fn Leaf.new(id: LeafId, settings: Settings) -> Leaf {
   claim result.id == id and result.settings == settings and result.latest_time == 0
   claim every to: LeafId, path: PathId { result.is_live(to, path) == result.has_path(to, path) }
   claim every to: LeafId, path: PathId, time: Nanos { result.recorded(to, path, time) == 0 }
-  claim every to: LeafId, path: PathId { not result.owes(to, path) }
+  claim every to: LeafId, path: PathId {
+    not result.owes(to, path)
+      and result.wait(to, path) == Wait {}
+      and not result.has_probe_due(to, path)
+  }
+
   claim every to: LeafId, flow: FlowId, time: Nanos {
     not result.has_slot(to, flow, time) and not result.overflows(to, flow, time)
   }
@@ -175,8 +207,7 @@ pub fn Leaf.new(id: LeafId, settings: Settings) -> Leaf {
   })
 
   waits: List<WaitTable> = if settings.silence_ns is some(wait_ns) {
-    fade_ns = units.max_congestion * settings.fade_step_ns
-    List.filled(settings.leaves, WaitTable.new(settings.paths, wait_ns, fade_ns))
+    List.filled(settings.leaves, WaitTable.new(settings.paths, wait_ns, settings.fade_step_ns))
   } else {
     []
   }
@@ -204,7 +235,9 @@ pub fn Leaf.send(edit self, to: LeafId, flow: FlowId, now: Nanos) -> Decision fa
   claim if succeeds { (old self).is_live(to, result.header.path) }
   claim if succeeds { @latest_time == now }
   claim if succeeds {
-    result.header.source == @id and result.header.destination == to
+    result.header.source == @id
+      and result.header.destination == to
+      and result.header.kind == :packet
   }
 
   // A flow keeps a live path that it's held to. Otherwise it takes a least congested one.
@@ -217,7 +250,10 @@ pub fn Leaf.send(edit self, to: LeafId, flow: FlowId, now: Nanos) -> Decision fa
   claim if succeeds {
     match result.reason {
       :continued | :shared => (old self).holds(to, flow, result.header.path, now)
-      :new_flowlet | :failed_over => (old self).is_least_congested(to, result.header.path, now)
+      :new_flowlet | :failed_over => {
+        (old self).is_least_congested(to, result.header.path, now)
+          and not (old self).loses_tie(to, result.header.path, now)
+      }
     }
   }
 
@@ -261,10 +297,13 @@ pub fn Leaf.send(edit self, to: LeafId, flow: FlowId, now: Nanos) -> Decision fa
     }
   }
 
-  // A least congested path that's passed over moves up the line.
+  // A least congested path that's passed over moves up the line, unless it lost for being silent.
   claim every leaf: LeafId, path: PathId {
     if succeeds and leaf == to and result.reason is :new_flowlet | :failed_over {
-      if path != result.header.path and @is_live(to, path) and @is_least_congested(to, path, now) {
+      if path != result.header.path
+          and @is_live(to, path)
+          and (old self).is_least_congested(to, path, now)
+          and not (old self).loses_tie(to, path, now) {
         @ties_ahead(to, path) < (old self).ties_ahead(to, path)
       }
     } else {
@@ -284,9 +323,10 @@ pub fn Leaf.send(edit self, to: LeafId, flow: FlowId, now: Nanos) -> Decision fa
 
   claim every leaf: LeafId, path: PathId {
     if succeeds and leaf == to and result.header.feedback?.path == path {
-      not @owes(leaf, path)
+      not @owes(leaf, path) and @report_time(leaf, path) is none
     } else {
       @owes(leaf, path) == (old self).owes(leaf, path)
+        and @report_time(leaf, path) == (old self).report_time(leaf, path)
     }
   }
 
@@ -297,6 +337,22 @@ pub fn Leaf.send(edit self, to: LeafId, flow: FlowId, now: Nanos) -> Decision fa
     } else {
       @reports_ahead(leaf, path) == (old self).reports_ahead(leaf, path)
     }
+  }
+
+  // It starts a wait on its own path alone, and then a probe is due wherever one is needed.
+  claim every leaf: LeafId, path: PathId {
+    @wait(leaf, path)
+      == if succeeds and leaf == to and path == result.header.path {
+        (old self).wait_after_sending(leaf, path, now)
+      } else {
+        (old self).wait(leaf, path)
+      }
+  }
+
+  claim every leaf: LeafId, path: PathId {
+    @has_probe_due(leaf, path)
+      == ((old self).has_probe_due(leaf, path)
+        or (succeeds and leaf == to and @needs_probe(to, path, now)))
   }
 
   claim never allocates
@@ -351,13 +407,28 @@ pub fn Leaf.receive(edit self, header: Header, now: Nanos) fails Refusal {
       or @returned(to, path, time) == (old self).returned(to, path, time)
   }
 
-  // The header's mark is owed to its source, and fades in the same way. No other mark changes.
+  // Feedback ends its own path's wait and silence, and no other's.
+  claim every to: LeafId, path: PathId {
+    @wait(to, path)
+      == if succeeds and to == header.source and header.feedback?.path == path {
+        Wait {}
+      } else {
+        (old self).wait(to, path)
+      }
+  }
+
+  // Unless it's a report, the header's mark is owed to its source, and fades in the same way. It
+  // doesn't put off a report that's to come. No other mark changes.
   claim every from: LeafId, path: PathId, time: Nanos {
-    if succeeds and from == header.source and path == header.path {
+    if succeeds and from == header.source and path == header.path and header.kind != :report {
       @owes(from, path)
+        and (@settings.report_ns is none
+          or @report_time(from, path)
+            == ((old self).report_time(from, path) else now + (@settings.report_ns else 0)))
         and (time < now or @mark(from, path, time) == @faded(header.congestion, time - now))
     } else {
       @owes(from, path) == (old self).owes(from, path)
+        and @report_time(from, path) == (old self).report_time(from, path)
         and @mark(from, path, time) == (old self).mark(from, path, time)
     }
   }
@@ -390,6 +461,60 @@ pub fn Leaf.receive(edit self, header: Header, now: Nanos) fails Refusal {
 // Returns the oldest report that's due, to any leaf, or else the oldest probe. Send it by its path,
 // with no payload, and call this again until it returns none.
 pub fn Leaf.next_due(edit self, now: Nanos) -> Header? fails Refusal {
+  claim succeeds == (now >= old @latest_time)
+  claim if succeeds { @latest_time == now }
+
+  // What it gives is unmarked, goes by a live path, and was due.
+  claim if succeeds and result is some(header) {
+    header.source == @id and header.congestion == 0 and @is_live(header.destination, header.path)
+  }
+
+  claim if succeeds and result is some(Header { destination: to, path, feedback, kind, .. }) {
+    if feedback is some(Feedback { path: about, congestion }) {
+      kind == :report
+        and (old self).can_report(to, about, now)
+        and (old self).owes(to, about)
+        and congestion == (old self).mark(to, about, now)
+        and (path == about
+          or (not @is_live(to, about) and every other in 0..path { not @is_live(to, other) }))
+    } else {
+      kind == :probe and (old self).can_probe(to, path, now)
+    }
+  }
+
+  // It only gives a probe if no report can go, and only gives nothing if no probe can either.
+  claim every to: LeafId, path: PathId {
+    if succeeds and (old self).can_report(to, path, now) { result?.kind == :report }
+  }
+
+  claim every to: LeafId, path: PathId {
+    if succeeds and (old self).can_probe(to, path, now) { result is not none }
+  }
+
+  // A report uses its mark up. Any other mark stays, and only loses its report if no path is live.
+  claim every to: LeafId, path: PathId {
+    if succeeds
+        and result is some(header)
+        and header.destination == to
+        and header.feedback?.path == path {
+      not @owes(to, path) and @report_time(to, path) is none
+    } else {
+      @owes(to, path) == (old self).owes(to, path)
+        and @keeps_or_skips_report(old self, to, path, now)
+    }
+  }
+
+  // A probe starts a wait on its own path. Any other that could go is still due.
+  claim every to: LeafId, path: PathId {
+    if succeeds and result == Header { source: @id, destination: to, path, kind: :probe } {
+      @wait(to, path) == (old self).wait_after_sending(to, path, now)
+        and not @has_probe_due(to, path)
+    } else {
+      @wait(to, path) == (old self).wait(to, path)
+        and @can_probe(to, path, now) == (old self).can_probe(to, path, now)
+    }
+  }
+
   claim never allocates
   claim never panics
 
@@ -397,21 +522,34 @@ pub fn Leaf.next_due(edit self, now: Nanos) -> Header? fails Refusal {
 
   @latest_time = now
   while @due_reports.take_due(now) is some(lane) {
-    edit peer = @peers[lane.leaf]
-    path: PathId = if peer.live.has(lane.path) {
-      lane.path
-    } else {
-      peer.live.least() else continue
+    invariant @due_reports.is_as_large_as(old @due_reports)
+    invariant every other: Lane {
+      if @due_reports.has(other) {
+        (old @due_reports).has(other) and @due_reports.due(other) == (old @due_reports).due(other)
+      } else {
+        not (old @due_reports).has(other)
+          or ((old @due_reports).due(other) <= now and @peers[other.leaf].live.is_empty())
+      }
     }
 
-    feedback = peer.take_mark(lane.path, now)
+    live = @peers[lane.leaf].live
+    path: PathId = if live.has(lane.path) { lane.path } else { live.least() else continue }
+    feedback = @peers[lane.leaf].take_mark(lane.path, now)
     return Header { source: @id, destination: lane.leaf, path, feedback, kind: :report }
   }
 
   while @due_probes.take_due(now) is some(lane) {
-    edit waits = @waits[lane.leaf]
-    if @peers[lane.leaf].live.has(lane.path) and waits.needs_probe(lane.path, now) {
-      waits.start(lane.path, now)
+    invariant @due_probes.is_as_large_as(old @due_probes)
+    invariant every other: Lane {
+      if @due_probes.has(other) {
+        (old @due_probes).has(other) and @due_probes.due(other) <= now
+      } else {
+        not (old self).can_probe(other.leaf, other.path, now)
+      }
+    }
+
+    if @peers[lane.leaf].live.has(lane.path) and @waits[lane.leaf].needs_probe(lane.path, now) {
+      @waits[lane.leaf].start(lane.path, now)
       return Header { source: @id, destination: lane.leaf, path: lane.path, kind: :probe }
     }
   }
@@ -486,13 +624,14 @@ pub fn Leaf.congestion(self, to: LeafId, path: PathId, now: Nanos) -> Congestion
   waits = @waits.get(to) else return heard
 
   // Feedback ends a silence, so a silence's figure is newer than any feedback, and can't be lower.
-  max(heard, @uplinks.steps_until(waits.silent_until(path, now), now))
+  max(heard, waits.get(path, now))
 }
 
 // Whether a wait for feedback about this path has run out, and its figure has neither faded nor
 // been replaced. A silent path stays live.
 pub fn Leaf.is_silent(self, to: LeafId, path: PathId, now: Nanos) -> Bool fails Refusal {
   claim succeeds == (@has_path(to, path) and now >= @latest_time)
+  claim if succeeds { result == @is_silent_at(to, path, now) }
   claim never panics
 
   @check_peer(to)
@@ -512,6 +651,24 @@ fn Peer.route_watched(
   flow: FlowId,
   now: Nanos,
 ) -> Route {
+  proved require waits.fits(@outbound, uplinks, @live) and waits.can_be_read_at(now)
+  proved require @outbound.can_be_read_at(now) and uplinks.can_be_read_at(now)
+  proved require probes.is_all_due_by(now) and not @live.is_empty()
+  proved require every path: PathId {
+    if @live.has(path) { probes.has_room_for(Lane.new(to, path)) }
+  }
+
+  claim every path: PathId {
+    waits.wait(path)
+      == if path == result.path {
+        (old waits).wait(path).after_sending(now, waits.wait_ns, waits.fade_step)
+      } else {
+        (old waits).wait(path)
+      }
+  }
+
+  claim never panics
+
   // Inlined, this would slow down a leaf that has none.
   hint.no_inline()
 
@@ -520,15 +677,7 @@ fn Peer.route_watched(
   })
 
   waits.start(route.path, now)
-  waits.renew_calm(now)
-  if not waits.is_calm(now) {
-    for path in 0..waits.size() {
-      if @live.has(path) and waits.needs_probe(path, now) {
-        probes.join(Lane.new(to, path), due: now)
-      }
-    }
-  }
-
+  probes.join_all(to, waits.paths_to_probe(@live, now), due: now)
   route
 }
 
@@ -598,13 +747,43 @@ pub spec fn Leaf.returned(self, to: LeafId, path: PathId, now: Nanos) -> Int {
   if @has_peer(to) { @peers[to].outbound.level(path, now) } else { 0 }
 }
 
+// What has gone unanswered on this path since its latest feedback.
+internal spec fn Leaf.wait(self, to: LeafId, path: PathId) -> Wait {
+  if to < @waits.size { @waits[to].wait(path) } else { Wait {} }
+}
+
+internal spec fn Leaf.wait_after_sending(self, to: LeafId, path: PathId, now: Nanos) -> Wait {
+  wait = @wait(to, path)
+  silence_ns = @settings.silence_ns else return wait
+  wait.after_sending(now, silence_ns, @settings.fade_step_ns)
+}
+
+// The 15 from this path's latest wait to have run out, after fading, or 0 if feedback has come
+// since.
+pub spec fn Leaf.silence(self, to: LeafId, path: PathId, now: Nanos) -> Int {
+  if to < @waits.size { @waits[to].level(path, now) } else { 0 }
+}
+
+pub spec fn Leaf.is_silent_at(self, to: LeafId, path: PathId, now: Nanos) -> Bool {
+  now < @wait(to, path).silence_end(now, @settings.fade_step_ns)
+}
+
 pub spec fn Leaf.recorded(self, to: LeafId, path: PathId, now: Nanos) -> Int {
-  max(@uplink(path, now), @returned(to, path, now))
+  max(max(@uplink(path, now), @returned(to, path, now)), @silence(to, path, now))
 }
 
 pub spec fn Leaf.is_least_congested(self, to: LeafId, path: PathId, now: Nanos) -> Bool {
   every other: PathId {
     if @is_live(to, other) { @recorded(to, path, now) <= @recorded(to, other, now) }
+  }
+}
+
+// Whether this path is silent, and a live one that's no more congested isn't.
+pub spec fn Leaf.loses_tie(self, to: LeafId, path: PathId, now: Nanos) -> Bool {
+  @is_silent_at(to, path, now) and any other: PathId {
+    @is_live(to, other)
+      and not @is_silent_at(to, other, now)
+      and @recorded(to, other, now) <= @recorded(to, path, now)
   }
 }
 
@@ -630,4 +809,45 @@ pub spec fn Leaf.owes(self, to: LeafId, path: PathId) -> Bool {
 // How many other paths' marks can be sent back before this one's.
 pub spec fn Leaf.reports_ahead(self, to: LeafId, path: PathId) -> Int {
   if @has_peer(to) { @peers[to].replies.ahead_of(path, @settings.paths) } else { 0 }
+}
+
+// When that mark's report falls due, if it's to have one.
+pub spec fn Leaf.report_time(self, to: LeafId, path: PathId) -> Int? {
+  lane = Lane.new(to, path)
+  if @due_reports.has(lane) { @due_reports.due(lane) } else { none }
+}
+
+pub spec fn Leaf.can_reach(self, to: LeafId) -> Bool {
+  any path: PathId { @is_live(to, path) }
+}
+
+pub spec fn Leaf.can_report(self, to: LeafId, path: PathId, now: Nanos) -> Bool {
+  @report_time(to, path) is some(time) and time <= now and @can_reach(to)
+}
+
+pub spec fn Leaf.keeps_or_skips_report(
+  self,
+  before: Leaf,
+  to: LeafId,
+  path: PathId,
+  now: Nanos,
+) -> Bool {
+  @report_time(to, path) == before.report_time(to, path)
+    or (@report_time(to, path) is none
+      and not @can_reach(to)
+      and before.report_time(to, path) is some(time)
+      and time <= now)
+}
+
+// Whether this path is live and silent, with no wait running.
+pub spec fn Leaf.needs_probe(self, to: LeafId, path: PathId, now: Nanos) -> Bool {
+  @is_live(to, path) and @is_silent_at(to, path, now) and not @wait(to, path).is_running(now)
+}
+
+pub spec fn Leaf.has_probe_due(self, to: LeafId, path: PathId) -> Bool {
+  @due_probes.has(Lane.new(to, path))
+}
+
+pub spec fn Leaf.can_probe(self, to: LeafId, path: PathId, now: Nanos) -> Bool {
+  @has_probe_due(to, path) and @needs_probe(to, path, now)
 }

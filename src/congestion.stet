@@ -31,7 +31,7 @@ pub fn CongestionTable.record(edit self, path: PathId, congestion: Congestion, n
 pub fn CongestionTable.get(self, path: PathId, now: Nanos) -> Congestion {
   claim result == @level(path, now)
 
-  @steps_until(@clears_at[path], now)
+  steps_until(@clears_at[path], now, @fade_step)
 }
 
 // Returns those of the candidates whose congestion is the lowest among them. A path's congestion is
@@ -62,6 +62,16 @@ pub inline fn CongestionTable.lowest_by(
   clears_at: fn(PathId) -> Int,
 ) -> PathSet {
   require not candidates.is_empty()
+  claim every path: PathId {
+    result.has(path)
+      == (path < @clears_at.size and candidates.has(path) and every other in 0..@clears_at.size {
+        if candidates.has(other) {
+          @level_until(clears_at(path), now) <= @level_until(clears_at(other), now)
+        }
+      })
+  }
+
+  claim if candidates.is_below(@clears_at.size) { not result.is_empty() }
 
   var earliest = Int.max_value()
   for path in 0..@clears_at.size {
@@ -75,7 +85,7 @@ pub inline fn CongestionTable.lowest_by(
   }
 
   // Paths that clear within the same step show the same figure.
-  limit = now + @steps_until(earliest, now) * @fade_step
+  limit = now + steps_until(earliest, now, @fade_step) * @fade_step
   var bits: u64 = 0
   for path in 0..@clears_at.size {
     invariant every bit in 0..64 {
@@ -92,10 +102,17 @@ pub fn CongestionTable.both_clear_at(self, uplinks: CongestionTable, path: Int) 
   max(@clears_at[path], uplinks.clears_at[path])
 }
 
-pub fn CongestionTable.steps_until(self, time: Int, now: Nanos) -> Int {
-  claim if time <= now + max_congestion * @fade_step { 0 <= result <= max_congestion }
+// The level of a figure that reaches zero at this time.
+pub fn steps_until(time: Int, now: Nanos, fade_step: FadeStep) -> Int {
+  claim if time <= now + max_congestion * fade_step { 0 <= result <= max_congestion }
 
-  if time <= now { 0 } else { (time - now).ceil_div(@fade_step) }
+  if time <= now { 0 } else { (time - now).ceil_div(fade_step) }
+}
+
+pub spec fn CongestionTable.clear_time(self, path: Int) -> Int { @clears_at.get(path) else 0 }
+
+pub spec fn CongestionTable.level_until(self, time: Int, now: Int) -> Int {
+  max((time - now).ceil_div(@fade_step), 0)
 }
 
 // A path's figure, as `get` returns it.

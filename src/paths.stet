@@ -15,6 +15,20 @@ pub fn PathSet.first(count: PathCount) -> PathSet {
   PathSet { bits: u64.max_value() >> (max_paths - count) }
 }
 
+// Those of the first `count` paths that pass a test.
+pub inline fn PathSet.of(count: Size, passes: fn(PathId) -> Bool) -> PathSet {
+  require count <= max_paths
+
+  var set = PathSet {}
+  for path in 0..count {
+    invariant every other in 0..64 { set.has(other) == (other < path and passes(other)) }
+
+    if passes(path) { set.add(path) }
+  }
+
+  set
+}
+
 pub fn PathSet.is_empty(self) -> Bool {
   claim result == every path in 0..64 { not @has(path) }
 
@@ -25,6 +39,11 @@ pub fn PathSet.has(self, path: PathId) -> Bool { ((@bits >> path) & 1) == 1 }
 
 // The member with the lowest number.
 pub fn PathSet.least(self) -> PathId? {
+  claim if result is some(path) { @has(path) } else { @is_empty() }
+  claim every other in 0..64 {
+    if result is some(path) and @has(other) { path <= other }
+  }
+
   if @is_empty() { none } else { masks.first_set_bit(@bits) }
 }
 

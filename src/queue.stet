@@ -3,6 +3,7 @@
 // Every path has a place of its own, which is linked to those ahead of it and behind it. So a path
 // can join, leave from anywhere or be found at the front in a few steps, with no allocation.
 
+import ./paths { PathSet }
 import ./units { LeafId, PathId, max_paths }
 
 // One of the paths to one other leaf.
@@ -33,6 +34,9 @@ pub type LaneQueue {
   claim every a: Lane, b: Lane {
     if @has(a) and @has(b) and @turn(a) == @turn(b) { a == b }
   }
+  claim every a: Lane, b: Lane {
+    if @has(a) and @has(b) and @turn(a) < @turn(b) { @due(a) <= @due(b) }
+  }
 
 // Only proofs have the turns, so they can't be compared.
 pub LaneQueue is Equal {
@@ -50,7 +54,7 @@ pub fn LaneQueue.new(leaves: Size, paths: Size) -> LaneQueue {
 
 // Puts a lane at the back. One that's in line already keeps its place and its time.
 pub fn LaneQueue.join(edit self, lane: Lane, due: Int) {
-  proved require @has_room_for(lane)
+  proved require @has_room_for(lane) and @is_all_due_by(due)
   claim @has(lane)
   claim if (old self).has(lane) {
     identical(self, old self)
@@ -73,6 +77,37 @@ pub fn LaneQueue.join(edit self, lane: Lane, due: Int) {
       next: Turn { number: @turns.next.number + 1 },
     }
   )
+}
+
+// Puts these paths to one leaf in line, the lowest first.
+pub fn LaneQueue.join_all(edit self, leaf: LeafId, paths: PathSet, due: Int) {
+  proved require @is_all_due_by(due)
+  proved require every path: PathId {
+    if paths.has(path) { @has_room_for(Lane.new(leaf, path)) }
+  }
+
+  claim @is_all_due_by(due) and @is_as_large_as(old self)
+  claim every lane: Lane {
+    @has(lane) == ((old self).has(lane) or (lane.leaf == leaf and paths.has(lane.path)))
+  }
+
+  var left = paths
+  while left.least() is some(path) {
+    decreases left.bits
+    invariant @is_all_due_by(due) and @is_as_large_as(old self)
+    invariant every other: PathId {
+      if left.has(other) { paths.has(other) }
+    }
+
+    invariant every lane: Lane {
+      @has(lane)
+        == ((old self).has(lane)
+          or (lane.leaf == leaf and paths.has(lane.path) and not left.has(lane.path)))
+    }
+
+    left.remove(path)
+    @join(Lane.new(leaf, path), due)
+  }
 }
 
 // Takes a lane out of line, if it's there.
@@ -100,6 +135,21 @@ pub fn LaneQueue.leave(edit self, lane: Lane) {
 
 // Takes out the lane at the front, if it's due.
 pub fn LaneQueue.take_due(edit self, now: Int) -> Lane? {
+  claim if result is some(lane) {
+    (old self).has(lane)
+      and (old self).due(lane) <= now
+      and not @has(lane)
+      and @keeps_all_but(lane, old self)
+  } else {
+    identical(self, old self) and every lane: Lane {
+      if @has(lane) { @due(lane) > now }
+    }
+  }
+
+  claim every other: Lane {
+    if result is some(lane) and @has(other) { @turn(lane) < @turn(other) }
+  }
+
   if (try @front_due()) > now { return none }
   lane = try @front
   @leave(lane)
@@ -128,11 +178,22 @@ pub spec fn LaneQueue.has(self, lane: Lane) -> Bool { @place(lane).is_taken }
 
 pub spec fn LaneQueue.due(self, lane: Lane) -> Int { @place(lane).due }
 
+pub spec fn LaneQueue.is_all_due_by(self, time: Int) -> Bool {
+  every lane: Lane {
+    if @has(lane) { @due(lane) <= time }
+  }
+}
+
 // Of two lanes in line, the one that joined first has the lower turn.
 pub spec fn LaneQueue.turn(self, lane: Lane) -> Int { @turns.given.get(lane)?.number else 0 }
 
+pub spec fn LaneQueue.is_as_large_as(self, other: LaneQueue) -> Bool {
+  @places.size == other.places.size
+    and every leaf, row in @places { row.size == other.places[leaf].size }
+}
+
 pub spec fn LaneQueue.keeps_all_but(self, lane: Lane, before: LaneQueue) -> Bool {
-  every other: Lane {
+  @is_as_large_as(before) and every other: Lane {
     other == lane
       or (@has(other) == before.has(other)
         and @due(other) == before.due(other)

@@ -3,38 +3,45 @@
 // Nothing has to happen at the moment that a wait runs out. Its end is stored when it starts, and
 // whoever reads it later can tell that the time has passed.
 
-import ./congestion { CongestionTable }
+import ./congestion { CongestionTable, FadeStep, steps_until }
 import ./paths { PathCount, PathSet }
-import ./units { Interval, Nanos, PathId, max_paths }
+import ./units { Congestion, Interval, Nanos, PathId, max_congestion, max_paths }
 
 // No Nanos is this late.
-const not_waiting = Int.max_value()
+pub const not_waiting = Int.max_value()
 
 // What has gone unanswered on a path since its latest feedback.
-type Wait {
+pub data Wait {
   ends_at: Int = not_waiting,  // The end of the latest wait, be that past or to come.
   silent_until: Int = 0,       // The end of the silence that the wait before it began.
 }
 
 // The times that a table is given must never go back.
 pub type WaitTable {
-  wait_ns: Interval,
-  // How long a silence lasts, which is the time that the worst figure takes to fade.
-  fade_ns: Nanos,
+  pub readonly wait_ns: Interval,
+  pub readonly fade_step: FadeStep,
   waits: List<Wait>,
 
   // No path can be silent before this, so most packets needn't look at each one.
   calm_until: Int = not_waiting,
 } where waits.size <= max_paths
 
-pub fn WaitTable.new(paths: PathCount, wait_ns: Interval, fade_ns: Nanos) -> WaitTable {
-  WaitTable { wait_ns, fade_ns, waits: List.filled(paths, Wait {}) }
+pub fn WaitTable.new(paths: PathCount, wait_ns: Interval, fade_step: FadeStep) -> WaitTable {
+  WaitTable { wait_ns, fade_step, waits: List.filled(paths, Wait {}) }
 }
-
-pub fn WaitTable.size(self) -> Size { @waits.size }
 
 // Starts a wait, unless one is running.
 pub fn WaitTable.start(edit self, path: PathId, now: Nanos) {
+  claim if (old self).can_be_read_at(now) { @can_be_read_at(now) }
+  claim every other: PathId {
+    @wait(other)
+      == if other == path {
+        (old self).wait(path).after_sending(now, @wait_ns, @fade_step)
+      } else {
+        (old self).wait(other)
+      }
+  }
+
   if @is_waiting(path, now) { return }
   @waits[path] = Wait { ends_at: now + @wait_ns, silent_until: @silent_until(path, now) }
   @calm_until = min(@calm_until, now + @wait_ns)
@@ -43,14 +50,11 @@ pub fn WaitTable.start(edit self, path: PathId, now: Nanos) {
 // Feedback ends a path's wait, and its silence.
 pub fn WaitTable.answer(edit self, path: PathId) { @waits[path] = Wait {} }
 
-pub fn WaitTable.is_waiting(self, path: PathId, now: Nanos) -> Bool {
-  now < @waits[path].ends_at < not_waiting
-}
+// The figure of the latest wait to have run out, after fading.
+pub fn WaitTable.get(self, path: PathId, now: Nanos) -> Congestion {
+  claim result == @level(path, now)
 
-// When the figure of the latest wait to have run out reaches zero.
-pub fn WaitTable.silent_until(self, path: PathId, now: Nanos) -> Int {
-  wait = @waits[path]
-  if wait.ends_at <= now { wait.ends_at + @fade_ns } else { wait.silent_until }
+  steps_until(@silent_until(path, now), now, @fade_step)
 }
 
 pub fn WaitTable.is_silent(self, path: PathId, now: Nanos) -> Bool {
@@ -61,27 +65,17 @@ pub fn WaitTable.needs_probe(self, path: PathId, now: Nanos) -> Bool {
   @is_silent(path, now) and not @is_waiting(path, now)
 }
 
-pub fn WaitTable.is_calm(self, now: Nanos) -> Bool { now < @calm_until }
-
-// Finds out how long the calm will last, now that feedback may have ended some waits.
-pub fn WaitTable.renew_calm(edit self, now: Nanos) {
-  if @is_calm(now) { return }
-  var until = not_waiting
-  for path, wait in @waits {
-    if @is_silent(path, now) { return }
-    if now < wait.ends_at { until = min(until, wait.ends_at) }
+// Returns those of the live paths that need a probe.
+pub fn WaitTable.paths_to_probe(edit self, live: PathSet, now: Nanos) -> PathSet {
+  proved require @can_be_read_at(now)
+  claim @can_be_read_at(now)
+  claim every path: PathId {
+    result.has(path) == (path < @waits.size and live.has(path) and @needs_probe(path, now))
   }
 
-  @calm_until = until
-}
-
-fn WaitTable.silent_paths(self, now: Nanos) -> PathSet {
-  var silent = PathSet {}
-  for path in 0..@waits.size {
-    if @is_silent(path, now) { silent.add(path) }
-  }
-
-  silent
+  if now >= @calm_until { @calm_until = @next_silence(now) }
+  if now < @calm_until { return PathSet {} }
+  PathSet.of(@waits.size, path => live.has(path) and @needs_probe(path, now))
 }
 
 // Returns the candidates with the lowest congestion, counting their silences as well as their other
@@ -94,13 +88,162 @@ pub fn WaitTable.best(
   now: Nanos,
 ) -> PathSet {
   require not candidates.is_empty()
+  proved require @can_be_read_at(now) and @fits(returned, uplinks, candidates)
+  proved require returned.can_be_read_at(now) and uplinks.can_be_read_at(now)
+  claim not result.is_empty()
+  claim every path: PathId {
+    result.has(path)
+      == (candidates.has(path) and every other: PathId {
+        if candidates.has(other) {
+          @rank(returned, uplinks, path, now) <= @rank(returned, uplinks, other, now)
+        }
+      })
+  }
 
-  if @is_calm(now) { return returned.lowest(uplinks, candidates, now) }
+  if now < @calm_until { return returned.lowest(uplinks, candidates, now) }
 
-  lowest = returned.lowest_by(candidates, now, path => {
-    max(returned.both_clear_at(uplinks, path), @silent_until(path, now))
-  })
-
-  heard = lowest.without(@silent_paths(now))
+  lowest = @lowest(returned, uplinks, candidates, now)
+  heard = lowest.without(PathSet.of(@waits.size, path => @is_silent(path, now)))
   if heard.is_empty() { lowest } else { heard }
+}
+
+fn WaitTable.lowest(
+  self,
+  returned: CongestionTable,
+  uplinks: CongestionTable,
+  candidates: PathSet,
+  now: Nanos,
+) -> PathSet {
+  require not candidates.is_empty()
+  proved require @fits(returned, uplinks, candidates)
+  claim not result.is_empty()
+  claim every path: PathId {
+    result.has(path)
+      == (candidates.has(path) and every other: PathId {
+        if candidates.has(other) {
+          @worst_level(returned, uplinks, path, now) <= @worst_level(returned, uplinks, other, now)
+        }
+      })
+  }
+
+  prove every path in 0..@waits.size {
+    @worst_level(returned, uplinks, path, now)
+      == returned.level_until(@all_clear_at(returned, uplinks, path, now), now)
+  }
+
+  returned.lowest_by(candidates, now, path => @all_clear_at(returned, uplinks, path, now))
+}
+
+fn WaitTable.all_clear_at(
+  self,
+  returned: CongestionTable,
+  uplinks: CongestionTable,
+  path: PathId,
+  now: Nanos,
+) -> Int {
+  max(returned.both_clear_at(uplinks, path), @silent_until(path, now))
+}
+
+fn WaitTable.is_waiting(self, path: PathId, now: Nanos) -> Bool {
+  now < @waits[path].ends_at < not_waiting
+}
+
+// When the figure of the latest wait to have run out reaches zero.
+fn WaitTable.silent_until(self, path: PathId, now: Nanos) -> Int {
+  wait = @waits[path]
+  if wait.ends_at <= now { wait.ends_at + max_congestion * @fade_step } else { wait.silent_until }
+}
+
+// The first time, from now on, at which a path is silent if no feedback comes.
+fn WaitTable.next_silence(self, now: Nanos) -> Int {
+  claim result == now or every path, wait in @waits {
+    not @is_silent(path, now) and (wait.ends_at <= now or result <= wait.ends_at)
+  }
+
+  var first = not_waiting
+  for path, wait in @waits {
+    if @is_silent(path, now) { return now }
+    if now < wait.ends_at { first = min(first, wait.ends_at) }
+  }
+
+  first
+}
+
+pub spec fn Wait.is_running(self, time: Int) -> Bool { time < @ends_at < not_waiting }
+
+// When the silence that began at or before this time ends.
+pub spec fn Wait.silence_end(self, time: Int, fade_step: Int) -> Int {
+  if @ends_at <= time { @ends_at + 15 * fade_step } else { @silent_until }
+}
+
+pub spec fn Wait.after_sending(self, now: Nanos, wait_ns: Interval, fade_step: FadeStep) -> Wait {
+  if @is_running(now) { return self }
+  Wait { ends_at: now + wait_ns, silent_until: @silence_end(now, fade_step) }
+}
+
+pub spec fn WaitTable.wait(self, path: Int) -> Wait { @waits.get(path) else Wait {} }
+
+// A path's figure, as `get` returns it.
+pub spec fn WaitTable.level(self, path: Int, now: Int) -> Int {
+  claim (result > 0) == (now < @wait(path).silence_end(now, @fade_step))
+
+  max((@wait(path).silence_end(now, @fade_step) - now).ceil_div(@fade_step), 0)
+}
+
+// Of a path's three figures, the one that clears last is the worst at any time.
+spec fn WaitTable.worst_level(
+  self,
+  returned: CongestionTable,
+  uplinks: CongestionTable,
+  path: Int,
+  now: Int,
+) -> Int {
+  claim if returned.is_made_for(@waits.size, @fade_step)
+      and uplinks.is_made_for(@waits.size, @fade_step) {
+    result == max(max(returned.level(path, now), uplinks.level(path, now)), @level(path, now))
+  }
+
+  clears_at = max(
+    max(returned.clear_time(path), uplinks.clear_time(path)),
+    @wait(path).silence_end(now, @fade_step),
+  )
+  max((clears_at - now).ceil_div(@fade_step), 0)
+}
+
+// Lower is better. A silence counts for half a level.
+spec fn WaitTable.rank(
+  self,
+  returned: CongestionTable,
+  uplinks: CongestionTable,
+  path: Int,
+  now: Int,
+) -> Int {
+  2 * @worst_level(returned, uplinks, path, now) + Int(@level(path, now) > 0)
+}
+
+pub spec fn WaitTable.is_made_for(self, paths: Int, wait_ns: Int?, fade_step: Int) -> Bool {
+  @waits.size == paths and wait_ns == @wait_ns and @fade_step == fade_step
+}
+
+// Whether these are all about the same paths, and fade at the same rate.
+pub spec fn WaitTable.fits(
+  self,
+  returned: CongestionTable,
+  uplinks: CongestionTable,
+  paths: PathSet,
+) -> Bool {
+  returned.is_made_for(@waits.size, @fade_step)
+    and uplinks.is_made_for(@waits.size, @fade_step)
+    and paths.is_below(@waits.size)
+}
+
+// Whether no wait began after this time, and any calm is real, as holds from the latest edit on.
+pub spec fn WaitTable.can_be_read_at(self, now: Int) -> Bool {
+  every wait in @waits {
+    (wait.ends_at == not_waiting or 0 <= wait.ends_at <= now + @wait_ns)
+      and 0 <= wait.silent_until <= now + max_congestion * @fade_step
+      and (@calm_until <= now
+        or (wait.silence_end(now, @fade_step) <= now
+          and (wait.ends_at <= now or @calm_until <= wait.ends_at)))
+  }
 }
