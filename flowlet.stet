@@ -355,6 +355,9 @@ pub fn Leaf.send(edit self, to: LeafId, flow: FlowId, now: Nanos) -> Decision fa
         or (succeeds and leaf == to and @needs_probe(to, path, now)))
   }
 
+  // A new wait changes no figure yet.
+  claim every path: PathId { @silence(to, path, now) == (old self).silence(to, path, now) }
+
   claim never allocates
   claim never panics
 

@@ -6,6 +6,7 @@ import ./flowlet {
   BucketCount, Congestion, Decision, FlowId, Header, Leaf, LeafId, Nanos, PathId, Settings,
 }
 import ./src/flowlets { crowd_out, share_bucket }
+import ./src/waits { not_waiting }
 
 // Every call that can change a leaf.
 pub type Call =
@@ -13,9 +14,30 @@ pub type Call =
   | receive(Header, Nanos)
   | record_uplink(PathId, Congestion, Nanos)
   | set_live(LeafId, PathId, Bool)
+  | next_due(Nanos)
 
-// Returns the decision if a packet was sent. The laws hold whether or not a call is refused.
-fn make(edit leaf: Leaf, call: Call) -> ignorable Decision? {
+// What came of a call.
+type Answer = refused | done | sent(Decision) | gave(Header)
+
+// The header of any packet, report or probe that left the leaf.
+fn Answer.header(self) -> Header? {
+  match self {
+    :sent(decision) => decision.header
+    :gave(header) => header
+    :refused | :done => none
+  }
+}
+
+// Whether a packet or a probe left by this path.
+fn Answer.tries(self, to: LeafId, path: PathId) -> Bool {
+  @header() is some(header)
+    and header.destination == to
+    and header.path == path
+    and header.kind != :report
+}
+
+// The laws hold whether or not a call is refused.
+fn make(edit leaf: Leaf, call: Call) -> ignorable Answer {
   // Only a failure of its path frees a flow before its time.
   claim every to: LeafId, flow: FlowId, path: PathId, time: Int {
     if is_held_live(old leaf, to, flow, path, time)
@@ -27,13 +49,19 @@ fn make(edit leaf: Leaf, call: Call) -> ignorable Decision? {
   claim leaf.settings == old leaf.settings and leaf.latest_time >= old leaf.latest_time
 
   match call {
-    :send(to, flow, now) => return leaf.send(to, flow, now) catch _ { none }
-    :receive(header, now) => leaf.receive(header, now) catch _ {}
-    :record_uplink(path, congestion, now) => leaf.record_uplink(path, congestion, now) catch _ {}
-    :set_live(to, path, is_live) => leaf.set_live(to, path, is_live) catch _ {}
+    :send(to, flow, now) => return :sent(leaf.send(to, flow, now) catch _ { return :refused })
+    :receive(header, now) => leaf.receive(header, now) catch _ { return :refused }
+    :record_uplink(path, congestion, now) => leaf.record_uplink(path, congestion, now) catch _ {
+      return :refused
+    }
+    :set_live(to, path, is_live) => leaf.set_live(to, path, is_live) catch _ { return :refused }
+    :next_due(now) => {
+      due = leaf.next_due(now) catch _ { return :refused }
+      if due is some(header) { return :gave(header) }
+    }
   }
 
-  none
+  :done
 }
 
 fn make_all(edit leaf: Leaf, calls: [Call]) {

@@ -1,5 +1,6 @@
 // A figure fades at a steady rate, and only later news of the same kind about its own path replaces
-// it. So no live path is shunned for good.
+// it. So no live path is shunned for good. A silence is a third kind of figure, which laws/silence
+// describes. It's 0 unless there's a silence time.
 
 part of proved
 
@@ -20,7 +21,7 @@ pub fn congestion_after(
   }
 
   claim if succeeds {
-    result == max(leaf.uplink(path, asked_at), leaf.returned(header.source, path, asked_at))
+    result == max(leaf.uplink(path, asked_at), far_figure(leaf, header.source, path, asked_at))
   }
 
   leaf.receive(header, heard_at)
@@ -40,7 +41,7 @@ pub fn congestion_after_uplink(
   asked_at: Nanos,
 ) -> Congestion {
   claim if succeeds and not has_uplink_figure(calls, path) {
-    result == max(leaf.faded(figure, asked_at - given_at), leaf.returned(to, path, asked_at))
+    result == max(leaf.faded(figure, asked_at - given_at), far_figure(leaf, to, path, asked_at))
   }
 
   leaf.record_uplink(path, figure, given_at)
@@ -48,7 +49,8 @@ pub fn congestion_after_uplink(
   leaf.congestion(to, path, asked_at)
 }
 
-// Whatever a leaf has heard of a path so far, it has forgotten 15 steps later.
+// Whatever a leaf has heard of a path so far, it has forgotten 15 steps later. Only a silence can
+// be left.
 pub fn stale_congestion(
   edit leaf: Leaf,
   calls: [Call],
@@ -58,7 +60,16 @@ pub fn stale_congestion(
 ) -> Congestion {
   spec is_stale = asked_at >= old leaf.latest_time + 15 * old leaf.settings.fade_step_ns
 
-  claim if succeeds and is_stale and not has_news(calls, to, path) { result == 0 }
+  claim if succeeds and is_stale and not has_news(calls, to, path) {
+    result == leaf.silence(to, path, asked_at)
+  }
+
+  claim if succeeds
+      and is_stale
+      and not has_news(calls, to, path)
+      and leaf.settings.silence_ns is none {
+    result == 0
+  }
 
   make_all(edit leaf, calls)
   leaf.congestion(to, path, asked_at)
@@ -68,6 +79,8 @@ pub fn stale_congestion(
 pub data Choices { made: Size = 0, has_retried: Bool = false }
 
 // Makes the calls, and counts the choices that come after a path's figure has had time to fade.
+// With a silence time, that includes a whole wait, and anything else that tries the path restarts
+// it.
 pub fn choices_once_stale(edit leaf: Leaf, calls: [Call], to: LeafId, path: PathId) -> Choices {
   // However jammed a path was, it's retried within one round of the paths.
   spec stays_live = (old leaf).is_live(to, path) and not calls.has(:set_live(to, path, false))
@@ -75,28 +88,47 @@ pub fn choices_once_stale(edit leaf: Leaf, calls: [Call], to: LeafId, path: Path
 
   claim if is_left_alone and result.made >= leaf.settings.paths { result.has_retried }
 
-  stale_at = leaf.latest_time + 15 * leaf.settings.fade_step_ns
+  time_to_fade = (leaf.settings.silence_ns else 0) + 15 * leaf.settings.fade_step_ns
+  var stale_at = leaf.latest_time + time_to_fade
   var choices = Choices {}
   for call in calls {
     invariant choices.made == 0 or leaf.latest_time >= stale_at
-    invariant if is_left_alone {
-      leaf.is_live(to, path)
-        and every time: Nanos { time < stale_at or leaf.recorded(to, path, time) == 0 }
-    }
-
+    invariant leaf.settings == old leaf.settings and stale_at <= leaf.latest_time + time_to_fade
     invariant if is_left_alone and not choices.has_retried {
-      choices.made + leaf.ties_ahead(to, path) < leaf.settings.paths
+      leaf.is_live(to, path)
+        and is_calm_from(leaf, to, path, stale_at)
+        and choices.made + leaf.ties_ahead(to, path) < leaf.settings.paths
+        and every time: Nanos {
+          time < stale_at or (leaf.uplink(path, time) == 0 and leaf.returned(to, path, time) == 0)
+        }
     }
 
-    Decision { header, reason } = make(edit leaf, call) else continue
-    is_choice = header.destination == to and reason is :new_flowlet | :failed_over
+    answer = make(edit leaf, call)
+    is_choice = answer is :sent(Decision { header, reason })
+      and header.destination == to
+      and reason is :new_flowlet | :failed_over
     if is_choice and leaf.latest_time >= stale_at {
       choices.made += 1
-      if header.path == path { choices.has_retried = true }
+      if answer.tries(to, path) { choices.has_retried = true }
+    } else if answer.tries(to, path) and leaf.settings.silence_ns is not none {
+      stale_at = leaf.latest_time + time_to_fade
+      choices.made = 0
     }
   }
 
   choices
+}
+
+// A path's returned figure, counting any silence.
+spec fn far_figure(leaf: Leaf, to: LeafId, path: PathId, time: Nanos) -> Int {
+  max(leaf.returned(to, path, time), leaf.silence(to, path, time))
+}
+
+// Whether any silence is over by this time, even if no feedback comes.
+spec fn is_calm_from(leaf: Leaf, to: LeafId, path: PathId, time: Int) -> Bool {
+  wait = leaf.wait(to, path)
+  wait.silent_until <= time
+    and (wait.ends_at == not_waiting or wait.ends_at + 15 * leaf.settings.fade_step_ns <= time)
 }
 
 spec fn keeps_figures(before: Leaf, after: Leaf, calls: [Call]) -> Bool {

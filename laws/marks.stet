@@ -32,20 +32,34 @@ pub fn learned_from(
 
   packet = across(trip.links, sender.send(receiver.id, trip.flow, trip.sent_at).header)
   receiver.receive(packet, trip.arrived_at)
+  prove packet.kind == :packet and packet.congestion == worst
+  prove if trip.replied_at >= trip.arrived_at {
+    receiver.mark(sender.id, packet.path, trip.replied_at) == max(worst - steps_waited, 0)
+  }
+
   make_all(edit receiver, trip.between)
+  prove if trip.replied_at >= trip.arrived_at
+      and not has_mark(trip.between, sender.id, packet.path) {
+    receiver.mark(sender.id, packet.path, trip.replied_at) == max(worst - steps_waited, 0)
+  }
+
   reply = across(trip.links_back, receiver.send(sender.id, trip.flow, trip.replied_at).header)
   sender.receive(reply, trip.returned_at)
   if reply.feedback?.path != packet.path { return (packet.path, none) }
   (packet.path, sender.congestion(receiver.id, packet.path, trip.returned_at))
 }
 
-// How many packets went back to a mark's source, and how many of those reported on its path.
+// How many packets went back to a mark's source, and how many packets and reports carried
+// feedback about its path.
 pub data Replies { sent: Size = 0, reporting: Size = 0 }
 
 // Gives a leaf a header and then makes other calls.
 pub fn replies_to(edit leaf: Leaf, header: Header, arrived_at: Nanos, calls: [Call]) -> Replies {
   // No path's news waits for more than one reply for each path, and no mark is sent back twice.
-  claim if succeeds and result.sent >= leaf.settings.paths { result.reporting >= 1 }
+  claim if succeeds and header.kind != :report and result.sent >= leaf.settings.paths {
+    result.reporting >= 1
+  }
+
   claim if succeeds and not has_mark(calls, header.source, header.path) { result.reporting <= 1 }
 
   Header { source, path, .. } = header
@@ -53,17 +67,18 @@ pub fn replies_to(edit leaf: Leaf, header: Header, arrived_at: Nanos, calls: [Ca
   var replies = Replies {}
   for index, call in calls {
     invariant if replies.reporting == 0 {
-      leaf.owes(source, path)
-        and replies.sent + leaf.reports_ahead(source, path) < leaf.settings.paths
+      header.kind == :report
+        or (leaf.owes(source, path)
+          and replies.sent + leaf.reports_ahead(source, path) < leaf.settings.paths)
     } else {
       has_mark(calls[..index], source, path)
         or (replies.reporting == 1 and not leaf.owes(source, path))
     }
 
-    decision = make(edit leaf, call) else continue
-    if decision.header.destination != source { continue }
-    replies.sent += 1
-    if decision.header.feedback?.path == path { replies.reporting += 1 }
+    sent = make(edit leaf, call).header() else continue
+    if sent.destination != source { continue }
+    if sent.kind == :packet { replies.sent += 1 }
+    if sent.feedback?.path == path { replies.reporting += 1 }
   }
 
   replies
@@ -88,7 +103,10 @@ fn across(links: [Congestion], header: Header) -> Header {
 // Whether any of these calls brings a newer mark for this path.
 spec fn has_mark(calls: [Call], from: LeafId, path: PathId) -> Bool {
   any call in calls {
-    call is :receive(header, _) and header.source == from and header.path == path
+    call is :receive(header, _)
+      and header.source == from
+      and header.path == path
+      and header.kind != :report
   }
 }
 

@@ -70,7 +70,10 @@ pub fn WaitTable.paths_to_probe(edit self, live: PathSet, now: Nanos) -> PathSet
   proved require @can_be_read_at(now)
   claim @can_be_read_at(now)
   claim every path: PathId {
-    result.has(path) == (path < @waits.size and live.has(path) and @needs_probe(path, now))
+    result.has(path)
+      == (live.has(path)
+        and now < @wait(path).silence_end(now, @fade_step)
+        and not @wait(path).is_running(now))
   }
 
   if now >= @calm_until { @calm_until = @next_silence(now) }
@@ -156,8 +159,8 @@ fn WaitTable.silent_until(self, path: PathId, now: Nanos) -> Int {
 
 // The first time, from now on, at which a path is silent if no feedback comes.
 fn WaitTable.next_silence(self, now: Nanos) -> Int {
-  claim result == now or every path, wait in @waits {
-    not @is_silent(path, now) and (wait.ends_at <= now or result <= wait.ends_at)
+  claim result == now or every wait in @waits {
+    wait.silence_end(now, @fade_step) <= now and (wait.ends_at <= now or result <= wait.ends_at)
   }
 
   var first = not_waiting
