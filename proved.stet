@@ -1,12 +1,12 @@
 // The rules that span several calls. This module is only here for its proofs.
 
-part laws/bursts, laws/fading, laws/marks, laws/order
+part laws/bursts, laws/fading, laws/marks, laws/order, laws/silence
 
 import ./flowlet {
   BucketCount, Congestion, Decision, FlowId, Header, Leaf, LeafId, Nanos, PathId, Settings,
 }
 import ./src/flowlets { crowd_out, share_bucket }
-import ./src/waits { not_waiting }
+import ./src/waits { Wait, not_waiting }
 
 // Every call that can change a leaf.
 pub type Call =

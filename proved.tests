@@ -113,3 +113,44 @@ test "a path that was jammed can be the last of a round to be retried" {
   calls = List.filled_by(made, flow => Call.send(1, u64(flow), 15_000))
   expect choices_once_stale(edit leaf, calls, to: 1, path: 0) == Choices { made, has_retried }
 }
+
+const watchful = Settings { ..small, report_ns: 50, silence_ns: 200 }
+
+test "a mark goes back once, by a reply or else by a report at its time" {
+  var leaf = Leaf.new(0, watchful)
+  header = Header { source: 1, destination: 0, path: 2 }
+  (call, asked_at, times) = each(
+    (Call.set_live(1, 2, false), 49, 0),
+    (Call.set_live(1, 2, false), 50, 1),
+    (Call.send(1, 7, 10), 50, 1),
+    (Call.next_due(50), 50, 1),
+  )
+
+  expect times_sent_back(edit leaf, header, 0, [call], asked_at, way_back: 0) == times
+}
+
+test "a silence can last from the first packet's time until the last one's has faded" {
+  calls: List<Call> = [:send(1, 7, 10), :send(1, 8, 210), :next_due(210)]
+  (asked_at, is_silent) = each((210, true), (15_409, true), (15_410, false))
+  expect silence_after(0, watchful, calls, to: 1, path: 1, asked_at)
+    == (Unanswered { first_at: 10, last_at: 210 }, is_silent)
+}
+
+test "feedback leaves nothing unanswered" {
+  calls: List<Call> = [:send(1, 7, 10), :receive(news_of(1, 15), 300)]
+  expect silence_after(0, watchful, calls, to: 1, path: 1, asked_at: 300) is (none, false)
+}
+
+test "an unanswered packet's path reads 15 when its wait runs out" {
+  var leaf = Leaf.new(0, watchful)
+  (asked_at, figure) = each((199, 0), (200, 15), (1200, 14))
+  expect congestion_unanswered(edit leaf, 1, 7, sent_at: 0, asked_at) == (1, figure)
+}
+
+test "a silent path that works is back once its probe has been reported" {
+  var sender = Leaf.new(0, watchful), receiver = Leaf.new(1, watchful)
+  path = sender.send(1, 7, now: 0).header.path
+  (reported_at, is_silent) = each((259, true), (260, false))
+  exchange = Exchange { flow: 8, sent_at: 200, arrived_at: 210, reported_at, returned_at: 270 }
+  expect is_silent_though_working(edit sender, edit receiver, path, exchange) == is_silent
+}
