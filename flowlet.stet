@@ -1,6 +1,7 @@
 // A data center forwarding layer that moves flows to less congested paths during their natural
 // pauses. It learns about congestion from marks that returning traffic carries, and from the
-// figures that a leaf is given for its own uplinks.
+// figures that a leaf is given for its own uplinks. With the two times in Settings on, it also
+// reports marks that get no reply, and notices a path that has gone silent.
 //
 // The sender's Leaf gives each packet a Header, every switch on the way stamps it, and the
 // receiver's Leaf reads it. Nothing here reads a clock or touches a network.

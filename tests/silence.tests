@@ -236,3 +236,24 @@ test "a probe starts a wait, and the next one needs that to run out and another 
   _ = leaf.send(1, 3, now: 2_000_500)
   expect all_due(edit leaf, now: 2_000_500) == [probe(1, 1), probe(1, 2)]
 }
+
+test "the last leaf and the last path are reported on and probed, with the longest times" {
+  latest = (1 << 62) - 1
+  var leaf = Leaf.new(0, Settings {
+    leaves: 65_536,
+    paths: 64,
+    fade_step_ns: (1 << 58) - 1,
+    buckets: 1,
+    report_ns: latest,
+    silence_ns: latest,
+  })
+
+  expect leaf.send(65_535, 1, now: 0).header.path == 63
+  arrive(edit leaf, from: 65_535, path: 63, mark: 15, now: 0)
+  expect leaf.next_due(latest - 1) is none and not leaf.is_silent(65_535, 63, latest - 1)
+  expect leaf.next_due(latest) == report(0, 65_535, on: 63, about: 63, mark: 0)
+  expect leaf.send(65_535, 2, latest).header.path == 0
+  arrive(edit leaf, from: 65_535, path: 63, mark: 15, now: latest)
+  expect all_due(edit leaf, latest) == [probe(65_535, 63)]
+  expect leaf.congestion(65_535, 63, latest) == 15
+}
