@@ -9,6 +9,10 @@ congestion. Every switch on the way stamps the header with the worst congestion 
 and returning packets carry that figure back. A leaf also counts its own uplinks, and a path's recorded
 congestion is the worse of the two figures. Figures fade, so a path that was jammed gets retried.
 
+Two settings, both off by default, cover what returning packets can't. A *report* takes back a mark that
+no reply has, and a path that nothing is heard of goes *silent*, and is avoided until a *probe* gets
+through.
+
 ## Using it
 
 Add it to your project with `stet add PATH/TO/THIS/FOLDER net/flowlet`.
@@ -50,8 +54,10 @@ fn main() {
 | `leaf.send(to, flow, now)` | Returns a packet's header, and the reason for its path. A flow is any u64, such as a hash of its addresses and ports. |
 | `leaf.receive(header, now)` | Learns from a packet that has arrived. |
 | `leaf.record_uplink(path, congestion, now)` | Gives a figure for a path's first link, which counts for every destination. It replaces that uplink's last one, and is never sent on. |
-| `leaf.set_live(to, path, is_live)` | Reports a failure or a repair. Detecting one is your job. |
+| `leaf.next_due(now)` | Returns the header of the next report or probe to send, to any leaf, or none. Its `kind` says which. |
+| `leaf.set_live(to, path, is_live)` | Reports a failure or a repair. A path that's only silent stays live. |
 | `leaf.congestion(to, path, now)` | Returns a path's recorded congestion: the worse of its uplink's figure and its returned one. |
+| `leaf.is_silent(to, path, now)` | Says whether a path has gone silent. |
 
 Each can fail with a `Refusal`, such as `:no_live_path`, and then changes nothing.
 
@@ -61,6 +67,31 @@ Each can fail with a `Refusal`, such as `:no_live_path`, and then changes nothin
 | `pause_ns` | 500 µs | The silence that ends a flowlet. Make it longer than any difference in path delays, counting queues. |
 | `fade_step_ns` | 1 ms | How long a figure takes to lose one level. |
 | `buckets` | 128 | The size of the flowlet table for each other leaf. A bucket holds 7 flowlets in 128 bytes. |
+| `report_ns` | off | How long a mark waits for a reply before it goes back in a report. |
+| `silence_ns` | off | How long a path that you've sent on may go without feedback. Then its returned figure becomes 15, and it loses ties. |
+
+## Reports and silence
+
+With either time set, call `next_due` until it gives none, after each `send` and a report time after each
+`receive`. A timer that ticks well within the report time does as well. Send each header by its path with
+no payload. Switches stamp it like any other, and the other leaf passes it to `receive`.
+
+```stet
+while leaf.next_due(now) is some(header) { transmit(header.path, header.encode()) }
+```
+
+**Choose the report time first.** It's how stale a figure can be when there are no replies, so keep it
+well below the pause and the fade step. Keep it above the time that a reply usually takes, so that replies
+do most of the work. It costs at most one report for each path in each report time: at 100 µs and 64
+bytes, 5 Mb/s for a path that's in use.
+
+**Make the silence time longer than the other leaves' report time plus the slowest round trip,** counting
+full queues and how late they may ask. Any shorter, and working paths go silent. But a cut path takes new
+flows for one silence time, and its 15 fades while each probe waits, so keep it to a fade step or two.
+With the simulator's cables, a round trip can queue for 4 × 200 µs, so 100 µs and 1 ms suit the defaults.
+
+**Don't set a silence time without a report time at the other leaves,** unless every packet gets a prompt
+reply. Otherwise each path that you use goes silent.
 
 ## Limits
 
@@ -73,7 +104,8 @@ Allow a bucket for every one or two flows that send to one leaf within a pause. 
 200 short flows to a pause, 0.1% of them share. With 400 it's 5%, and with 600 it's 25%.
 
 **A leaf has tables for each other leaf.** The default takes about 17 KB for each, or 1.1 GB in a fabric
-of 65,536, so lower `buckets` if you have thousands.
+of 65,536, so lower `buckets` if you have thousands. A report time adds 17 bytes for each path to each
+leaf, and a silence time adds 33.
 
 **The hash has no secret,** so someone who can choose flow ids can overflow a bucket on purpose. Ids in a
 row spread only as well as random ones: of 640 at once, about 16 share.
@@ -81,12 +113,24 @@ row spread only as well as random ones: of 640 at once, about 16 share.
 **The last reply to arrive counts,** since the header's eight bytes don't number the feedback. If two
 replies cross, the older figure stays, and a jammed path can look quiet until its next mark comes back.
 
+**Silence moves no burst.** A flow that never pauses stays on a cut path until you call `set_live`. Its
+packets still carry feedback, which is lost with them, so the other leaf's working paths can go silent too
+until that burst ends.
+
+**Silence can't tell which way failed.** A report takes the path that it's about, so with no replies, a
+path whose way back is cut goes silent as well. One lost report can also silence a path until its next
+probe.
+
+**A report or a probe sets one of the top two bits of the header's byte 5,** which an older `decode`
+refuses. Update every switch before you set either time.
+
 ## The simulator and the demo
 
 `import net/flowlet/fabric` gives a simulated leaf and spine network, whose cables have speeds, delays
-and queues, and can be cut. Each packet that's offered to an uplink gives its leaf that link's stamp.
-[demo/main.stet](demo/main.stet) runs a shopping festival on it. Build and run that with
-`stet build demo/main.stet -o tmp/demo && tmp/demo`:
+and queues, and can be cut, with every leaf told (`set_cable_up`) or none (`cut_silently`). Each packet
+that's offered to a working uplink gives its leaf that link's stamp. Reports and probes go as they fall
+due, and are counted in `reports_sent` and `probes_sent`. [demo/main.stet](demo/main.stet) runs a
+shopping festival on it. Build and run that with `stet build demo/main.stet -o tmp/demo && tmp/demo`:
 
 ```text
 Load with each flow held to one path
@@ -104,6 +148,22 @@ Load with flows rerouted between bursts
   spine 3   68%  #################
   91919 delivered, 192 dropped, 0 out of order
   mean delay 18 us
+
+Load with a silent cut at spine 3, and reports and silence off
+  spine 0   64%  ################
+  spine 1   70%  #################
+  spine 2   66%  ################
+  spine 3   75%  ##################
+  66570 delivered, 25541 dropped, 0 out of order
+  mean delay 24 us
+
+Load with a silent cut at spine 3, and reports and silence on
+  spine 0   89%  ######################
+  spine 1   92%  #######################
+  spine 2   87%  #####################
+  spine 3    5%  #
+  86301 delivered, 5810 dropped, 0 out of order
+  mean delay 60 us
 ```
 
 ## Speed
@@ -112,6 +172,11 @@ Load with flows rerouted between bursts
 to 10 million flows. On one Xeon core, a packet in a burst takes about 20 ns. A new flowlet takes about
 40 ns with 16 paths, and 90 ns with 64. `record_uplink` writes one figure, however many leaves there are.
 
+With both times on, a packet, its reply and a call of `next_due` together take about 50 ns in a burst,
+and 150 ns for a new flowlet with 64 paths. While a path is silent, each packet to that leaf looks at
+all of its paths. With nothing due, `next_due` takes under 10 ns, with 2 leaves or 65,536. Each report
+or probe that it skips adds a few more.
+
 ## What's proved
 
 Claims about one call are in [flowlet.stet](flowlet.stet). Those about several are in [laws/](laws),
@@ -119,7 +184,7 @@ and hold whatever other calls the leaf gets in between.
 
 **Order**
 - A flow changes path only after the pause or a failure of its own path, however full the table is,
-  and whatever news its leaf gets of an uplink.
+  and whatever news its leaf gets of an uplink, and even if its path goes silent.
 - So without failures, a packet is never overtaken by one that took another path, if their delays
   differ by less than the pause. If each path's delay is steady too, the whole flow arrives in order.
 
@@ -129,34 +194,54 @@ and hold whatever other calls the leaf gets in between.
 - A flow that's new, or has been silent for the pause, starts a new flowlet. The one exception is an
   overflow, which takes eight different flows of its bucket within the last two pauses.
 - Each new flowlet, and each that fails over, takes a live path with the lowest recorded congestion.
-  That's the worse of its uplink's figure and its returned one, and each is 0 until there's news.
+  That's the worse of its uplink's figure and its returned one, and each is 0 until there's news. It
+  never takes a silent path that ties with a live one that isn't.
 - A packet is called `:failed_over` just when its flowlet's path is dead, and `:continued` only if the
   flowlet is its flow's own.
 
 **Marks**
-- When a reply reports on a path, its returned figure becomes the worst stamp on the latest packet to
-  arrive by that path, less a level for each step that it waited for the reply. Stamps on the reply don't
-  alter it.
+- When a reply reports on a path, its returned figure becomes the worst stamp on the latest packet or
+  probe to arrive by that path, less a level for each step that it waited for the reply. Stamps on the
+  reply don't alter it.
 - An uplink's figure changes no header's mark, and no figure that's sent back.
-- A path with a new mark is reported within the next `paths` packets to its sender. No mark is reported
-  twice, and none is made up.
+- A path with a new mark is reported within the next `paths` packets to its sender. No mark is sent
+  back twice, by a reply or a report, and none is made up.
 - A header reads back as it was written, and no bytes make `decode` panic.
 
+**Reports**
+- If one path to its sender stays live, and you ask until there's nothing once the report time has passed,
+  a mark has gone back by then, or a later mark of the same path has gone in its place.
+- A report is only given once it's due. It carries its path's faded mark, and takes that path, or if
+  that's dead, the lowest live one. Its receiver keeps no mark of it.
+
+**Silence and probes**
+- A path is silent only if a packet or a probe on it has gone a whole silence time, with no feedback about
+  that path since. Nothing else that you send puts that off.
+- When a lone packet's wait runs out, its path's returned figure becomes 15, and fades as usual.
+- A silence ends with feedback, and at the latest 15 steps after the last packet's or probe's silence
+  time.
+- A probe is only given for a live, silent path with no wait running, after a packet to its leaf, and when
+  no report can go.
+- Such a path is back after any one packet to its leaf, if you ask at once, the path delivers, and the
+  other leaf's report returns.
+
 **Fading**
-- Each figure loses a level in each step from its own time. Only feedback about the same path replaces
-  a returned one, and only `record_uplink` for the same uplink replaces an uplink's. The last to arrive
-  counts, even if it was sent first.
-- Fifteen steps after the last news of a path, of either kind, it reads 0.
+- Each figure loses a level in each step from its own time. Only feedback about the same path, or its
+  silence, replaces a returned one, and only `record_uplink` for the same uplink replaces an uplink's.
+  The last to arrive counts, even if it was sent first.
+- Fifteen steps after the last news of a path, of either kind, it reads 0 unless it's silent.
 - From then on, if the path stays live and there's no more news of it, one of the next `paths` flowlets
-  to that leaf takes it.
+  to that leaf takes it. With a silence time, that counts from when a wait for the last thing sent on it
+  would have run out and faded.
 
 **Each call**
-- `receive`, `set_live` and `congestion` succeed just when they name another leaf of the fabric and
-  paths that it has, any time hasn't gone back, and any header is addressed to this leaf.
+- `receive`, `set_live`, `congestion` and `is_silent` succeed just when they name another leaf of the
+  fabric and paths that it has, any time hasn't gone back, and any header is addressed to this leaf.
 - `record_uplink` succeeds just when the fabric has the path, live or dead, and the time hasn't gone back.
+- `next_due` succeeds just when the time hasn't gone back, and what it gives takes a live path.
 - A call that's refused changes nothing.
-- `send`, `receive`, `record_uplink`, `set_live` and `congestion` never panic. The first four never
-  allocate, and the tables keep the sizes that they were made with.
+- `send`, `receive`, `next_due`, `record_uplink`, `set_live`, `congestion` and `is_silent` never panic.
+  The first five never allocate, and the tables keep the sizes that they were made with.
 
 **A simulated link**
 - While it's up, it stamps exactly the worse of its meter's figure and the share of its window that the
@@ -169,15 +254,17 @@ and hold whatever other calls the leaf gets in between.
 - They take the hash as it is. That it spreads flows over the buckets is only tested.
 - They take each stamp as it's given. That a meter's figure matches its link's load is only tested,
   and so is the length of a link's window.
-- They don't cover the network: that one path keeps its own packets in order, that a reply arrives, or
-  that you report failures.
+- They don't cover the network: that one path keeps its own packets in order, that a reply, a report
+  or a probe arrives, or that you report failures.
 
 ## What's only tested
 
 - Which `Refusal` a call gives.
 - That a flow leaves an overflow as soon as it finds room, and that leaves don't all start on one path.
-- The simulator: its timing, queues and cuts, that it gives each leaf its own uplinks' stamps and no
-  others, and that flows cross it in order.
+- The order among reports and among probes, and that asking again and again comes to an end.
+- The simulator: its timing, queues and cuts, its reports and probes, that it gives each leaf its own
+  uplinks' stamps and no others, and that flows cross it in order.
 
-In the simulator, indexes and the arguments of `set_cable_up` are checked at run time, and panic if
-they're out of range. So is the id that's given to `Leaf.new`.
+In the simulator, indexes and the arguments of `set_cable_up` and `cut_silently` are checked at run time,
+and panic if they're out of range. So is the id that's given to `Leaf.new`, and that a header which you
+build has feedback if it's a report, and none if it's a probe.
