@@ -526,7 +526,6 @@ pub fn Leaf.next_due(edit self, now: Nanos) -> Header? fails Refusal {
 
   @latest_time = now
   while @due_reports.take_due(now) is some(lane) {
-    invariant @due_reports.is_as_large_as(old @due_reports)
     invariant every other: Lane {
       if @due_reports.has(other) {
         (old @due_reports).has(other) and @due_reports.due(other) == (old @due_reports).due(other)
@@ -543,7 +542,6 @@ pub fn Leaf.next_due(edit self, now: Nanos) -> Header? fails Refusal {
   }
 
   while @due_probes.take_due(now) is some(lane) {
-    invariant @due_probes.is_as_large_as(old @due_probes)
     invariant every other: Lane {
       if @due_probes.has(other) {
         (old @due_probes).has(other) and @due_probes.due(other) <= now

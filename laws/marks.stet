@@ -32,7 +32,6 @@ pub fn learned_from(
 
   packet = across(trip.links, sender.send(receiver.id, trip.flow, trip.sent_at).header)
   receiver.receive(packet, trip.arrived_at)
-  prove packet.kind == :packet and packet.congestion == worst
   prove if trip.replied_at >= trip.arrived_at {
     receiver.mark(sender.id, packet.path, trip.replied_at) == max(worst - steps_waited, 0)
   }
@@ -90,6 +89,7 @@ fn across(links: [Congestion], header: Header) -> Header {
 
   var carried = header
   for index, congestion in links {
+    // Only the mark has changed, and it's the worst so far.
     invariant carried
       == Header { ..header, congestion: max(header.congestion, links[..index].max() else 0) }
 

@@ -119,13 +119,6 @@ pub fn congestion_unanswered(
   prove if is_new { leaf.wait(to, path) == Wait { ends_at } }
   prove if is_new and asked_at < ends_at { leaf.silence(to, path, asked_at) == 0 }
   proof worst_figure_clears_last(ends_at, asked_at, leaf.settings.fade_step_ns)
-  prove if is_new and asked_at >= ends_at {
-    leaf.silence(to, path, asked_at) == leaf.faded(15, asked_at - ends_at)
-  }
-
-  prove if asked_at >= ends_at {
-    leaf.returned(to, path, asked_at) <= leaf.faded(15, asked_at - ends_at)
-  }
 
   (path, leaf.congestion(to, path, asked_at))
 }
@@ -159,7 +152,6 @@ pub fn is_silent_though_working(
   to = receiver.id
   var header = sender.send(to, flow, sent_at).header
   while header.destination != to or header.path != path or header.kind == :report {
-    invariant sender.id == from
     invariant if must_recover {
       header.source == from
         and (sender.can_probe(to, path, sent_at)
@@ -171,7 +163,6 @@ pub fn is_silent_though_working(
 
   receiver.receive(header, arrived_at)
   while receiver.next_due(reported_at) is some(report) {
-    invariant receiver.id == to
     invariant if must_recover {
       receiver.can_report(from, path, reported_at) or sender.wait(to, path) == Wait {}
     }

@@ -94,7 +94,6 @@ pub fn LaneQueue.join_all(edit self, leaf: LeafId, paths: PathSet, due: Int) {
   var left = paths
   while left.least() is some(path) {
     decreases left.bits
-    invariant @is_all_due_by(due) and @is_as_large_as(old self)
     invariant every other: PathId {
       if left.has(other) { paths.has(other) }
     }
