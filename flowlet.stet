@@ -508,6 +508,11 @@ pub fn Leaf.next_due(edit self, now: Nanos) -> Header? fails Refusal {
     }
   }
 
+  // Asking makes no probe due.
+  claim every to: LeafId, path: PathId {
+    if @has_probe_due(to, path) { (old self).has_probe_due(to, path) }
+  }
+
   // A probe starts a wait on its own path. Any other that could go is still due.
   claim every to: LeafId, path: PathId {
     if succeeds and result == Header { source: @id, destination: to, path, kind: :probe } {
