@@ -8,8 +8,6 @@
 
 pub module
 
-import hint
-
 import ./src/congestion { CongestionTable }
 import ./src/flowlets { FlowletTable, Route }
 import ./src/header as wire
@@ -369,7 +367,6 @@ pub fn Leaf.send(edit self, to: LeafId, flow: FlowId, now: Nanos) -> Decision fa
 
   @latest_time = now
   route = if edit @waits.get(to) is some(waits) {
-    hint.cold_path()
     peer.route_watched(edit waits, edit @due_probes, @uplinks, to, flow, now)
   } else {
     peer.flowlets.route(flow, now, peer.live, () => {
@@ -379,7 +376,6 @@ pub fn Leaf.send(edit self, to: LeafId, flow: FlowId, now: Nanos) -> Decision fa
 
   feedback = peer.next_feedback(now)
   if feedback is some(taken) and @settings.report_ns is not none {
-    hint.cold_path()
     @due_reports.leave(Lane.new(to, taken.path))
   }
 
@@ -675,9 +671,6 @@ fn Peer.route_watched(
   }
 
   claim never panics
-
-  // Inlined, this would slow down a leaf that has none.
-  hint.no_inline()
 
   route = @flowlets.route(flow, now, @live, () => {
     @ties.pick(waits.best(@outbound, uplinks, @live, now))
