@@ -65,7 +65,7 @@ pub fn Fabric.send(edit self, packet: Packet) -> ignorable Decision fails Refusa
   if packet.from >= @leaves.size { fail :not_a_peer(packet.from) }
   decision = @leaves[packet.from].send(packet.to, packet.flow, @now)
   @launch(packet, decision.header)
-  @send_due(packet.from)
+  if @settings.silence_ns is not none { @send_due(packet.from) }
   decision
 }
 
@@ -73,7 +73,7 @@ pub fn Fabric.send(edit self, packet: Packet) -> ignorable Decision fails Refusa
 // clock on to the deadline and returns none. With no deadline, none means that the fabric is empty.
 pub fn Fabric.next_outcome(edit self, deadline: Nanos? = none) -> Outcome? {
   loop {
-    @ring_alarms(deadline)
+    if not @alarms.is_empty() { @ring_alarms(deadline) }
     event = @pop_event(deadline) else break
     @now = event.due
     fate = @handle(event) else continue
