@@ -64,7 +64,7 @@ Each can fail with a `Refusal`, such as `:no_live_path`, and then changes nothin
 | Setting | Default | Meaning |
 |-|-|-|
 | `leaves`, `paths` | | Up to 65,536 leaves, with up to 64 paths between any two. |
-| `pause_ns` | 500 µs | The silence that ends a flowlet. Make it longer than any difference in path delays, counting queues. |
+| `pause_ns` | 500 µs | The gap that ends a flowlet. Make it longer than any difference in path delays, counting queues. |
 | `fade_step_ns` | 1 ms | How long a figure takes to lose one level. |
 | `buckets` | 128 | The size of the flowlet table for each other leaf. A bucket holds 7 flowlets in 128 bytes. |
 | `report_ns` | off | How long a mark waits for a reply before it goes back in a report. |
@@ -73,7 +73,7 @@ Each can fail with a `Refusal`, such as `:no_live_path`, and then changes nothin
 ## Reports and silence
 
 With either time set, call `next_due` until it gives none, after each `send` and a report time after each
-`receive`. A timer that ticks well within the report time does as well. Send each header by its path with
+`receive`. A timer works too, but makes each one late by up to a tick. Send each header by its path with
 no payload. Switches stamp it like any other, and the other leaf passes it to `receive`.
 
 ```stet
@@ -191,7 +191,7 @@ and hold whatever other calls the leaf gets in between.
 **Choosing a path**
 - A packet for another leaf is only sent on a live path. It's refused only if there's none, or the
   clock went back. All paths start live, and only `set_live` changes that, for the path that it names.
-- A flow that's new, or has been silent for the pause, starts a new flowlet. The one exception is an
+- A flow that's new, or has sent nothing for the pause, starts a new flowlet. The one exception is an
   overflow, which takes eight different flows of its bucket within the last two pauses.
 - Each new flowlet, and each that fails over, takes a live path with the lowest recorded congestion.
   That's the worse of its uplink's figure and its returned one, and each is 0 until there's news. It

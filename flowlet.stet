@@ -43,7 +43,7 @@ pub data Settings {
   // The number of parallel paths between any two leaves.
   paths: PathCount,
 
-  // How long a flow has to be silent before it may move. To keep packets in order, make this longer
+  // How long a flow has to be idle before it may move. To keep packets in order, make this longer
   // than the greatest difference between two paths' delays, counting their queues.
   pause_ns: Interval = 500_000,
 
