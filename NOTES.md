@@ -1,28 +1,33 @@
 # Notes
 
 ## Open questions
-- Should a packet on a silent path still carry feedback? It does, since the ticket doesn't change
-  replies. So a leaf whose own burst is stuck on a silently cut path uses its marks up there, and the
-  other leaf's working paths go silent too, until that burst ends.
+- Should a drain move a flow in the middle of a burst? It doesn't, since a drain isn't a failure, and
+  rules 1 and 3 would break. So a flow that never pauses, or an overflow that never ends, stays on a
+  drained path until it's set dead.
+- Should a packet be refused when every live path is drained? It isn't, since rule 4 would break. It
+  takes one of them, chosen as if none were drained.
 
 ## Rules that must always hold
 1. My flow changes path only after it has paused for the set time, or its path has failed. No news of
-   an uplink, and no silence, moves it in the middle of a burst.
-2. Each new flowlet takes a live path with the lowest recorded congestion, which is the worse of its
-   uplink's figure and its returned one. A silent path loses every tie to one that isn't. The exception
-   is a bucket that has overflowed. Its extra flows share one flowlet, whose path is live but may not be
-   the least congested, and no packet is dropped.
+   an uplink, no silence and no drain moves it in the middle of a burst.
+2. Each new flowlet takes a live path that isn't drained, or if all the live ones are, one of those. Among
+   them it takes one with the lowest recorded congestion, which is the worse of its uplink's figure and
+   its returned one. A silent path loses every tie to one that isn't. The exception is a bucket that has
+   overflowed. Its extra flows share one flowlet, whose path is live but may be drained or not the least
+   congested, and no packet is dropped.
 3. Without failures, my packets arrive in order whenever path delays differ by less than the pause.
 4. No packet, report or probe is sent down a path that's known to be dead, and no packet is refused a
    path while one is live.
 5. The worst congestion that a packet met is what comes back to its sender's switch, for that path.
-6. An old measurement fades to nothing, so no working path is shunned for good, even after a silence.
-   Fifteen steps after the last news of a path, it reads 0. News is feedback, an uplink's figure, or a
-   wait that runs out.
+6. An old measurement fades to nothing, so no working path is shunned for good, even after a silence,
+   unless I keep it drained. Fifteen steps after the last news of a path, it reads 0. News is feedback,
+   an uplink's figure, or a wait that runs out.
 7. The tables never grow, however many flows there are.
 8. A path is silent only if something that I sent on it went a whole silence time with no feedback about
    that path, and none has come since.
 9. If I ask on time and a path is live, every mark goes back within the report time, and only once.
+10. Draining a path, or ending its drain, changes no figure and no other path. With nothing drained, a
+    leaf chooses among all its live paths.
 
 ## Other rules
 - A gap of exactly the pause is enough to move. It's counted from the flow's latest packet.
@@ -34,8 +39,16 @@
 - An uplink's figure is refused for an unknown path, and then for a time that has gone back. It's
   accepted for a dead path, which stays dead. It changes no header's mark, and no figure that's sent back.
 - A repair moves no flow, and nor does a failure that's repaired before the flowlet's next packet.
+- No path is drained at first. A drain is given no time, and is refused just as a failure is. One call
+  ends it, however often it was begun, and that moves no flow. A path that the fabric lacks isn't drained.
+- A drained path stays live, and a dead one can be drained. Neither a failure nor a repair ends a drain.
+  A flow that fails over avoids drained paths as a new flowlet does.
+- A drained path's figures, waits, reports and probes are those of any other, and so are the packets that
+  arrive by it.
 - A returning packet carries one path's latest mark, and the paths with news take turns. A mark is
   sent back once, and fades while it waits. If its packet is lost, the path's next mark replaces it.
+- With a report time, a packet that's sent on a silent path carries no feedback, and the marks keep their
+  turns and their report times. With none, it carries feedback like any other.
 - The last reply to arrive counts, even if it was sent first. The header keeps its eight bytes.
 - With reports off, traffic with no replies teaches a leaf nothing of the links beyond its own uplinks.
 - A leaf has one set of tables for each other leaf. The hash of a flow's id has no secret, and ids in a
@@ -71,5 +84,7 @@
 - In the simulator, every leaf learns of a cut at once, unless it's silent. Cutting a cable silently
   doesn't undo what they've been told of it. A packet that's lost on a cut cable has its outcome when it
   would have come off it.
+- A simulated path is drained, both ways, while either of its two cables is, and every leaf knows at once.
+  A drained cable goes on working, and neither a cut nor a repair ends its drain.
 - The simulator's clock ends at 146 years. A packet that would arrive later is lost as `:out_of_time`,
   and a report that would fall due later isn't sent.
