@@ -87,6 +87,7 @@ pub Refusal is Shown {
 // All that a leaf knows about one other leaf.
 type Peer {
   live: PathSet,
+  drained: PathSet = PathSet {},  // These can be live or dead.
   flowlets: FlowletTable,
   outbound: CongestionTable,         // What the peer has reported of the paths to it.
   inbound: CongestionTable,          // The marks on the packets that came from it.
@@ -370,7 +371,7 @@ pub fn Leaf.send(edit self, to: LeafId, flow: FlowId, now: Nanos) -> Decision fa
     peer.route_watched(edit waits, edit @due_probes, @uplinks, to, flow, now)
   } else {
     peer.flowlets.route(flow, now, peer.live, () => {
-      peer.ties.pick(peer.outbound.lowest(@uplinks, peer.live, now))
+      peer.ties.pick(peer.outbound.lowest(@uplinks, candidates(peer.live, peer.drained), now))
     })
   }
 
@@ -613,6 +614,18 @@ pub fn Leaf.is_live(self, to: LeafId, path: PathId) -> Bool {
   @has_peer(to) and @peers[to].live.has(path)
 }
 
+// Drains a path to another leaf, or ends its drain. Each flow on a drained path moves at its next
+// pause, unless every live path is drained. This doesn't change whether the path is live.
+pub fn Leaf.set_drained(edit self, to: LeafId, path: PathId, is_drained: Bool) fails Refusal {
+  @check_peer(to)
+  @check_path(path)
+  if is_drained { @peers[to].drained.add(path) } else { @peers[to].drained.remove(path) }
+}
+
+pub fn Leaf.is_drained(self, to: LeafId, path: PathId) -> Bool {
+  @has_peer(to) and @peers[to].drained.has(path)
+}
+
 // The recorded congestion of a path to another leaf: the worse of its uplink's figure and its
 // returned one, after fading. That's the latest to come back, or 15 from when a wait last ran out.
 pub fn Leaf.congestion(self, to: LeafId, path: PathId, now: Nanos) -> Congestion fails Refusal {
@@ -673,12 +686,18 @@ fn Peer.route_watched(
   claim never panics
 
   route = @flowlets.route(flow, now, @live, () => {
-    @ties.pick(waits.best(@outbound, uplinks, @live, now))
+    @ties.pick(waits.best(@outbound, uplinks, candidates(@live, @drained), now))
   })
 
   waits.start(route.path, now)
   probes.join_all(to, waits.paths_to_probe(@live, now), due: now)
   route
+}
+
+// The paths that a flowlet can start on. A drained path still works, so it's better than none.
+fn candidates(live: PathSet, drained: PathSet) -> PathSet {
+  undrained = live.without(drained)
+  if undrained.is_empty() { live } else { undrained }
 }
 
 fn Peer.next_feedback(edit self, now: Nanos) -> Feedback? {

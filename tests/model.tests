@@ -16,6 +16,7 @@ data Flow { sent_at: Int, path: Int, has_lost_path: Bool = false }
 // What has passed between leaf 0 and one other leaf.
 data Model {
   live: Set<Int>,
+  drained: Set<Int> = Set(),
   flows: Map<u64, Flow> = Map(),
   uplinks: Map<Int, Figure> = Map(),
   reported: Map<Int, Figure> = Map(),
@@ -51,12 +52,14 @@ fn Model.congestion(self, path: Int, now: Int) -> Int {
   max(@uplinks.get(path)?.faded(now) else 0, @reported.get(path)?.faded(now) else 0)
 }
 
+// Lower is better.
+fn Model.rank(self, path: Int, now: Int) -> (Bool, Int, Bool) {
+  (@drained.has(path), @congestion(path, now), @silent.has(path))
+}
+
 fn Model.check_route(self, flow: u64, decision: Decision, now: Int) {
   path = decision.header.path
-  is_lowest = @live.all(other => {
-    (@congestion(path, now), @silent.has(path)) <= (@congestion(other, now), @silent.has(other))
-  })
-
+  is_lowest = @live.all(other => @rank(path, now) <= @rank(other, now))
   is_crowded = now < @crowded_until
   expect @live.has(path)
   if decision.reason is :shared { expect is_crowded }
@@ -169,6 +172,7 @@ fn run(
   has_uplink_news: Bool,
   report_ns: Int? = none,
   silence_ns: Int? = none,
+  has_drains: Bool = false,
 ) {
   settings = Settings {
     leaves: 3,
@@ -199,6 +203,13 @@ fn run(
     while rng.chance(0.2) { expect leaf.next_due(now) == agenda.next(edit models, now) }
 
     edit model = models[peer]
+    if has_drains and rng.chance(0.2) {
+      drain = rng.below(paths)
+      is_drained = rng.chance(0.5)
+      leaf.set_drained(peer, drain, is_drained)
+      if is_drained { model.drained.add(drain) } else { _ = model.drained.swap_remove(drain) }
+    }
+
     match rng.below(20) {
       0 => {
         leaf.set_live(peer, path, false)
@@ -229,6 +240,7 @@ fn run(
     expect leaf.congestion(peer, path, now) == model.congestion(path, now)
     expect leaf.is_silent(peer, path, now) == model.silent.has(path)
     expect leaf.is_live(peer, path) == model.live.has(path)
+    expect leaf.is_drained(peer, path) == model.drained.has(path)
   }
 }
 
@@ -259,4 +271,10 @@ test "a leaf follows the model with silence and probes" (
     report_ns: each(none, 10),
     silence_ns: 1 + wait % 60,
   )
+}
+
+test "a leaf follows the model with drains" (seed: u64, many_paths: PathCount, wait: u8) {
+  paths = each(1 + many_paths % 4, many_paths)
+  (flows, report_ns, silence_ns): (Int, Int?, Int?) = each((16, none, none), (7, 10, 1 + wait % 60))
+  run(seed, paths, flows, has_uplink_news: true, report_ns, silence_ns, has_drains: true)
 }
