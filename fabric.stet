@@ -44,6 +44,7 @@ pub type Fabric {
   pub readonly probes_sent: Int = 0,
   links: List<Link>,
   known_cuts: Set<(LeafId, PathId)> = Set(),  // The cables that the leaves have been told are down.
+  drained_cables: Set<(LeafId, PathId)> = Set(),
   events: Heap<Event> = Heap(),
   alarms: Deque<Alarm> = Deque(),  // All are set for the same time ahead, so they stay in order.
   packets_sent: Int = 0,
@@ -105,6 +106,23 @@ pub fn Fabric.cut_silently(edit self, leaf: LeafId, spine: PathId) {
   require leaf < @settings.leaves, spine < @settings.paths
 
   for direction in Direction.all { @link(leaf, spine, direction).set_up(false) }
+}
+
+// Drains a cable, or ends its drain. Every leaf knows at once, and the cable goes on working.
+pub fn Fabric.set_cable_drained(edit self, leaf: LeafId, spine: PathId, is_drained: Bool) {
+  require leaf < @settings.leaves, spine < @settings.paths
+
+  cable = (leaf, spine)
+  if is_drained { @drained_cables.add(cable) } else { _ = @drained_cables.swap_remove(cable) }
+  for other in 0..@settings.leaves {
+    if other == leaf { continue }
+    is_either_drained = is_drained or @drained_cables.has((other, spine))
+    for (from, to) in [(leaf, other), (other, leaf)] {
+      @leaves[from].set_drained(to, spine, is_either_drained) catch _ {
+        panic("all leaves have these settings")
+      }
+    }
+  }
 }
 
 // Sends the reports that fall due by the deadline, and no later than the next event.

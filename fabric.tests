@@ -375,3 +375,53 @@ test "a cable that's cut both ways is known to be down, whichever came first" {
   fabric.set_cable_up(1, 0, true)
   expect fabric.send(packet) fails :no_live_path(1)
 }
+
+// The leaves between which a path is drained. It has to be the same both ways.
+fn Fabric.drained_pairs(self, path: PathId) -> List<(Int, Int)> {
+  var pairs = List<(Int, Int)>()
+  for (a, b) in [(0, 1), (0, 2), (1, 2)] {
+    expect @leaves[a].is_drained(b, path) == @leaves[b].is_drained(a, path)
+    if @leaves[a].is_drained(b, path) { pairs.push((a, b)) }
+  }
+
+  pairs
+}
+
+test "a path is drained while either of its cables is" {
+  var fabric = Fabric.new(Settings { leaves: 3, paths: 2 }, (_, _) => Cable {})
+  for _ in 0..each(1, 2) { fabric.set_cable_drained(1, 1, true) }
+  expect fabric.drained_pairs(1) == [(0, 1), (1, 2)]
+  fabric.set_cable_drained(2, 1, true)
+  fabric.set_cable_drained(1, 1, false)
+  expect fabric.drained_pairs(1) == [(0, 2), (1, 2)] and fabric.drained_pairs(0).is_empty()
+
+  for flow in 0..4 {
+    fabric.send(Packet { from: 0, to: 2, flow: u64(flow), bytes: 1500 })
+  }
+
+  for _ in 0..4 {
+    outcome = fabric.next_outcome()
+    expect outcome?.fate == :delivered and outcome?.header.path == 0
+  }
+}
+
+test "a drained cable delivers the packet that's on it, and any that has no other way" {
+  var fabric = with_spines(1)
+  fabric.send(packet)
+  fabric.set_cable_drained(each(0, 1), 0, true)
+  fabric.send(Packet { ..packet, flow: 8 })
+  expect fabric.endings() == [(:delivered, 4000), (:delivered, 5000)]
+}
+
+test "neither a cut nor a repair ends a cable's drain, and its end repairs nothing" {
+  var fabric = with_spines(1)
+  fabric.set_cable_drained(1, 0, true)
+  for is_up in [false, true, false] {
+    fabric.set_cable_up(1, 0, is_up)
+    expect fabric.drained_pairs(0) == [(0, 1), (1, 2)]
+  }
+
+  fabric.set_cable_drained(1, 0, false)
+  expect fabric.drained_pairs(0).is_empty()
+  expect fabric.send(packet) fails :no_live_path(1)
+}

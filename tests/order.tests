@@ -13,6 +13,8 @@ const jumpy = Settings { ..settings, report_ns: 5000, silence_ns: 10_000 }
 
 // Sends packets whose tags count up, and returns their outcomes in the order that they happened.
 fn run_traffic(edit rng: random.Rng, flows: Int, has_failures: Bool) -> List<Outcome> {
+  has_drains = each(false, true)
+
   // A link takes at most 9,999 ns: 4,799 to carry a packet, 4,000 in its queue and 1,200 to send
   // it. So two paths differ by less than the pause.
   var fabric = Fabric.new(each(settings, jumpy), (_, _) => Cable {
@@ -29,6 +31,9 @@ fn run_traffic(edit rng: random.Rng, flows: Int, has_failures: Bool) -> List<Out
     }
 
     if has_failures and rng.chance(0.01) { fabric.cut_silently(rng.below(3), rng.below(4)) }
+    if has_drains and rng.chance(0.1) {
+      fabric.set_cable_drained(rng.below(3), rng.below(4), rng.chance(0.5))
+    }
 
     from = rng.below(3)
     to = (from + rng.between(1, 2)) % 3

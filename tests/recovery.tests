@@ -27,6 +27,10 @@ fn run_for(edit fabric: Fabric, edit rng: random.Rng, time: Int) -> List<Outcome
   outcomes
 }
 
+fn crosses(outcome: Outcome, leaf: Int, spine: Int) -> Bool {
+  outcome.header.path == spine and (outcome.packet.from == leaf or outcome.packet.to == leaf)
+}
+
 fn silent_count(fabric: Fabric) -> Int {
   var count = 0
   for (from, to) in streams {
@@ -63,9 +67,7 @@ test "a silent cut stops costing packets, and its path is used again once it's r
   fabric.set_cable_up(leaf, spine, true)
   _ = run_for(edit fabric, edit rng, 2 * silence)
   expect silent_count(fabric) == 0
-  expect run_for(edit fabric, edit rng, full_fade).any(it => {
-    it.header.path == spine and (it.packet.from == leaf or it.packet.to == leaf)
-  })
+  expect run_for(edit fabric, edit rng, full_fade).any(it => crosses(it, leaf, spine))
 }
 
 test "a burst that's stuck on a cut path hides the other leaf's marks, but only while it lasts" {
@@ -83,4 +85,26 @@ test "a burst that's stuck on a cut path hides the other leaf's marks, but only 
 
   expect not fabric.leaves[0].is_silent(1, 0, fabric.now)
   expect fabric.leaves[0].is_silent(1, 1, fabric.now)
+}
+
+test "a cable that's drained first is unplugged and put back with nothing lost" (seed: u64) {
+  var rng = random.new(seed)
+  var fabric = Fabric.new(settings, (_, _) => Cable { delay_ns: rng.below(10_000) })
+  leaf = rng.below(leaves)
+  spine = rng.below(paths)
+  var before = run_for(edit fabric, edit rng, silence)
+  fabric.set_cable_drained(leaf, spine, true)
+  before.append(run_for(edit fabric, edit rng, 2 * longest_link))
+
+  var during = List<Outcome>()
+  for is_up in [false, true] {
+    fabric.set_cable_up(leaf, spine, is_up)
+    during.append(run_for(edit fabric, edit rng, 2 * silence))
+  }
+
+  expect not during.any(it => crosses(it, leaf, spine))
+  fabric.set_cable_drained(leaf, spine, false)
+  after = run_for(edit fabric, edit rng, 2 * silence)
+  expect after.any(it => crosses(it, leaf, spine))
+  expect (before + during + after).all(it => it.fate == :delivered)
 }
