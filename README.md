@@ -160,9 +160,9 @@ Load with a silent cut at spine 3, and reports and silence off
 Load with a silent cut at spine 3, and reports and silence on
   spine 0   89%  ######################
   spine 1   92%  #######################
-  spine 2   87%  #####################
+  spine 2   88%  ######################
   spine 3    5%  #
-  86301 delivered, 5810 dropped, 0 out of order
+  86456 delivered, 5655 dropped, 0 out of order
   mean delay 60 us
 ```
 

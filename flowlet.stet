@@ -375,7 +375,11 @@ pub fn Leaf.send(edit self, to: LeafId, flow: FlowId, now: Nanos) -> Decision fa
     })
   }
 
-  feedback = peer.next_feedback(now)
+  // A mark would likely be lost on a silent path, so it's kept if a report can take it instead.
+  keeps_marks = @settings.report_ns is not none
+    and @waits.get(to) is some(waits)
+    and waits.is_silent(route.path, now)
+  feedback = if keeps_marks { none } else { peer.next_feedback(now) }
   if feedback is some(taken) and @settings.report_ns is not none {
     @due_reports.leave(Lane.new(to, taken.path))
   }

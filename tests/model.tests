@@ -77,12 +77,14 @@ fn Model.check_route(self, flow: u64, decision: Decision, now: Int) {
   }
 }
 
-fn Model.sent(edit self, flow: u64, header: Header, now: Int) {
+fn Model.sent(edit self, flow: u64, header: Header, has_reports: Bool, now: Int) {
   @flows[flow] = Flow { sent_at: now, path: header.path }
   @start_wait(header.path, now)
   if @flows.count((_, known) => now - known.sent_at < pause) > 7 { @crowded_until = now + pause }
 
-  if header.feedback is some(feedback) {
+  if has_reports and @silent.has(header.path) {
+    expect header.feedback is none
+  } else if header.feedback is some(feedback) {
     expect @owed.swap_remove(feedback.path)?.faded(now) == feedback.congestion
   } else {
     expect @owed.is_empty()
@@ -232,7 +234,7 @@ fn run(
         expect decision.header.source == 0 and decision.header.destination == peer
         expect decision.header.congestion == 0 and decision.header.kind == :packet
         model.check_route(flow, decision, now)
-        model.sent(flow, decision.header, now)
+        model.sent(flow, decision.header, has_reports: report_ns is not none, now)
         agenda.sent(decision.header, model, now)
       }
     }

@@ -70,7 +70,7 @@ test "a silent cut stops costing packets, and its path is used again once it's r
   expect run_for(edit fabric, edit rng, full_fade).any(it => crosses(it, leaf, spine))
 }
 
-test "a burst that's stuck on a cut path hides the other leaf's marks, but only while it lasts" {
+test "a burst that's stuck on a cut path hides the other leaf's marks only until it goes silent" {
   var fabric = Fabric.new(Settings { ..settings, leaves: 2, paths: 2 }, (_, _) => Cable {})
   fabric.cut_silently(1, 1)
   for now in 0..4_000_000 by 5000 {
@@ -79,7 +79,7 @@ test "a burst that's stuck on a cut path hides the other leaf's marks, but only 
       expect fabric.send(Packet { from: 1, to: 0, flow: 1 }).header.path == 1
     }
 
-    if now == 2_000_000 { expect fabric.leaves[0].is_silent(1, 0, now) }
+    if now >= silence + 20_000 + longest_link { expect not fabric.leaves[0].is_silent(1, 0, now) }
     fabric.send(Packet { from: 0, to: 1, flow: u64(now) })
   }
 

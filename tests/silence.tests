@@ -257,3 +257,56 @@ test "the last leaf and the last path are reported on and probed, with the longe
   expect all_due(edit leaf, latest) == [probe(65_535, 63)]
   expect leaf.congestion(65_535, 63, latest) == 15
 }
+
+// Flow 42's burst is on path 1, which went silent at 1,000,000. A mark has come since.
+fn leaf_with_stuck_burst(settings: Settings) -> Leaf {
+  var leaf = Leaf.new(0, settings)
+  for now in [0, 400_000, 800_000] { expect leaf.send(1, 42, now).header.path == 1 }
+  arrive(edit leaf, from: 1, path: 0, mark: 9, now: 1_100_000)
+  leaf
+}
+
+// Continues that burst, and returns the packet's feedback.
+fn continue_burst(edit leaf: Leaf, now: Nanos) -> Feedback? {
+  decision = leaf.send(1, 42, now)
+  expect decision.header.path == 1 and decision.reason == :continued
+  decision.header.feedback
+}
+
+test "a packet on a silent path leaves a mark for its report" {
+  var leaf = leaf_with_stuck_burst(watchful)
+  expect continue_burst(edit leaf, now: 1_150_000) is none
+  expect leaf.next_due(1_199_999) is none
+  expect all_due(edit leaf, now: 1_200_000) == [report(0, 1, on: 0, about: 0, mark: 9)]
+}
+
+test "a packet on another path takes the mark that a silent one left" {
+  var leaf = leaf_with_stuck_burst(watchful)
+  expect continue_burst(edit leaf, now: 1_150_000) is none
+  header = leaf.send(1, 43, now: 1_160_000).header
+  expect header.path == 0 and header.feedback == Feedback { path: 0, congestion: 9 }
+  expect leaf.next_due(1_200_000) is none
+}
+
+test "with no report time, a packet on a silent path carries feedback" {
+  var leaf = leaf_with_stuck_burst(Settings { ..watchful, report_ns: none })
+  expect continue_burst(edit leaf, now: 1_150_000) == Feedback { path: 0, congestion: 9 }
+}
+
+test "a packet on a silent path takes no turn from the marks" {
+  var leaf = leaf_with_stuck_burst(watchful)
+  arrive(edit leaf, from: 1, path: 1, mark: 4, now: 1_100_000)
+  for path in [0, 1] {
+    expect continue_burst(edit leaf, now: 1_150_000) is none
+    expect leaf.send(1, 43, now: 1_150_000).header.feedback?.path == path
+  }
+}
+
+test "a new flowlet carries no feedback from just when its path goes silent until that ends" {
+  var leaf = Leaf.new(0, Settings { ..watchful, paths: 1, report_ns: each(0, 100_000) })
+  _ = leaf.send(1, 1, now: 0)
+  (now, is_silent) =
+    each((999_999, false), (1_000_000, true), (15_999_999, true), (16_000_000, false))
+  arrive(edit leaf, from: 1, path: 0, mark: 9, now)
+  expect (leaf.send(1, 2, now).header.feedback is none) == is_silent
+}
