@@ -148,6 +148,9 @@ pub type Leaf {
   claim every method except [set_live] {
     every to: LeafId, path: PathId { @is_live(to, path) == (old self).is_live(to, path) }
   }
+  claim every method except [set_drained] {
+    every to: LeafId, path: PathId { @is_drained(to, path) == (old self).is_drained(to, path) }
+  }
   claim every method except [receive] {
     every to: LeafId, path: PathId, time: Nanos {
       @returned(to, path, time) == (old self).returned(to, path, time)
@@ -181,11 +184,12 @@ pub type Leaf {
     }
   }
 
-// Makes a leaf whose paths are all live and idle.
+// Makes a leaf whose paths are all live, undrained and idle.
 pub fn Leaf.new(id: LeafId, settings: Settings) -> Leaf {
   require id < settings.leaves
   claim result.id == id and result.settings == settings and result.latest_time == 0
   claim every to: LeafId, path: PathId { result.is_live(to, path) == result.has_path(to, path) }
+  claim every to: LeafId, path: PathId { not result.is_drained(to, path) }
   claim every to: LeafId, path: PathId, time: Nanos { result.recorded(to, path, time) == 0 }
   claim every to: LeafId, path: PathId {
     not result.owes(to, path)
@@ -240,7 +244,7 @@ pub fn Leaf.send(edit self, to: LeafId, flow: FlowId, now: Nanos) -> Decision fa
       and result.header.kind == :packet
   }
 
-  // A flow keeps a live path that it's held to. Otherwise it takes a least congested one.
+  // A flow keeps a live path that it's held to. Otherwise it takes a least congested candidate.
   claim every path: PathId {
     if succeeds and (old self).holds(to, flow, path, now) and (old self).is_live(to, path) {
       result.header.path == path
@@ -253,6 +257,15 @@ pub fn Leaf.send(edit self, to: LeafId, flow: FlowId, now: Nanos) -> Decision fa
       :new_flowlet | :failed_over => {
         (old self).is_least_congested(to, result.header.path, now)
           and not (old self).loses_tie(to, result.header.path, now)
+      }
+    }
+  }
+
+  // So no flowlet starts on a drained path while a live one isn't drained.
+  claim every path: PathId {
+    if succeeds and result.reason is :new_flowlet | :failed_over {
+      if @is_live(to, path) and not @is_drained(to, path) {
+        not @is_drained(to, result.header.path)
       }
     }
   }
@@ -297,11 +310,10 @@ pub fn Leaf.send(edit self, to: LeafId, flow: FlowId, now: Nanos) -> Decision fa
     }
   }
 
-  // A least congested path that's passed over moves up the line, unless it lost for being silent.
+  // A least congested candidate that's passed over moves up the line, unless it lost for silence.
   claim every leaf: LeafId, path: PathId {
     if succeeds and leaf == to and result.reason is :new_flowlet | :failed_over {
       if path != result.header.path
-          and @is_live(to, path)
           and (old self).is_least_congested(to, path, now)
           and not (old self).loses_tie(to, path, now) {
         @ties_ahead(to, path) < (old self).ties_ahead(to, path)
@@ -312,9 +324,12 @@ pub fn Leaf.send(edit self, to: LeafId, flow: FlowId, now: Nanos) -> Decision fa
   }
 
   // The packet starts with no mark of its own, and takes back one that's owed, if there is one.
+  // But on a silent path, with a report time, it takes none.
   claim if succeeds { result.header.congestion == 0 }
   claim if succeeds {
-    if result.header.feedback is some(Feedback { path, congestion }) {
+    if (old self).keeps_marks_off(to, result.header.path, now) {
+      result.header.feedback is none
+    } else if result.header.feedback is some(Feedback { path, congestion }) {
       (old self).owes(to, path) and congestion == (old self).mark(to, path, now)
     } else {
       every path: PathId { not (old self).owes(to, path) }
@@ -330,9 +345,9 @@ pub fn Leaf.send(edit self, to: LeafId, flow: FlowId, now: Nanos) -> Decision fa
     }
   }
 
-  // Each mark that it leaves behind moves up the line.
+  // If it takes a mark, each that it leaves behind moves up the line. If not, all keep their turns.
   claim every leaf: LeafId, path: PathId {
-    if succeeds and leaf == to {
+    if succeeds and leaf == to and result.header.feedback is not none {
       not @owes(to, path) or @reports_ahead(to, path) < (old self).reports_ahead(to, path)
     } else {
       @reports_ahead(leaf, path) == (old self).reports_ahead(leaf, path)
@@ -363,6 +378,7 @@ pub fn Leaf.send(edit self, to: LeafId, flow: FlowId, now: Nanos) -> Decision fa
 
   @check_peer(to)
   @check_time(now)
+  proof tables_choose_well(self, to, now)
   edit peer = @peers[to]
   if peer.live.is_empty() { fail :no_live_path(to) }
 
@@ -621,6 +637,20 @@ pub fn Leaf.is_live(self, to: LeafId, path: PathId) -> Bool {
 // Drains a path to another leaf, or ends its drain. Each flow on a drained path moves at its next
 // pause, unless every live path is drained. This doesn't change whether the path is live.
 pub fn Leaf.set_drained(edit self, to: LeafId, path: PathId, is_drained: Bool) fails Refusal {
+  claim succeeds == @has_path(to, path)
+  claim if succeeds { @is_drained(to, path) == is_drained }
+  claim every leaf: LeafId, other: PathId {
+    (leaf, other) == (to, path) or @is_drained(leaf, other) == (old self).is_drained(leaf, other)
+  }
+
+  claim every leaf: LeafId, other: PathId, time: Nanos {
+    @recorded(leaf, other, time) == (old self).recorded(leaf, other, time)
+  }
+
+  claim @latest_time == old @latest_time
+  claim never allocates
+  claim never panics
+
   @check_peer(to)
   @check_path(path)
   if is_drained { @peers[to].drained.add(path) } else { @peers[to].drained.remove(path) }
@@ -687,8 +717,14 @@ fn Peer.route_watched(
       }
   }
 
+  claim if result.reason is :new_flowlet | :failed_over {
+    (old waits).is_best(@outbound, uplinks, candidates(@live, @drained), result.path, now)
+  }
+
   claim never panics
 
+  prove waits.fits(@outbound, uplinks, candidates(@live, @drained))
+  prove not candidates(@live, @drained).is_empty()
   route = @flowlets.route(flow, now, @live, () => {
     @ties.pick(waits.best(@outbound, uplinks, candidates(@live, @drained), now))
   })
@@ -700,6 +736,15 @@ fn Peer.route_watched(
 
 // The paths that a flowlet can start on. A drained path still works, so it's better than none.
 fn candidates(live: PathSet, drained: PathSet) -> PathSet {
+  claim result.is_empty() == live.is_empty()
+  claim every path: PathId {
+    result.has(path)
+      == (live.has(path)
+        and (not drained.has(path) or every other: PathId {
+          if live.has(other) { drained.has(other) }
+        }))
+  }
+
   undrained = live.without(drained)
   if undrained.is_empty() { live } else { undrained }
 }
@@ -795,18 +840,52 @@ pub spec fn Leaf.recorded(self, to: LeafId, path: PathId, now: Nanos) -> Int {
   max(max(@uplink(path, now), @returned(to, path, now)), @silence(to, path, now))
 }
 
+// Whether a flowlet may start on this path. It's live, and is only drained if all live ones are.
+pub spec fn Leaf.is_candidate(self, to: LeafId, path: PathId) -> Bool {
+  @is_live(to, path)
+    and (not @is_drained(to, path) or every other: PathId {
+      if @is_live(to, other) { @is_drained(to, other) }
+    })
+}
+
+// Whether this path is a candidate, and no other is less congested.
 pub spec fn Leaf.is_least_congested(self, to: LeafId, path: PathId, now: Nanos) -> Bool {
-  every other: PathId {
-    if @is_live(to, other) { @recorded(to, path, now) <= @recorded(to, other, now) }
+  @is_candidate(to, path) and every other: PathId {
+    if @is_candidate(to, other) { @recorded(to, path, now) <= @recorded(to, other, now) }
   }
 }
 
-// Whether this path is silent, and a live one that's no more congested isn't.
+// Whether this path is silent, and a candidate that's no more congested isn't.
 pub spec fn Leaf.loses_tie(self, to: LeafId, path: PathId, now: Nanos) -> Bool {
   @is_silent_at(to, path, now) and any other: PathId {
-    @is_live(to, other)
+    @is_candidate(to, other)
       and not @is_silent_at(to, other, now)
       and @recorded(to, other, now) <= @recorded(to, path, now)
+  }
+}
+
+// The paths that the tables choose from are the least congested candidates that lose no tie.
+proof fn tables_choose_well(leaf: Leaf, to: LeafId, now: Nanos) {
+  require leaf.has_peer(to)
+
+  spec peer = leaf.peers[to]
+  spec paths = candidates(peer.live, peer.drained)
+
+  claim every path: PathId {
+    (leaf.is_least_congested(to, path, now) and not leaf.loses_tie(to, path, now))
+      == if leaf.waits.get(to) is some(waits) {
+        waits.is_best(peer.outbound, leaf.uplinks, paths, path, now)
+      } else {
+        peer.outbound.is_lowest(leaf.uplinks, path, paths, now)
+      }
+  }
+
+  prove every path: PathId { leaf.is_candidate(to, path) == paths.has(path) }
+  prove every path: PathId {
+    if leaf.waits.get(to) is some(waits) {
+      waits.rank(peer.outbound, leaf.uplinks, path, now)
+        == 2 * leaf.recorded(to, path, now) + Int(leaf.is_silent_at(to, path, now))
+    }
   }
 }
 
@@ -827,6 +906,11 @@ pub spec fn Leaf.mark(self, from: LeafId, path: PathId, now: Nanos) -> Int {
 // Whether that mark has yet to be sent back.
 pub spec fn Leaf.owes(self, to: LeafId, path: PathId) -> Bool {
   @has_peer(to) and @peers[to].unreported.has(path)
+}
+
+// Whether a packet on this path has to go without feedback.
+pub spec fn Leaf.keeps_marks_off(self, to: LeafId, path: PathId, now: Nanos) -> Bool {
+  @settings.report_ns is not none and @is_silent_at(to, path, now)
 }
 
 // How many other paths' marks can be sent back before this one's.

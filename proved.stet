@@ -1,6 +1,6 @@
 // The rules that span several calls. This module is only here for its proofs.
 
-part laws/bursts, laws/fading, laws/marks, laws/order, laws/silence
+part laws/bursts, laws/drains, laws/fading, laws/marks, laws/order, laws/silence
 
 import ./flowlet {
   BucketCount, Congestion, Decision, FlowId, Header, Leaf, LeafId, Nanos, PathId, Settings,
@@ -14,6 +14,7 @@ pub type Call =
   | receive(Header, Nanos)
   | record_uplink(PathId, Congestion, Nanos)
   | set_live(LeafId, PathId, Bool)
+  | set_drained(LeafId, PathId, Bool)
   | next_due(Nanos)
 
 // What came of a call.
@@ -55,6 +56,9 @@ fn make(edit leaf: Leaf, call: Call) -> ignorable Answer {
       return :refused
     }
     :set_live(to, path, is_live) => leaf.set_live(to, path, is_live) catch _ { return :refused }
+    :set_drained(to, path, is_drained) => leaf.set_drained(to, path, is_drained) catch _ {
+      return :refused
+    }
     :next_due(now) => {
       due = leaf.next_due(now) catch _ { return :refused }
       if due is some(header) { return :gave(header) }

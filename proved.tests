@@ -154,3 +154,21 @@ test "a silent path that works is back once its probe has been reported" {
   exchange = Exchange { flow: 8, sent_at: 200, arrived_at: 210, reported_at, returned_at: 270 }
   expect is_silent_though_working(edit sender, edit receiver, path, exchange) == is_silent
 }
+
+test "a drained path is passed over through a failure and a repair, unless it's the last" {
+  var leaf = Leaf.new(0, small), calls: List<Call> = [:set_live(1, 1, false), :set_live(1, 1, true)]
+  (dead, path) = each((0, 2), (1, 0), (2, 1))
+  calls.extend([Call.set_live(1, 2, false), :set_live(1, 0, false)][..dead])
+  packet = History { calls, to: 1, flow: 7, now: 0 }
+  expect send_after_drain(edit leaf, 1, packet, spare: 0)?.header.path == path
+}
+
+test "a mark outlasts any number of packets on a silent path, and still goes back in time" {
+  var leaf = Leaf.new(0, Settings { ..watchful, paths: 1 })
+  _ = leaf.send(1, 7, now: 0)
+  var other = copy leaf
+  header = Header { source: 1, destination: 0, path: 0 }
+  calls = List.filled(5, Call.send(1, 7, 210))
+  expect replies_to(edit leaf, header, 200, calls) == Replies { sent: 0, reporting: 0 }
+  expect times_sent_back(edit other, header, 200, calls, asked_at: 250, way_back: 0) == 1
+}

@@ -1,6 +1,6 @@
 // A figure fades at a steady rate, and only later news of the same kind about its own path replaces
-// it. So no live path is shunned for good. A silence is a third kind of figure, which laws/silence
-// describes. It's 0 unless there's a silence time.
+// it. So no live path is shunned for good, unless it's drained. A silence is a third kind of
+// figure, which laws/silence describes. It's 0 unless there's a silence time.
 
 part of proved
 
@@ -84,7 +84,9 @@ pub data Choices { made: Size = 0, has_retried: Bool = false }
 pub fn choices_once_stale(edit leaf: Leaf, calls: [Call], to: LeafId, path: PathId) -> Choices {
   // However jammed a path was, it's retried within one round of the paths.
   spec stays_live = (old leaf).is_live(to, path) and not calls.has(:set_live(to, path, false))
-  spec is_left_alone = stays_live and not has_news(calls, to, path)
+  spec stays_undrained =
+    not (old leaf).is_drained(to, path) and not calls.has(:set_drained(to, path, true))
+  spec is_left_alone = stays_live and stays_undrained and not has_news(calls, to, path)
 
   claim if is_left_alone and result.made >= leaf.settings.paths { result.has_retried }
 
@@ -94,13 +96,25 @@ pub fn choices_once_stale(edit leaf: Leaf, calls: [Call], to: LeafId, path: Path
   for call in calls {
     invariant choices.made == 0 or leaf.latest_time >= stale_at
     invariant leaf.settings == old leaf.settings and stale_at <= leaf.latest_time + time_to_fade
+    invariant if is_left_alone { leaf.is_live(to, path) and not leaf.is_drained(to, path) }
+    invariant if is_left_alone {
+      every time: Nanos {
+        time < stale_at or (leaf.uplink(path, time) == 0 and leaf.returned(to, path, time) == 0)
+      }
+    }
+
     invariant if is_left_alone and not choices.has_retried {
-      leaf.is_live(to, path)
-        and is_calm_from(leaf, to, path, stale_at)
-        and choices.made + leaf.ties_ahead(to, path) < leaf.settings.paths
-        and every time: Nanos {
-          time < stale_at or (leaf.uplink(path, time) == 0 and leaf.returned(to, path, time) == 0)
-        }
+      is_calm_from(leaf, to, path, stale_at)
+    }
+
+    invariant if is_left_alone and not choices.has_retried {
+      choices.made + leaf.ties_ahead(to, path) < leaf.settings.paths
+    }
+
+    prove every time: Nanos {
+      if is_left_alone and not choices.has_retried and time >= max(stale_at, leaf.latest_time) {
+        leaf.is_least_congested(to, path, time) and not leaf.loses_tie(to, path, time)
+      }
     }
 
     answer = make(edit leaf, call)

@@ -49,7 +49,7 @@ pub fn learned_from(
 }
 
 // How many packets went back to a mark's source, and how many packets and reports carried
-// feedback about its path.
+// feedback about its path. With a report time, a packet on a silent path isn't counted.
 pub data Replies { sent: Size = 0, reporting: Size = 0 }
 
 // Gives a leaf a header and then makes other calls.
@@ -74,9 +74,15 @@ pub fn replies_to(edit leaf: Leaf, header: Header, arrived_at: Nanos, calls: [Ca
         or (replies.reporting == 1 and not leaf.owes(source, path))
     }
 
+    spec before = leaf
     sent = make(edit leaf, call).header() else continue
     if sent.destination != source { continue }
-    if sent.kind == :packet { replies.sent += 1 }
+    if sent.kind == :packet {
+      is_silent = leaf.is_silent(source, sent.path, leaf.latest_time)
+      prove is_silent == before.is_silent_at(source, sent.path, leaf.latest_time)
+      if leaf.settings.report_ns is none or not is_silent { replies.sent += 1 }
+    }
+
     if sent.feedback?.path == path { replies.reporting += 1 }
   }
 

@@ -130,7 +130,7 @@ spec fn CongestionTable.worse_level(self, uplinks: CongestionTable, path: Int, n
   max((clears_at - now).ceil_div(@fade_step), 0)
 }
 
-spec fn CongestionTable.is_lowest(
+pub spec fn CongestionTable.is_lowest(
   self,
   uplinks: CongestionTable,
   path: PathId,

@@ -95,12 +95,7 @@ pub fn WaitTable.best(
   proved require returned.can_be_read_at(now) and uplinks.can_be_read_at(now)
   claim not result.is_empty()
   claim every path: PathId {
-    result.has(path)
-      == (candidates.has(path) and every other: PathId {
-        if candidates.has(other) {
-          @rank(returned, uplinks, path, now) <= @rank(returned, uplinks, other, now)
-        }
-      })
+    result.has(path) == @is_best(returned, uplinks, candidates, path, now)
   }
 
   if now < @calm_until { return returned.lowest(uplinks, candidates, now) }
@@ -214,7 +209,7 @@ spec fn WaitTable.worst_level(
 }
 
 // Lower is better. A silence counts for half a level.
-spec fn WaitTable.rank(
+pub spec fn WaitTable.rank(
   self,
   returned: CongestionTable,
   uplinks: CongestionTable,
@@ -222,6 +217,21 @@ spec fn WaitTable.rank(
   now: Int,
 ) -> Int {
   2 * @worst_level(returned, uplinks, path, now) + Int(@level(path, now) > 0)
+}
+
+pub spec fn WaitTable.is_best(
+  self,
+  returned: CongestionTable,
+  uplinks: CongestionTable,
+  candidates: PathSet,
+  path: PathId,
+  now: Int,
+) -> Bool {
+  candidates.has(path) and every other: PathId {
+    if candidates.has(other) {
+      @rank(returned, uplinks, path, now) <= @rank(returned, uplinks, other, now)
+    }
+  }
 }
 
 pub spec fn WaitTable.is_made_for(self, paths: Int, wait_ns: Int?, fade_step: Int) -> Bool {
