@@ -45,6 +45,12 @@ pub fn learned_from(
   reply = across(trip.links_back, receiver.send(sender.id, trip.flow, trip.replied_at).header)
   sender.receive(reply, trip.returned_at)
   if reply.feedback?.path != packet.path { return (packet.path, none) }
+
+  // The feedback has ended any silence, and the uplink has had no news.
+  prove sender.wait(receiver.id, packet.path) == Wait {}
+  prove sender.silence(receiver.id, packet.path, trip.returned_at) == 0
+  prove sender.uplink(packet.path, trip.returned_at)
+    == (old sender).uplink(packet.path, trip.returned_at)
   (packet.path, sender.congestion(receiver.id, packet.path, trip.returned_at))
 }
 
