@@ -13,6 +13,8 @@ Two settings, both off by default, cover what returning packets can't. A *report
 no reply has, and a path that nothing is heard of goes *silent*, and is avoided until a *probe* gets
 through.
 
+Before maintenance you can *drain* a path, so that flows leave it at their next pause.
+
 ## Using it
 
 Add it to your project with `stet add PATH/TO/THIS/FOLDER net/flowlet`.
@@ -56,10 +58,12 @@ fn main() {
 | `leaf.record_uplink(path, congestion, now)` | Gives a figure for a path's first link, which counts for every destination. It replaces that uplink's last one, and is never sent on. |
 | `leaf.next_due(now)` | Returns the header of the next report or probe to send, to any leaf, or none. Its `kind` says which. |
 | `leaf.set_live(to, path, is_live)` | Reports a failure or a repair. A path that's only silent stays live. |
+| `leaf.set_drained(to, path, is_drained)` | Drains a path, or ends its drain. That isn't a failure or a repair. |
 | `leaf.congestion(to, path, now)` | Returns a path's recorded congestion: the worse of its uplink's figure and its returned one. |
 | `leaf.is_silent(to, path, now)` | Says whether a path has gone silent. |
 
-Each can fail with a `Refusal`, such as `:no_live_path`, and then changes nothing.
+Each can fail with a `Refusal`, such as `:no_live_path`, and then changes nothing. To ask about a path,
+there are also `leaf.is_live(to, path)` and `leaf.is_drained(to, path)`, which can't fail.
 
 | Setting | Default | Meaning |
 |-|-|-|
@@ -93,6 +97,38 @@ With the simulator's cables, a round trip can queue for 4 × 200 µs, so 100 µs
 **Don't set a silence time without a report time at the other leaves,** unless every packet gets a prompt
 reply. Otherwise each path that you use goes silent.
 
+With a report time, a packet on a silent path carries no feedback, since it would likely be lost. The marks
+wait for another packet, or for their reports.
+
+## Taking a cable out of service
+
+The cable from leaf `id` to spine `spine` is part of path `spine` between that leaf and every other. So
+make each call below on that leaf for every other leaf, and on every other leaf for that one:
+
+```stet
+for other in 0..settings.leaves {
+  if other == id { continue }
+  leaves[id].set_drained(other, spine, true)
+  leaves[other].set_drained(id, spine, true)
+}
+```
+
+1. **Drain it,** with `set_drained(to, spine, true)`. New flowlets now take other paths, however congested
+   or silent those are. But if every live path to a leaf is drained, they still use those, so leave one.
+2. **Wait until the cable is quiet.** A drain moves no burst, so watch the cable's own counters. A flow
+   that never pauses stays on it, and so does an overflow that never ends, with any new flows that join it.
+3. **Set it dead,** with `set_live(to, spine, false)`. That stops its reports and probes, and moves any
+   bursts that are left, whose packets may then be reordered. `is_drained` tells this from a fault. Let the
+   last packets cross, and unplug it.
+
+To put it back:
+
+4. **Plug it in, and report the repair,** with `set_live(to, spine, true)`. It's still drained, so you can
+   test it. It only gets reports, probes, and flows that have no live path that isn't drained.
+5. **End the drain,** with `set_drained(to, spine, false)`. Flows come back as they start new flowlets.
+
+A leaf doesn't count drains. If you're working on both cables of a path, end its drain after the second.
+
 ## Limits
 
 **When a bucket overflows,** no packet is dropped. Its extra flows share one flowlet until they find
@@ -114,8 +150,8 @@ row spread only as well as random ones: of 640 at once, about 16 share.
 replies cross, the older figure stays, and a jammed path can look quiet until its next mark comes back.
 
 **Silence moves no burst.** A flow that never pauses stays on a cut path until you call `set_live`. Its
-packets still carry feedback, which is lost with them, so the other leaf's working paths can go silent too
-until that burst ends.
+packets carry feedback until the path goes silent, or with no report time, until the burst ends. That's lost
+with them, so the other leaf's working paths can go silent too in the meantime.
 
 **Silence can't tell which way failed.** A report takes the path that it's about, so with no replies, a
 path whose way back is cut goes silent as well. One lost report can also silence a path until its next
@@ -127,10 +163,11 @@ refuses. Update every switch before you set either time.
 ## The simulator and the demo
 
 `import net/flowlet/fabric` gives a simulated leaf and spine network, whose cables have speeds, delays
-and queues, and can be cut, with every leaf told (`set_cable_up`) or none (`cut_silently`). Each packet
-that's offered to a working uplink gives its leaf that link's stamp. Reports and probes go as they fall
-due, and are counted in `reports_sent` and `probes_sent`. [demo/main.stet](demo/main.stet) runs a
-shopping festival on it. Build and run that with `stet build demo/main.stet -o tmp/demo && tmp/demo`:
+and queues, and can be cut, with every leaf told (`set_cable_up`) or none (`cut_silently`).
+`set_cable_drained` drains a cable or ends its drain, and a path is drained while either of its cables is.
+Each packet that's offered to a working uplink gives its leaf that link's stamp. Reports and probes go as
+they fall due, and are counted in `reports_sent` and `probes_sent`. [demo/main.stet](demo/main.stet) runs
+a shopping festival on it. Build and run that with `stet build demo/main.stet -o tmp/demo && tmp/demo`:
 
 ```text
 Load with each flow held to one path
@@ -184,7 +221,7 @@ and hold whatever other calls the leaf gets in between.
 
 **Order**
 - A flow changes path only after the pause or a failure of its own path, however full the table is,
-  and whatever news its leaf gets of an uplink, and even if its path goes silent.
+  and whatever news its leaf gets of an uplink, and even if its path goes silent or is drained.
 - So without failures, a packet is never overtaken by one that took another path, if their delays
   differ by less than the pause. If each path's delay is steady too, the whole flow arrives in order.
 
@@ -193,19 +230,28 @@ and hold whatever other calls the leaf gets in between.
   clock went back. All paths start live, and only `set_live` changes that, for the path that it names.
 - A flow that's new, or has sent nothing for the pause, starts a new flowlet. The one exception is an
   overflow, which takes eight different flows of its bucket within the last two pauses.
-- Each new flowlet, and each that fails over, takes a live path with the lowest recorded congestion.
-  That's the worse of its uplink's figure and its returned one, and each is 0 until there's news. It
-  never takes a silent path that ties with a live one that isn't.
+- Each new flowlet, and each that fails over, chooses among the live paths that aren't drained, or among
+  all the live ones if none is left. It takes one with the lowest recorded congestion. That's the worse of
+  its uplink's figure and its returned one, and each is 0 until there's news. It never takes a silent one
+  that ties with one that isn't.
 - A packet is called `:failed_over` just when its flowlet's path is dead, and `:continued` only if the
   flowlet is its flow's own.
+
+**Draining**
+- No path starts drained, and only `set_drained` changes that, for the path that it names. It changes no
+  figure, mark, wait or turn, and makes no path live or dead.
+- While another path is live and not drained, only a flowlet that's already under way uses a drained one.
+- No drain gets a packet refused. With nothing drained, the choice is among all the live paths.
 
 **Marks**
 - When a reply reports on a path, its returned figure becomes the worst stamp on the latest packet or
   probe to arrive by that path, less a level for each step that it waited for the reply. Stamps on the
   reply don't alter it.
 - An uplink's figure changes no header's mark, and no figure that's sent back.
-- A path with a new mark is reported within the next `paths` packets to its sender. No mark is sent
-  back twice, by a reply or a report, and none is made up.
+- A path with a new mark is reported within the next `paths` packets to its sender, leaving out any that
+  take a silent path when there's a report time. Those carry no feedback, and every mark keeps its turn and
+  its report time.
+- No mark is sent back twice, by a reply or a report, and none is made up.
 - A header reads back as it was written, and no bytes make `decode` panic.
 
 **Reports**
@@ -230,18 +276,19 @@ and hold whatever other calls the leaf gets in between.
   silence, replaces a returned one, and only `record_uplink` for the same uplink replaces an uplink's.
   The last to arrive counts, even if it was sent first.
 - Fifteen steps after the last news of a path, of either kind, it reads 0 unless it's silent.
-- From then on, if the path stays live and there's no more news of it, one of the next `paths` flowlets
-  to that leaf takes it. With a silence time, that counts from when a wait for the last thing sent on it
-  would have run out and faded.
+- From then on, if the path stays live and undrained, and there's no more news of it, one of the next
+  `paths` flowlets to that leaf takes it. With a silence time, that counts from when a wait for the last
+  thing sent on it would have run out and faded.
 
 **Each call**
-- `receive`, `set_live`, `congestion` and `is_silent` succeed just when they name another leaf of the
-  fabric and paths that it has, any time hasn't gone back, and any header is addressed to this leaf.
+- `receive`, `set_live`, `set_drained`, `congestion` and `is_silent` succeed just when they name another
+  leaf of the fabric and paths that it has, any time hasn't gone back, and any header is addressed to this
+  leaf.
 - `record_uplink` succeeds just when the fabric has the path, live or dead, and the time hasn't gone back.
 - `next_due` succeeds just when the time hasn't gone back, and what it gives takes a live path.
 - A call that's refused changes nothing.
-- `send`, `receive`, `next_due`, `record_uplink`, `set_live`, `congestion` and `is_silent` never panic.
-  The first five never allocate, and the tables keep the sizes that they were made with.
+- `send`, `receive`, `next_due`, `record_uplink`, `set_live`, `set_drained`, `congestion` and `is_silent`
+  never panic. The first six never allocate, and the tables keep the sizes that they were made with.
 
 **A simulated link**
 - While it's up, it stamps exactly the worse of its meter's figure and the share of its window that the
@@ -262,9 +309,9 @@ and hold whatever other calls the leaf gets in between.
 - Which `Refusal` a call gives.
 - That a flow leaves an overflow as soon as it finds room, and that leaves don't all start on one path.
 - The order among reports and among probes, and that asking again and again comes to an end.
-- The simulator: its timing, queues and cuts, its reports and probes, that it gives each leaf its own
-  uplinks' stamps and no others, and that flows cross it in order.
+- The simulator: its timing, queues, cuts and drains, its reports and probes, that it gives each leaf its
+  own uplinks' stamps and no others, and that flows cross it in order.
 
-In the simulator, indexes and the arguments of `set_cable_up` and `cut_silently` are checked at run time,
-and panic if they're out of range. So is the id that's given to `Leaf.new`, and that a header which you
-build has feedback if it's a report, and none if it's a probe.
+In the simulator, indexes and the arguments of `set_cable_up`, `cut_silently` and `set_cable_drained` are
+checked at run time, and panic if they're out of range. So is the id that's given to `Leaf.new`, and that a
+header which you build has feedback if it's a report, and none if it's a probe.

@@ -1,4 +1,5 @@
-// A flow that's new or has paused starts a flowlet on a least congested path.
+// A flow that's new or has paused starts a flowlet on a least congested path, among those that
+// the drains leave it.
 //
 // This is stated by the packets that a leaf was given, and not by what its table says of them.
 
