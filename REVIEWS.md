@@ -1,0 +1,52 @@
+# Reviews
+
+## 2027-01-08, after drains were added (da5fcbe)
+
+I found no bug in the code, and one in README.md's steps for putting a cable back.
+
+### What I tried
+All of it was from a separate project that imports the package, and none of it is committed.
+- I wrote a plain model of the simulator and its leaves from NOTES.md and the code, and compared every decision,
+  outcome, time and figure in 3,000 random runs of 800 calls. They had cuts, silent cuts, repairs and drains, 1 to 64
+  paths, packets of 0 bytes to 4 GB, the least and greatest times, and the end of the clock. All agreed. No bucket
+  overflowed in these.
+- I ran 4 million packets through fabrics of 4 and 256 leaves, some overloaded, while drains came and went. There was
+  one outcome for each, and none was out of order. One leaf of 65,536, with 64 paths, took 0.6 s for 4 million each of
+  sends, receives and drains.
+- The demo prints what README.md shows, and the shares of flows that overflow are as it says.
+- I followed README.md's steps for a cable, and tried the gaps below.
+
+### Bug: putting a cable back, as README.md says, revives paths that have really failed
+- **Input.** There are 3 leaves and 2 paths, with the default settings. Leaf 2's cable to spine 1 has failed, and every
+  leaf has been told by `set_live`. Take leaf 1's cable to spine 1 out of service and put it back, by steps 1 to 5, making
+  each call for every other leaf as README.md says. Then leaf 1 sends 1,000 new flows to leaf 2, 100 µs apart.
+- **The right answer.** Path 1 between leaves 1 and 2 stays dead, and all 1,000 take path 0. Its other cable is still
+  known to be down, and rule 4 in NOTES.md says that nothing is sent down such a path. The simulator's `set_cable_up`
+  keeps it dead.
+- **What happened.** After step 4 the path is live at both leaves, and 500 of the 1,000 went down the failed cable, with
+  no refusal. With a report time of 100 µs and a silence time of 1 ms, 5 did. `set_live` does just what it's told, and
+  README.md warns of a path's two cables only for drains.
+
+### Gaps for the owner to decide
+These are deliberate or written down, but could hurt. The first three have 2 leaves, 2 paths, a report time of 100 µs
+and a silence time of 1 ms, and leaf 0 sends 10,000 packets, 10 µs apart.
+1. **A silent cut during a drain loses everything, though the drained path works.** With path 1 drained and path 0 cut
+   silently after the first packet, the other 9,999, all new flows, were lost. The leaf knew that path 0 was silent.
+   The ticket asks for this ("however congested or silent"). Should a drained path be used when all the others are silent?
+2. **A drain can move nothing, and no call says so.** With path 1 drained and path 0 then dead, all 10,000 took path 1, as
+   `:new_flowlet`. One flow that never paused stayed on it too. These are the two open questions in NOTES.md.
+3. **A flow that never pauses stays on a silent path.** It lost 9,999 packets, for 99 ms of which the leaf knew that the
+   path was silent.
+4. **New flows can start on a drained path, by joining an overflow.** With 1 bucket and 2 paths, send flows 1 to 8 at 0,
+   and flow 8 again at 400,000, and drain path 0. New flow 99 takes path 0 at 600,000, and is `:continued` there at
+   1,000,000 and 1,400,000, after the overflow has ended. With the default table, 4 paths and 2,000 new flows to a pause,
+   732 of 40,000 still took the drained path 40 to 50 ms after the drain. With 1,000 to a pause, none did.
+5. **A switch that stamps from `LinkMeter` alone, as README.md's example does, marks a jam as quiet.** At 10 Gb/s, record
+   240,000 bytes at 0. A packet at 20,000 reads 1, though it would wait 172 µs. The simulator stamps for the queue too, and
+   a comment in src/meter.stet says to, but README.md's example doesn't.
+
+These behaved as README.md says, and the owner has chosen them: a late reply of 0 replaces a newer 15, and a path whose
+way back is cut goes silent (it got 50 of 10,000 flows). A silence time with no reports silenced both working paths.
+
+One harmless difference from NOTES.md: with a report time of 0, a simulated report isn't first in its nanosecond. A reply
+that's sent straight after the outcome takes the mark, and no report goes.
