@@ -217,7 +217,7 @@ or probe that it skips adds a few more.
 ## What's proved
 
 Claims about one call are in [flowlet.stet](flowlet.stet). Those about several are in [laws/](laws),
-and hold whatever other calls the leaf gets in between.
+and hold whatever other calls the leaf gets in between, unless a rule below says otherwise.
 
 **Order**
 - A flow changes path only after the pause or a failure of its own path, however full the table is,
@@ -240,45 +240,49 @@ and hold whatever other calls the leaf gets in between.
 **Draining**
 - No path starts drained, and only `set_drained` changes that, for the path that it names. It changes no
   figure, mark, wait or turn, and makes no path live or dead.
-- While another path is live and not drained, only a flowlet that's already under way uses a drained one.
+- While another path is live and not drained, no flowlet starts on a drained one. One that's under way
+  stays there, and if it's an overflow, new flows can still join it. Reports and probes ignore drains.
 - No drain gets a packet refused. With nothing drained, the choice is among all the live paths.
 
 **Marks**
-- When a reply reports on a path, its returned figure becomes the worst stamp on the latest packet or
-  probe to arrive by that path, less a level for each step that it waited for the reply. Stamps on the
+- When a reply brings a path's mark back, that path's returned figure becomes the worst stamp on the latest
+  packet or probe to arrive by it, less a level for each fade step that the mark waited. Stamps on the
   reply don't alter it.
 - An uplink's figure changes no header's mark, and no figure that's sent back.
-- A path with a new mark is reported within the next `paths` packets to its sender, leaving out any that
-  take a silent path when there's a report time. Those carry no feedback, and every mark keeps its turn and
-  its report time.
+- A path's latest mark goes back within the next `paths` packets to its sender. With a report time, packets
+  on a silent path don't count. They carry no feedback, and every mark keeps its turn and its report time.
 - No mark is sent back twice, by a reply or a report, and none is made up.
 - A header reads back as it was written, and no bytes make `decode` panic.
 
 **Reports**
-- If one path to its sender stays live, and you ask until there's nothing once the report time has passed,
-  a mark has gone back by then, or a later mark of the same path has gone in its place.
+- Once a mark's report time has passed and you've called `next_due` until it gives none, that mark has been
+  sent back, or a later one of the same path has. This needs one path to its sender to stay live throughout.
 - A report is only given once it's due. It carries its path's faded mark, and takes that path, or if
   that's dead, the lowest live one. Its receiver keeps no mark of it.
 
 **Silence and probes**
 - A path is silent only if a packet or a probe on it has gone a whole silence time, with no feedback about
-  that path since. Nothing else that you send puts that off.
-- When a lone packet's wait runs out, its path's returned figure becomes 15, and fades as usual.
-- A silence ends with feedback, and at the latest 15 steps after the last packet's or probe's silence
-  time.
+  that path since. Sending more doesn't put the silence off.
+- A silence ends with feedback. At the latest, it ends a silence time and 15 fade steps after the path's
+  last packet or probe.
 - A probe is only given for a live, silent path with no wait running, after a packet to its leaf, and when
   no report can go.
-- Such a path is back after any one packet to its leaf, if you ask at once, the path delivers, and the
-  other leaf's report returns.
+
+Two more are proved only for when no other calls come in between:
+- If a packet is the only unanswered one on its path, and its wait runs out, the path's returned figure
+  becomes 15, and fades as usual.
+- A live, silent path with no wait running stops being silent after any one packet to its leaf. This needs
+  you to call `next_due` at once, the path to deliver, and the other leaf to send a report that arrives.
 
 **Fading**
 - Each figure loses a level in each step from its own time. Only feedback about the same path, or its
   silence, replaces a returned one, and only `record_uplink` for the same uplink replaces an uplink's.
   The last to arrive counts, even if it was sent first.
-- Fifteen steps after the last news of a path, of either kind, it reads 0 unless it's silent.
+- Fifteen steps after the last news of a path, it reads 0 unless it's silent. News is feedback about it, or
+  any figure for its uplink, even a 0.
 - From then on, if the path stays live and undrained, and there's no more news of it, one of the next
-  `paths` flowlets to that leaf takes it. With a silence time, that counts from when a wait for the last
-  thing sent on it would have run out and faded.
+  `paths` flowlets to that leaf takes it. With a silence time, wait a silence time longer, and count from
+  the path's last packet or probe if that came after the news.
 
 **Each call**
 - `receive`, `set_live`, `set_drained`, `congestion` and `is_silent` succeed just when they name another
@@ -302,7 +306,8 @@ and hold whatever other calls the leaf gets in between.
 - They take each stamp as it's given. That a meter's figure matches its link's load is only tested,
   and so is the length of a link's window.
 - They don't cover the network: that one path keeps its own packets in order, that a reply, a report
-  or a probe arrives, or that you report failures.
+  or a probe arrives, or that you report failures. A path is live or drained just as you last said, and a
+  leaf doesn't know that it has two cables. So only report a repair when both of them work.
 
 ## What's only tested
 
