@@ -1,6 +1,6 @@
 // Many leaves send short flows to one, at a load that plain hashing carries with no loss.
 
-import flowlet { Settings }
+import flowlet { PathCount, Settings }
 import random
 
 import ../fabric { Cable, Fabric, Packet }
@@ -44,7 +44,7 @@ fn serve(edit fabric: Fabric, edit tally: Tally, until: Int?) {
   }
 }
 
-fn expect_little_loss(seed: u64, senders: Int, paths: Int, flows: Int, span_ns: Int) {
+fn expect_little_loss(seed: u64, senders: Int, paths: PathCount, flows: Int, span_ns: Int) {
   var fabric = Fabric.new(Settings { leaves: senders + 1, paths }, (_, _) => Cable {})
   var tally = Tally { highest_tags: List.filled(flows, 0) }
   for departure in traffic(seed, senders, flows, span_ns) {
@@ -60,4 +60,11 @@ fn expect_little_loss(seed: u64, senders: Int, paths: Int, flows: Int, span_ns: 
 test "with the defaults, 16 leaves at 70% load over 64 paths lose under 1%" {
   set_time_limit(120s)
   expect_little_loss(seed: 1, senders: 16, paths: 64, flows: 112_000, span_ns: 30_000_000)
+}
+
+test "that load loses under 1% with any number of paths" (seed: u64, paths: PathCount) {
+  set_time_limit(120s)
+
+  // In 10 ms, 583 flows fill 70% of a path.
+  expect_little_loss(seed, senders: 16, paths, flows: 583 * paths, span_ns: 10_000_000)
 }
