@@ -69,10 +69,29 @@ there are also `leaf.is_live(to, path)` and `leaf.is_drained(to, path)`, which c
 |-|-|-|
 | `leaves`, `paths` | | Up to 65,536 leaves, with up to 64 paths between any two. |
 | `pause_ns` | 500 µs | The gap that ends a flowlet. Make it longer than any difference in path delays, counting queues. |
-| `fade_step_ns` | 1 ms | How long a figure takes to lose one level. |
+| `fade_step_ns` | 500 µs | How long a figure takes to lose one level. |
 | `buckets` | 128 | The size of the flowlet table for each other leaf. A bucket holds 7 flowlets in 128 bytes. |
 | `report_ns` | off | How long a mark waits for a reply before it goes back in a report. |
 | `silence_ns` | off | How long a path that you've sent on may go without feedback. Then its returned figure becomes 15, and it loses ties. |
+
+## Choosing the fade step
+
+No step suits all traffic, and **rerouting can still lose more than plain hashing.** Senders that act on the
+same old figures crowd onto the same paths, which hashing never makes them do. So start with the default,
+run your own traffic through the simulator with several steps, and compare the loss with hashing's.
+
+**With many paths and short flows, try shorter steps,** so that a path isn't shunned long after its jam has
+cleared. Try several, since the loss doesn't fall steadily. Here's one run of each, with flows of 10 packets
+to one leaf over 64 paths, at 70% load. With 16 senders, hashing loses none of that.
+
+| Packets lost with a step of | 1 ms | 500 µs | 250 µs | 100 µs | 20 µs |
+|-|-|-|-|-|-|
+| 16 senders | 4.3% | 0.24% | 0.13% | 0.52% | under 0.01% |
+| 64 senders | 0.02% | 0.15% | 1.7% | 0.19% | none |
+
+**A shorter step costs more in a silent cut,** since the cut path's 15 fades further while each probe waits,
+and it gets new flows again. With both times on, the demo's cut drops 9,494 packets at 500 µs, and 5,655 at
+1 ms. If 15 steps are less than the silence time, the path even stops being silent between probes.
 
 ## Reports and silence
 
@@ -92,7 +111,7 @@ bytes, 5 Mb/s for a path that's in use.
 **Make the silence time longer than the other leaves' report time plus the slowest round trip,** counting
 full queues and how late they may ask. Any shorter, and working paths go silent. But a cut path takes new
 flows for one silence time, and its 15 fades while each probe waits, so keep it to a fade step or two.
-With the simulator's cables, a round trip can queue for 4 × 200 µs, so 100 µs and 1 ms suit the defaults.
+With the simulator's cables, a round trip can queue for 4 × 200 µs, so 100 µs and 1 ms suit them.
 
 **Don't set a silence time without a report time at the other leaves,** unless every packet gets a prompt
 reply. Otherwise each path that you use goes silent.
@@ -167,7 +186,8 @@ and queues, and can be cut, with every leaf told (`set_cable_up`) or none (`cut_
 `set_cable_drained` drains a cable or ends its drain, and a path is drained while either of its cables is.
 Each packet that's offered to a working uplink gives its leaf that link's stamp. Reports and probes go as
 they fall due, and are counted in `reports_sent` and `probes_sent`. [demo/main.stet](demo/main.stet) runs
-a shopping festival on it. Build and run that with `stet build demo/main.stet -o tmp/demo && tmp/demo`:
+a shopping festival on it, with a fade step of 1 ms in its last run. Build and run that with
+`stet build demo/main.stet -o tmp/demo && tmp/demo`:
 
 ```text
 Load with each flow held to one path
@@ -187,12 +207,12 @@ Load with flows rerouted between bursts
   mean delay 18 us
 
 Load with a silent cut at spine 3, and reports and silence off
-  spine 0   64%  ################
-  spine 1   70%  #################
-  spine 2   66%  ################
-  spine 3   75%  ##################
-  66570 delivered, 25541 dropped, 0 out of order
-  mean delay 24 us
+  spine 0   70%  #################
+  spine 1   67%  ################
+  spine 2   62%  ###############
+  spine 3   76%  ###################
+  66574 delivered, 25537 dropped, 0 out of order
+  mean delay 21 us
 
 Load with a silent cut at spine 3, and reports and silence on
   spine 0   89%  ######################
@@ -313,6 +333,7 @@ Two more are proved only for when no other calls come in between:
 
 - Which `Refusal` a call gives.
 - That a flow leaves an overflow as soon as it finds room, and that leaves don't all start on one path.
+- That with the defaults, 16 leaves that send short flows to one at 70% load lose under 1% of their packets.
 - The order among reports and among probes, and that asking again and again comes to an end.
 - The simulator: its timing, queues, cuts and drains, its reports and probes, that it gives each leaf its
   own uplinks' stamps and no others, and that flows cross it in order.

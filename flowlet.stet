@@ -47,8 +47,8 @@ pub data Settings {
   // than the greatest difference between two paths' delays, counting their queues.
   pause_ns: Interval = 500_000,
 
-  // How long a recorded figure takes to lose one level. Make this longer than a round trip.
-  fade_step_ns: FadeStep = 1_000_000,
+  // How long a recorded figure takes to lose one level. README.md says how to choose it.
+  fade_step_ns: FadeStep = 500_000,
 
   // The size of the flowlet table for each other leaf. A bucket holds 7 flowlets in 128 bytes.
   buckets: BucketCount = 128,

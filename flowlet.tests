@@ -161,7 +161,7 @@ test "the default settings are those in the README" {
     leaves: 2,
     paths: 2,
     pause_ns: 500_000,
-    fade_step_ns: 1_000_000,
+    fade_step_ns: 500_000,
     buckets: 128,
     report_ns: none,
     silence_ns: none,
@@ -180,7 +180,19 @@ test "if two replies cross, the one that arrives last sets the figure" {
   expect sender.congestion(1, 0, now: 10) == 2
 }
 
-const two_paths = Settings { leaves: 3, paths: 2 }
+test "a figure loses a level in each 500 us, unless another step is set" {
+  var leaf = Leaf.new(0, Settings { leaves: 2, paths: 2 })
+  leaf.record_uplink(0, 15, now: 0)
+  for (now, figure) in [(499_999, 15), (500_000, 14), (7_499_999, 1), (7_500_000, 0)] {
+    expect leaf.congestion(1, 0, now) == figure
+  }
+
+  leaf = Leaf.new(0, Settings { leaves: 2, paths: 2, fade_step_ns: 1_000_000 })
+  leaf.record_uplink(0, 15, now: 0)
+  expect leaf.congestion(1, 0, now: 999_999) == 15 and leaf.congestion(1, 0, now: 1_000_000) == 14
+}
+
+const two_paths = Settings { leaves: 3, paths: 2, fade_step_ns: 1_000_000 }
 
 test "a jammed uplink is avoided for every destination, until its figure fades" {
   var leaf = Leaf.new(0, two_paths)

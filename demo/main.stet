@@ -19,7 +19,14 @@ const cable = Cable { mbps: 10_000 }
 const seed = 1111
 const cut_spine = 3
 const rerouting = Settings { leaves: 2, paths: spines }
-const watchful = Settings { ..rerouting, report_ns: 100_000, silence_ns: 1_000_000 }
+
+// With a shorter step, a cut path's figure would fade further while each probe waits.
+const watchful = Settings {
+  ..rerouting,
+  fade_step_ns: 1_000_000,
+  report_ns: 100_000,
+  silence_ns: 1_000_000,
+}
 
 // No flow pauses for as long as the whole run, so none can move.
 const holding = Settings { ..rerouting, pause_ns: sale_ends }

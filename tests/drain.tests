@@ -54,7 +54,7 @@ test "a drain is refused for an unknown leaf, and then for an unknown path" {
 }
 
 test "a drained path's packets, figures and reports are like any other's" {
-  var leaf = Leaf.new(0, Settings { ..plain, report_ns: 100_000 })
+  var leaf = Leaf.new(0, Settings { ..plain, fade_step_ns: 1_000_000, report_ns: 100_000 })
   leaf.set_drained(1, 1, true)
   heard = Feedback { path: 1, congestion: 6 }
   leaf.receive(Header { source: 1, destination: 0, path: 1, congestion: 9, feedback: heard }, 0)

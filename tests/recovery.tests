@@ -8,10 +8,10 @@ import ../fabric { Cable, Fabric, Outcome, Packet }
 const leaves = 3
 const paths = 4
 const silence = 200_000
-const full_fade = 15_000_000
 const longest_link = 30_000  // With its queue, under this traffic.
 const streams = [(0, 1), (0, 2), (1, 2)]
 const settings = Settings { leaves, paths, report_ns: 20_000, silence_ns: silence }
+const full_fade = 15 * settings.fade_step_ns
 
 // Sends one-packet flows from leaf 0 to the others and from leaf 1 to leaf 2, with no replies.
 fn run_for(edit fabric: Fabric, edit rng: random.Rng, time: Int) -> List<Outcome> {

@@ -2,7 +2,8 @@
 
 import flowlet { Congestion, Feedback, Header, Leaf, LeafId, Nanos, PathId, Settings }
 
-const watchful = Settings { leaves: 2, paths: 2, report_ns: 100_000, silence_ns: 1_000_000 }
+const plain = Settings { leaves: 2, paths: 2, fade_step_ns: 1_000_000 }
+const watchful = Settings { ..plain, report_ns: 100_000, silence_ns: 1_000_000 }
 
 // Receives a header that has crossed the wire as bytes.
 fn deliver(edit leaf: Leaf, header: Header?, now: Nanos) {
@@ -81,7 +82,7 @@ test "a report's own mark doesn't replace one that's waiting" {
 }
 
 test "asking moves the time on even if nothing is due, and a refusal changes nothing" {
-  var leaf = Leaf.new(0, each(watchful, Settings { leaves: 2, paths: 2 }))
+  var leaf = Leaf.new(0, each(watchful, plain))
   expect leaf.next_due(50) is none
   before = copy leaf
   expect leaf.send(1, 7, now: 49) fails :time_went_back
@@ -144,7 +145,7 @@ test "a silent path is used if it's the only one" {
 }
 
 test "with both times off, nothing is due or silent, and a mark waits for a reply" {
-  var leaf = Leaf.new(0, Settings { leaves: 2, paths: 1 })
+  var leaf = Leaf.new(0, Settings { ..plain, paths: 1 })
   _ = leaf.send(1, 1, now: 0)
   arrive(edit leaf, from: 1, path: 0, mark: 9, now: 0)
   expect leaf.next_due(2_000_000) is none
