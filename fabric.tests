@@ -425,3 +425,16 @@ test "neither a cut nor a repair ends a cable's drain, and its end repairs nothi
   expect fabric.drained_pairs(0).is_empty()
   expect fabric.send(packet) fails :no_live_path(1)
 }
+
+test "a silent cut during a drain loses flows for just one silence time" {
+  var fabric = Fabric.new(watchful, (_, _) => Cable {}), outcomes = List<Outcome>()
+  fabric.set_cable_drained(1, 1, true)
+  fabric.cut_silently(1, 0)
+  for tag in 0..10_000 {
+    fabric.send(Packet { from: 0, to: 1, flow: u64(tag), tag })
+    while fabric.next_outcome((tag + 1) * 10_000) is some(outcome) { outcomes.push(outcome) }
+  }
+
+  expect outcomes.count(it => it.packet.tag < 100 and it.fate == :lost(:link_failed)) == 100
+  expect outcomes.count(it => it.header.path == 1 and it.fate == :delivered) == 9900
+}

@@ -66,13 +66,56 @@ test "a drained path's packets, figures and reports are like any other's" {
   expect leaf.congestion(1, 1, now: 1_000_000) == 5 and leaf.is_drained(1, 1)
 }
 
-test "a silent path is better than a drained one" {
+test "a drained path that works is better than a silent one" {
   var leaf = Leaf.new(0, watchful)
   expect paths_of(edit leaf, [1]) == [1]
   expect leaf.is_silent(1, 1, now: 1_000_000) and leaf.congestion(1, 1, now: 1_000_000) == 15
   expect leaf.congestion(1, 0, now: 1_000_000) == 0
   leaf.set_drained(1, 0, true)
-  expect route(edit leaf, 2, now: 1_000_000) == (1, :new_flowlet)
+  expect route(edit leaf, 2, now: 1_000_000) == (0, :new_flowlet)
+}
+
+test "a drained path that's silent too is no better" {
+  var leaf = Leaf.new(0, watchful)
+  expect paths_of(edit leaf, [1, 2]) == [1, 0]
+  leaf.set_drained(1, 1, true)
+  expect leaf.is_silent(1, 0, now: 1_000_000) and leaf.is_silent(1, 1, now: 1_000_000)
+  expect route(edit leaf, 3, now: 1_000_000) == (0, :new_flowlet)
+}
+
+test "drained paths take turns for just as long as the others are silent" {
+  var leaf = Leaf.new(0, Settings { ..watchful, paths: 3 })
+  for path in [0, 2] { leaf.set_drained(1, path, true) }
+  expect paths_of(edit leaf, [1]) == [1]
+  expect route(edit leaf, 2, now: 999_999) == (1, :new_flowlet)
+  expect route(edit leaf, 3, now: 1_000_000) == (2, :new_flowlet)
+  expect route(edit leaf, 4, now: 1_000_000) == (0, :new_flowlet)
+  expect route(edit leaf, 2, now: 1_000_000) == (1, :continued)
+
+  feedback = Feedback { path: 1, congestion: 15 }
+  leaf.receive(Header { source: 1, destination: 0, path: 0, feedback }, now: 1_100_000)
+  expect route(edit leaf, 5, now: 1_100_000) == (1, :new_flowlet)
+  expect route(edit leaf, 3, now: 1_100_000) == (2, :continued)
+  expect leaf.is_drained(1, 0) and leaf.is_drained(1, 2)
+}
+
+test "a flow fails over to the quietest drained path, even if a silent one reads lower" {
+  var leaf = Leaf.new(0, Settings { ..watchful, paths: 4 })
+  for path in [0, 3] { leaf.set_drained(1, path, true) }
+  expect paths_of(edit leaf, [1]) == [1]
+  expect route(edit leaf, 42, now: 5_000_000) == (2, :new_flowlet)
+  for (path, figure) in [(0, 14), (3, 15)] { leaf.record_uplink(path, figure, now: 5_000_000) }
+  expect leaf.congestion(1, 1, now: 5_000_000) == 7
+  leaf.set_live(1, 2, false)
+  expect route(edit leaf, 42, now: 5_000_000) == (0, :failed_over)
+}
+
+test "if every live path is drained, a silent one still beats one that reads higher" {
+  var leaf = Leaf.new(0, watchful)
+  expect paths_of(edit leaf, [1]) == [1]
+  for path in [0, 1] { leaf.set_drained(1, path, true) }
+  leaf.record_uplink(0, 15, now: 1_500_000)
+  expect route(edit leaf, 2, now: 1_500_000) == (1, :new_flowlet)
 }
 
 test "a drained path that's silent is still probed" {
