@@ -270,6 +270,17 @@ pub fn Leaf.send(edit self, to: LeafId, flow: FlowId, now: Nanos) -> Decision fa
     }
   }
 
+  // A drain doesn't keep flowlets on silent paths when the drained one isn't silent.
+  claim every path: PathId {
+    if succeeds
+        and result.reason is :new_flowlet | :failed_over
+        and (old self).has_only_silent_undrained(to, now)
+        and @is_live(to, path)
+        and not (old self).is_silent_at(to, path, now) {
+      not (old self).is_silent_at(to, result.header.path, now)
+    }
+  }
+
   // The reason hides no overflow or failure, and makes no failure up.
   claim if succeeds and result.reason == :continued { (old self).has_slot(to, flow, now) }
   claim if succeeds {
@@ -838,6 +849,13 @@ pub spec fn Leaf.is_silent_at(self, to: LeafId, path: PathId, now: Nanos) -> Boo
 
 pub spec fn Leaf.recorded(self, to: LeafId, path: PathId, now: Nanos) -> Int {
   max(max(@uplink(path, now), @returned(to, path, now)), @silence(to, path, now))
+}
+
+// Whether some live paths aren't drained, and all of those are silent.
+pub spec fn Leaf.has_only_silent_undrained(self, to: LeafId, now: Nanos) -> Bool {
+  (any path: PathId { @is_live(to, path) and not @is_drained(to, path) }) and every path: PathId {
+    if @is_live(to, path) and not @is_drained(to, path) { @is_silent_at(to, path, now) }
+  }
 }
 
 // Whether a flowlet may start on this path. It's live, and is only drained if all live ones are.

@@ -52,14 +52,24 @@ fn Model.congestion(self, path: Int, now: Int) -> Int {
   max(@uplinks.get(path)?.faded(now) else 0, @reported.get(path)?.faded(now) else 0)
 }
 
+fn Model.must_use_drained(self) -> Bool {
+  undrained = @live.difference(@drained)
+  not undrained.is_empty()
+    and @silent.has_all(undrained)
+    and @live.any(path => @drained.has(path) and not @silent.has(path))
+}
+
 // Lower is better.
-fn Model.rank(self, path: Int, now: Int) -> (Bool, Int, Bool) {
-  (@drained.has(path), @congestion(path, now), @silent.has(path))
+fn Model.rank(self, path: Int, must_use_drained: Bool, now: Int) -> (Bool, Int, Bool) {
+  is_avoided = if must_use_drained { @silent.has(path) } else { @drained.has(path) }
+  (is_avoided, @congestion(path, now), @silent.has(path))
 }
 
 fn Model.check_route(self, flow: u64, decision: Decision, now: Int) {
   path = decision.header.path
-  is_lowest = @live.all(other => @rank(path, now) <= @rank(other, now))
+  must_use_drained = @must_use_drained()
+  rank = @rank(path, must_use_drained, now)
+  is_lowest = @live.all(other => rank <= @rank(other, must_use_drained, now))
   is_crowded = now < @crowded_until
   expect @live.has(path)
   if decision.reason is :shared { expect is_crowded }
