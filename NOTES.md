@@ -1,20 +1,18 @@
 # Notes
 
 ## Open questions
-- Should a drain move a flow in the middle of a burst? It doesn't, since a drain isn't a failure, and
-  rules 1 and 3 would break. So a flow that never pauses, or an overflow that never ends, stays on a
-  drained path until it's set dead.
-- Should a packet be refused when every live path is drained? It isn't, since rule 4 would break. It
-  takes one of them, chosen as if none were drained.
+None.
 
 ## Rules that must always hold
 1. My flow changes path only after it has paused for the set time, or its path has failed. No news of
    an uplink, no silence and no drain moves it in the middle of a burst.
-2. Each new flowlet takes a live path that isn't drained, or if all the live ones are, one of those. Among
-   them it takes one with the lowest recorded congestion, which is the worse of its uplink's figure and
-   its returned one. A silent path loses every tie to one that isn't. The exception is a bucket that has
-   overflowed. Its extra flows share one flowlet, whose path is live but may be drained or not the least
-   congested, and no packet is dropped.
+2. No flowlet starts on a drained path while a live path is neither drained nor silent. It chooses among
+   the live paths that aren't drained, or if all the live ones are, among those. But if there are some
+   that aren't drained and all of them are silent, it chooses among the live drained paths that aren't
+   silent, if there are any. It takes one with the lowest recorded congestion, which is the worse of its
+   uplink's figure and its returned one. A silent path loses every tie to one that isn't. The exception is
+   a bucket that has overflowed. Its extra flows share one flowlet, whose path is live but may be drained
+   or not the least congested, and no packet is dropped.
 3. Without failures, my packets arrive in order whenever path delays differ by less than the pause.
 4. No packet, report or probe is sent down a path that's known to be dead, and no packet is refused a
    path while one is live.
@@ -42,7 +40,7 @@
 - No path is drained at first. A drain is given no time, and is refused just as a failure is. One call
   ends it, however often it was begun, and that moves no flow. A path that the fabric lacks isn't drained.
 - A drained path stays live, and a dead one can be drained. Neither a failure nor a repair ends a drain.
-  A flow that fails over avoids drained paths as a new flowlet does.
+  A flow that fails over chooses as a new flowlet does. Taking a drained path doesn't end its drain.
 - A drained path's figures, waits, reports and probes are those of any other, and so are the packets that
   arrive by it.
 - A returning packet carries one path's latest mark, and the paths with news take turns. A mark is

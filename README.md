@@ -13,7 +13,8 @@ Two settings, both off by default, cover what returning packets can't. A *report
 no reply has, and a path that nothing is heard of goes *silent*, and is avoided until a *probe* gets
 through.
 
-Before maintenance you can *drain* a path, so that flows leave it at their next pause.
+Before maintenance you can *drain* a path, so that flows leave it at their next pause. If the other paths
+all go silent, new flowlets fall back on it until one of them is heard of or its silence fades.
 
 ## Using it
 
@@ -133,7 +134,7 @@ for other in 0..settings.leaves {
 ```
 
 1. **Drain it,** with `set_drained(to, spine, true)`. New flowlets now take other paths, however congested
-   or silent those are. But if every live path to a leaf is drained, they still use those, so leave one.
+   those are. But they can still use it if every other live path to a leaf is drained or silent, so leave one.
 2. **Wait until the cable is quiet.** A drain moves no burst, so watch the cable's own counters. A flow
    that never pauses stays on it, and so does an overflow that never ends, with any new flows that join it.
 3. **Set it dead,** with `set_live(to, spine, false)`. That stops its reports and probes, and moves any
@@ -251,17 +252,20 @@ and hold whatever other calls the leaf gets in between, unless a rule below says
 - A flow that's new, or has sent nothing for the pause, starts a new flowlet. The one exception is an
   overflow, which takes eight different flows of its bucket within the last two pauses.
 - Each new flowlet, and each that fails over, chooses among the live paths that aren't drained, or among
-  all the live ones if none is left. It takes one with the lowest recorded congestion. That's the worse of
-  its uplink's figure and its returned one, and each is 0 until there's news. It never takes a silent one
-  that ties with one that isn't.
+  all the live ones if none is left. But if some are left and all of those are silent, it chooses among the
+  live drained paths that aren't silent, if there are any.
+- Of those, it takes one with the lowest recorded congestion. That's the worse of its uplink's figure and
+  its returned one, and each is 0 until there's news. It never takes a silent one that ties with one that
+  isn't.
 - A packet is called `:failed_over` just when its flowlet's path is dead, and `:continued` only if the
   flowlet is its flow's own.
 
 **Draining**
 - No path starts drained, and only `set_drained` changes that, for the path that it names. It changes no
   figure, mark, wait or turn, and makes no path live or dead.
-- While another path is live and not drained, no flowlet starts on a drained one. One that's under way
+- While a live path is neither drained nor silent, no flowlet starts on a drained one. One that's under way
   stays there, and if it's an overflow, new flows can still join it. Reports and probes ignore drains.
+- If the drains leave only silent paths, no flowlet starts on a silent one while a live one isn't silent.
 - No drain gets a packet refused. With nothing drained, the choice is among all the live paths.
 
 **Marks**

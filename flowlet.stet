@@ -261,10 +261,12 @@ pub fn Leaf.send(edit self, to: LeafId, flow: FlowId, now: Nanos) -> Decision fa
     }
   }
 
-  // So no flowlet starts on a drained path while a live one isn't drained.
+  // So no flowlet starts on a drained path while a live one is neither drained nor silent.
   claim every path: PathId {
     if succeeds and result.reason is :new_flowlet | :failed_over {
-      if @is_live(to, path) and not @is_drained(to, path) {
+      if @is_live(to, path)
+          and not @is_drained(to, path)
+          and not (old self).is_silent_at(to, path, now) {
         not @is_drained(to, result.header.path)
       }
     }
@@ -646,7 +648,7 @@ pub fn Leaf.is_live(self, to: LeafId, path: PathId) -> Bool {
 }
 
 // Drains a path to another leaf, or ends its drain. Each flow on a drained path moves at its next
-// pause, unless every live path is drained. This doesn't change whether the path is live.
+// pause, unless every live path is drained or silent. This doesn't change whether the path is live.
 pub fn Leaf.set_drained(edit self, to: LeafId, path: PathId, is_drained: Bool) fails Refusal {
   claim succeeds == @has_path(to, path)
   claim if succeeds { @is_drained(to, path) == is_drained }
@@ -719,6 +721,8 @@ fn Peer.route_watched(
     if @live.has(path) { probes.has_room_for(Lane.new(to, path)) }
   }
 
+  spec paths = watched_candidates(old @live, old @drained, old waits, now)
+
   claim every path: PathId {
     waits.wait(path)
       == if path == result.path {
@@ -729,15 +733,15 @@ fn Peer.route_watched(
   }
 
   claim if result.reason is :new_flowlet | :failed_over {
-    (old waits).is_best(@outbound, uplinks, candidates(@live, @drained), result.path, now)
+    (old waits).is_best(@outbound, uplinks, paths, result.path, now)
   }
 
   claim never panics
 
-  prove waits.fits(@outbound, uplinks, candidates(@live, @drained))
-  prove not candidates(@live, @drained).is_empty()
+  prove waits.fits(@outbound, uplinks, paths)
+  prove not paths.is_empty()
   route = @flowlets.route(flow, now, @live, () => {
-    @ties.pick(waits.best(@outbound, uplinks, candidates(@live, @drained), now))
+    @ties.pick(waits.best(@outbound, uplinks, watched_candidates(@live, @drained, waits, now), now))
   })
 
   waits.start(route.path, now)
@@ -758,6 +762,15 @@ fn candidates(live: PathSet, drained: PathSet) -> PathSet {
 
   undrained = live.without(drained)
   if undrained.is_empty() { live } else { undrained }
+}
+
+// The same, for a leaf that has a silence time. If the drains leave only silent paths, then drained
+// ones that aren't silent are better.
+fn watched_candidates(live: PathSet, drained: PathSet, waits: WaitTable, now: Nanos) -> PathSet {
+  usual = candidates(live, drained)
+  if usual == live or not waits.without_silent(usual, now).is_empty() { return usual }
+  standbys = waits.without_silent(live, now)
+  if standbys.is_empty() { usual } else { standbys }
 }
 
 fn Peer.next_feedback(edit self, now: Nanos) -> Feedback? {
@@ -858,8 +871,18 @@ pub spec fn Leaf.has_only_silent_undrained(self, to: LeafId, now: Nanos) -> Bool
   }
 }
 
-// Whether a flowlet may start on this path. It's live, and is only drained if all live ones are.
-pub spec fn Leaf.is_candidate(self, to: LeafId, path: PathId) -> Bool {
+// A standby is a live, drained path that isn't silent.
+pub spec fn Leaf.is_standby(self, to: LeafId, path: PathId, now: Nanos) -> Bool {
+  @is_live(to, path) and @is_drained(to, path) and not @is_silent_at(to, path, now)
+}
+
+// Whether a flowlet may start on this path. If the drains leave only silent paths and there's a
+// standby, it's a standby. Otherwise it's live, and is only drained if all live ones are.
+pub spec fn Leaf.is_candidate(self, to: LeafId, path: PathId, now: Nanos) -> Bool {
+  if @has_only_silent_undrained(to, now) and any other: PathId { @is_standby(to, other, now) } {
+    return @is_standby(to, path, now)
+  }
+
   @is_live(to, path)
     and (not @is_drained(to, path) or every other: PathId {
       if @is_live(to, other) { @is_drained(to, other) }
@@ -868,15 +891,15 @@ pub spec fn Leaf.is_candidate(self, to: LeafId, path: PathId) -> Bool {
 
 // Whether this path is a candidate, and no other is less congested.
 pub spec fn Leaf.is_least_congested(self, to: LeafId, path: PathId, now: Nanos) -> Bool {
-  @is_candidate(to, path) and every other: PathId {
-    if @is_candidate(to, other) { @recorded(to, path, now) <= @recorded(to, other, now) }
+  @is_candidate(to, path, now) and every other: PathId {
+    if @is_candidate(to, other, now) { @recorded(to, path, now) <= @recorded(to, other, now) }
   }
 }
 
 // Whether this path is silent, and a candidate that's no more congested isn't.
 pub spec fn Leaf.loses_tie(self, to: LeafId, path: PathId, now: Nanos) -> Bool {
   @is_silent_at(to, path, now) and any other: PathId {
-    @is_candidate(to, other)
+    @is_candidate(to, other, now)
       and not @is_silent_at(to, other, now)
       and @recorded(to, other, now) <= @recorded(to, path, now)
   }
@@ -884,10 +907,14 @@ pub spec fn Leaf.loses_tie(self, to: LeafId, path: PathId, now: Nanos) -> Bool {
 
 // The paths that the tables choose from are the least congested candidates that lose no tie.
 proof fn tables_choose_well(leaf: Leaf, to: LeafId, now: Nanos) {
-  require leaf.has_peer(to)
+  require leaf.has_peer(to), now >= leaf.latest_time
 
   spec peer = leaf.peers[to]
-  spec paths = candidates(peer.live, peer.drained)
+  spec paths = if leaf.waits.get(to) is some(waits) {
+    watched_candidates(peer.live, peer.drained, waits, now)
+  } else {
+    candidates(peer.live, peer.drained)
+  }
 
   claim every path: PathId {
     (leaf.is_least_congested(to, path, now) and not leaf.loses_tie(to, path, now))
@@ -898,7 +925,7 @@ proof fn tables_choose_well(leaf: Leaf, to: LeafId, now: Nanos) {
       }
   }
 
-  prove every path: PathId { leaf.is_candidate(to, path) == paths.has(path) }
+  prove every path: PathId { leaf.is_candidate(to, path, now) == paths.has(path) }
   prove every path: PathId {
     if leaf.waits.get(to) is some(waits) {
       waits.rank(peer.outbound, leaf.uplinks, path, now)

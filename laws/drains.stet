@@ -1,4 +1,4 @@
-// A drain keeps flowlets off its path until it's ended, and costs no packet.
+// A drain keeps flowlets off its path while another isn't drained or silent, and costs no packet.
 
 part of proved
 
@@ -18,9 +18,11 @@ pub fn send_after_drain(
     and not (old leaf).is_drained(to, spare)
     and not packet.calls.has(:set_drained(to, spare, true))
 
-  // While there's a spare path, only a flowlet that's under way can use the drained one.
+  // While another path isn't silent, only a flowlet that's under way can use the drained one.
   claim if succeeds and stays_drained and stays_live and stays_undrained and result is some(sent) {
-    sent.header.path != path or sent.reason is :continued | :shared
+    sent.header.path != path
+      or sent.reason is :continued | :shared
+      or leaf.is_silent_at(to, spare, packet.now)
   }
 
   // However many paths are drained, a live one is enough.
@@ -41,7 +43,7 @@ pub fn send_after_drain(
 // With nothing drained, the choice is among all the live paths.
 pub proof fn no_drain_no_difference(leaf: Leaf, to: LeafId, path: PathId, now: Nanos) {
   require every other: PathId { not leaf.is_drained(to, other) }
-  claim every other: PathId { leaf.is_candidate(to, other) == leaf.is_live(to, other) }
+  claim every other: PathId { leaf.is_candidate(to, other, now) == leaf.is_live(to, other) }
   claim leaf.is_least_congested(to, path, now)
     == (leaf.is_live(to, path) and every other: PathId {
       if leaf.is_live(to, other) {

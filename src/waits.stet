@@ -61,6 +61,17 @@ pub fn WaitTable.is_silent(self, path: PathId, now: Nanos) -> Bool {
   now < @silent_until(path, now)
 }
 
+pub fn WaitTable.without_silent(self, paths: PathSet, now: Nanos) -> PathSet {
+  claim every path: PathId {
+    if @can_be_read_at(now) {
+      result.has(path) == (paths.has(path) and now >= @wait(path).silence_end(now, @fade_step))
+    }
+  }
+
+  if now < @calm_until { return paths }
+  paths.without(PathSet.of(@waits.size, path => @is_silent(path, now)))
+}
+
 pub fn WaitTable.needs_probe(self, path: PathId, now: Nanos) -> Bool {
   @is_silent(path, now) and not @is_waiting(path, now)
 }
@@ -101,7 +112,7 @@ pub fn WaitTable.best(
   if now < @calm_until { return returned.lowest(uplinks, candidates, now) }
 
   lowest = @lowest(returned, uplinks, candidates, now)
-  heard = lowest.without(PathSet.of(@waits.size, path => @is_silent(path, now)))
+  heard = @without_silent(lowest, now)
   if heard.is_empty() { lowest } else { heard }
 }
 
