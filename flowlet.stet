@@ -767,6 +767,30 @@ fn candidates(live: PathSet, drained: PathSet) -> PathSet {
 // The same, for a leaf that has a silence time. If the drains leave only silent paths, then drained
 // ones that aren't silent are better.
 fn watched_candidates(live: PathSet, drained: PathSet, waits: WaitTable, now: Nanos) -> PathSet {
+  spec is_stranded = (any path: PathId { live.has(path) and not drained.has(path) })
+    and every path: PathId {
+      if live.has(path) and not drained.has(path) { waits.is_silent_at(path, now) }
+    }
+
+  spec has_standby = any path: PathId {
+    live.has(path) and drained.has(path) and not waits.is_silent_at(path, now)
+  }
+
+  claim result.is_empty() == live.is_empty()
+  claim every path: PathId {
+    if waits.can_be_read_at(now) {
+      result.has(path)
+        == if is_stranded and has_standby {
+          live.has(path) and not waits.is_silent_at(path, now)
+        } else {
+          candidates(live, drained).has(path)
+        }
+    }
+  }
+
+  claim never panics
+  claim terminates
+
   usual = candidates(live, drained)
   if usual == live or not waits.without_silent(usual, now).is_empty() { return usual }
   standbys = waits.without_silent(live, now)
@@ -925,7 +949,18 @@ proof fn tables_choose_well(leaf: Leaf, to: LeafId, now: Nanos) {
       }
   }
 
-  prove every path: PathId { leaf.is_candidate(to, path, now) == paths.has(path) }
+  prove every path: PathId {
+    leaf.is_live(to, path) == peer.live.has(path)
+      and leaf.is_drained(to, path) == peer.drained.has(path)
+      and leaf.is_silent_at(to, path, now)
+        == (leaf.waits.get(to) is some(waits) and waits.is_silent_at(path, now))
+  }
+
+  prove if leaf.waits.get(to) is some(waits) { waits.can_be_read_at(now) }
+  prove every path: PathId { leaf.is_candidate(to, path, now) == paths.has(path) } by {
+    cases leaf.waits.get(to) is none
+  }
+
   prove every path: PathId {
     if leaf.waits.get(to) is some(waits) {
       waits.rank(peer.outbound, leaf.uplinks, path, now)

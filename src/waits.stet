@@ -64,7 +64,7 @@ pub fn WaitTable.is_silent(self, path: PathId, now: Nanos) -> Bool {
 pub fn WaitTable.without_silent(self, paths: PathSet, now: Nanos) -> PathSet {
   claim every path: PathId {
     if @can_be_read_at(now) {
-      result.has(path) == (paths.has(path) and now >= @wait(path).silence_end(now, @fade_step))
+      result.has(path) == (paths.has(path) and not @is_silent_at(path, now))
     }
   }
 
@@ -191,6 +191,10 @@ pub spec fn Wait.after_sending(self, now: Nanos, wait_ns: Interval, fade_step: F
 }
 
 pub spec fn WaitTable.wait(self, path: Int) -> Wait { @waits.get(path) else Wait {} }
+
+pub spec fn WaitTable.is_silent_at(self, path: Int, now: Int) -> Bool {
+  now < @wait(path).silence_end(now, @fade_step)
+}
 
 // A path's figure, as `get` returns it.
 pub spec fn WaitTable.level(self, path: Int, now: Int) -> Int {
