@@ -1,4 +1,5 @@
-import flowlet { Settings }
+import flowlet { Header, Settings }
+import random
 
 const plain = Settings { leaves: 3, paths: 2 }
 
@@ -41,4 +42,79 @@ test "putting a cable back revives no path whose other cable is down" {
   expect network.flows_on_path_1(from: 1, to: 2) == 0
   expect network.state(0, 1, path: 1) == (true, false)
   expect network.state(each(0, 1), 2, path: 1) == (false, false)
+}
+
+// Work on a network's cables, with its own list of those that are down or drained.
+data Job {
+  network: Network,
+  down: List<(LeafId, PathId)> = [],
+  drained: List<(LeafId, PathId)> = [],
+}
+
+// A cable can also be set down with no drain, which is how a failure is reported.
+fn Job.take_any_step(edit self, edit rng: random.Rng, settings: Settings) {
+  id: LeafId = rng.below(settings.leaves)
+  spine: PathId = rng.below(settings.paths)
+  match rng.below(4) {
+    0 => {
+      @network.set_cable_drained(id, spine, true)
+      @drained.push((id, spine))
+    }
+    1 => {
+      @network.set_cable_up(id, spine, false)
+      @down.push((id, spine))
+    }
+    _ if not @down.has((id, spine)) => {}
+    else => {
+      @network.put_back(id, spine)
+      @down.retain(cable => cable != (id, spine))
+      @drained.retain(cable => cable != (id, spine))
+    }
+  }
+}
+
+fn has_either(cables: [(LeafId, PathId)], a: LeafId, b: LeafId, path: PathId) -> Bool {
+  cables.has((a, path)) or cables.has((b, path))
+}
+
+// Sends a packet, and any reports and probes. Half are lost, so that paths go silent.
+fn Job.send(edit self, edit rng: random.Rng, from: LeafId, to: LeafId, now: Int) {
+  var headers = List<Header>()
+  edit leaf = @network.leaves[from]
+  if [0, 1, 2].any(path => leaf.is_live(to, path)) {
+    headers.push(leaf.send(to, u64(rng.below(4)), now).header)
+  }
+
+  while leaf.next_due(now) is some(header) { headers.push(header) }
+  for header in headers {
+    expect not has_either(@down, from, header.destination, header.path)
+    if rng.chance(0.5) { @network.leaves[header.destination].receive(header, now) }
+  }
+}
+
+test "in any order of work, paths follow their cables, and nothing takes one that's down" (
+  seed: u64,
+) {
+  var rng = random.new(seed)
+  settings = Settings {
+    leaves: rng.between(2, 4),
+    paths: rng.between(1, 3),
+    report_ns: 100_000,
+    silence_ns: 1_000_000,
+  }
+
+  var job = Job { network: network_of(settings) }
+  for now in 0..30_000_000 by 300_000 {
+    job.take_any_step(edit rng, settings)
+    for from in 0..settings.leaves {
+      for to in 0..settings.leaves {
+        if from == to { continue }
+        job.send(edit rng, from, to, now)
+        for path in 0..settings.paths {
+          expect job.network.state(from, to, path)
+            == (not has_either(job.down, from, to, path), has_either(job.drained, from, to, path))
+        }
+      }
+    }
+  }
 }
