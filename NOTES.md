@@ -26,6 +26,8 @@ None.
 9. If I ask on time and a path is live, every mark goes back within the report time, and only once.
 10. Draining a path, or ending its drain, changes no figure and no other path. With nothing drained, a
     leaf chooses among all its live paths.
+11. If I follow README.md's steps, nothing is sent down a cable that I've reported down and haven't
+    repaired, whatever else is down or drained.
 
 ## Other rules
 - A gap of exactly the pause is enough to move. It's counted from the flow's latest packet.

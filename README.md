@@ -58,7 +58,7 @@ fn main() {
 | `leaf.receive(header, now)` | Learns from a packet that has arrived. |
 | `leaf.record_uplink(path, congestion, now)` | Gives a figure for a path's first link, which counts for every destination. It replaces that uplink's last one, and is never sent on. |
 | `leaf.next_due(now)` | Returns the header of the next report or probe to send, to any leaf, or none. Its `kind` says which. |
-| `leaf.set_live(to, path, is_live)` | Reports a failure or a repair. A path that's only silent stays live. |
+| `leaf.set_live(to, path, is_live)` | Reports a path's failure or repair. It's only repaired if both of its cables work. A path that's only silent stays live. |
 | `leaf.set_drained(to, path, is_drained)` | Drains a path, or ends its drain. That isn't a failure or a repair. |
 | `leaf.congestion(to, path, now)` | Returns a path's recorded congestion: the worse of its uplink's figure and its returned one. |
 | `leaf.is_silent(to, path, now)` | Says whether a path has gone silent. |
@@ -122,32 +122,59 @@ wait for another packet, or for their reports.
 
 ## Taking a cable out of service
 
-The cable from leaf `id` to spine `spine` is part of path `spine` between that leaf and every other. So
-make each call below on that leaf for every other leaf, and on every other leaf for that one:
+The cable from leaf `id` to spine `spine` is part of path `spine` between that leaf and every other. Each
+path has two cables, but a leaf only knows of paths, and does just what it's told. So keep a record of the
+cables that are down or drained, as this code does. **Report every failure through it too,** with
+`set_cable_up(id, spine, false)`, and start by doing that for any cable that's already down. Do the same
+with any drains. If the record lacks one, putting another cable back will undo it.
 
 ```stet
-for other in 0..settings.leaves {
-  if other == id { continue }
-  leaves[id].set_drained(other, spine, true)
-  leaves[other].set_drained(id, spine, true)
+import net/flowlet { Leaf, LeafId, PathId }
+
+data Network {
+  leaves: List<Leaf>,
+  down: Set<(LeafId, PathId)> = Set(),
+  drained: Set<(LeafId, PathId)> = Set(),
+}
+
+// A path is only live if both of its cables are up.
+fn Network.set_cable_up(edit self, id: LeafId, spine: PathId, is_up: Bool) {
+  if is_up { _ = @down.swap_remove((id, spine)) } else { @down.add((id, spine)) }
+  for other in 0..@leaves.size {
+    if other == id { continue }
+    is_live = is_up and not @down.has((other, spine))
+    @leaves[id].set_live(other, spine, is_live)
+    @leaves[other].set_live(id, spine, is_live)
+  }
+}
+
+// A path is drained while either of its cables is.
+fn Network.set_cable_drained(edit self, id: LeafId, spine: PathId, is_drained: Bool) {
+  if is_drained { @drained.add((id, spine)) } else { _ = @drained.swap_remove((id, spine)) }
+  for other in 0..@leaves.size {
+    if other == id { continue }
+    is_either_drained = is_drained or @drained.has((other, spine))
+    @leaves[id].set_drained(other, spine, is_either_drained)
+    @leaves[other].set_drained(id, spine, is_either_drained)
+  }
 }
 ```
 
-1. **Drain it,** with `set_drained(to, spine, true)`. New flowlets now take other paths, however congested
-   those are. But they can still use it if every other live path to a leaf is drained or silent, so leave one.
+1. **Drain it,** with `set_cable_drained(id, spine, true)`. New flowlets now take other paths, however
+   congested those are. But they can still use it if every other live path to a leaf is drained or silent.
+   So before you go on, check that each pair of leaves that needs it has another path that works.
 2. **Wait until the cable is quiet.** A drain moves no burst, so watch the cable's own counters. A flow
    that never pauses stays on it, and so does an overflow that never ends, with any new flows that join it.
-3. **Set it dead,** with `set_live(to, spine, false)`. That stops its reports and probes, and moves any
+3. **Set it down,** with `set_cable_up(id, spine, false)`. That stops its reports and probes, and moves any
    bursts that are left, whose packets may then be reordered. `is_drained` tells this from a fault. Let the
    last packets cross, and unplug it.
 
 To put it back:
 
-4. **Plug it in, and report the repair,** with `set_live(to, spine, true)`. It's still drained, so you can
-   test it. It only gets reports, probes, and flows that have no live path that isn't drained.
-5. **End the drain,** with `set_drained(to, spine, false)`. Flows come back as they start new flowlets.
-
-A leaf doesn't count drains. If you're working on both cables of a path, end its drain after the second.
+4. **Plug it in, and report the repair,** with `set_cable_up(id, spine, true)`. It's still drained, so you
+   can test it. A path whose other cable is down stays dead.
+5. **End the drain,** with `set_cable_drained(id, spine, false)`. A path whose other cable is drained stays
+   drained. On the others, flows come back as they start new flowlets.
 
 ## Limits
 
@@ -338,6 +365,7 @@ Two more are proved only for when no other calls come in between:
 - Which `Refusal` a call gives.
 - That a flow leaves an overflow as soon as it finds room, and that leaves don't all start on one path.
 - That with the defaults, 16 leaves that send short flows to one at 70% load lose under 1% of their packets.
+- The steps for a cable, whose code is in [examples/cables.stet](examples/cables.stet).
 - The order among reports and among probes, and that asking again and again comes to an end.
 - The simulator: its timing, queues, cuts and drains, its reports and probes, that it gives each leaf its
   own uplinks' stamps and no others, and that flows cross it in order.

@@ -405,6 +405,16 @@ test "a path is drained while either of its cables is" {
   }
 }
 
+test "a path with both cables drained stays drained until the second drain ends" {
+  var fabric = Fabric.new(Settings { leaves: 2, paths: 2 }, (_, _) => Cable {})
+  for leaf in [0, 1] { fabric.set_cable_drained(leaf, 1, true) }
+  for (leaf, is_drained) in [(0, true), (1, false)] {
+    fabric.set_cable_drained(leaf, 1, false)
+    expect fabric.leaves[0].is_drained(1, 1) == is_drained
+    expect fabric.leaves[1].is_drained(0, 1) == is_drained
+  }
+}
+
 test "a drained cable delivers the packet that's on it, and any that has no other way" {
   var fabric = with_spines(1)
   fabric.send(packet)
