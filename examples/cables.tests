@@ -12,9 +12,15 @@ fn Network.take_out(edit self, id: LeafId, spine: PathId) {
   @set_cable_up(id, spine, false)
 }
 
-fn Network.put_back(edit self, id: LeafId, spine: PathId) {
+data NewCable { carries_up: Bool = true, carries_down: Bool = true }
+
+// Returns whether the cable passed. All that the steps give to go on is what its leaf says of it.
+fn Network.plug_in(edit self, id: LeafId, spine: PathId, _cable: NewCable) -> Bool {
   @set_cable_up(id, spine, true)
+  leaf = @leaves[id]
+  if leaf.is_silent((id + 1) % @leaves.size, spine, leaf.latest_time) { return false }
   @set_cable_drained(id, spine, false)
+  true
 }
 
 // Whether a path is live, and whether it's drained. It has to be the same both ways.
@@ -38,10 +44,21 @@ test "putting a cable back revives no path whose other cable is down" {
   var network = network_of(plain)
   network.set_cable_up(2, 1, false)
   network.take_out(1, 1)
-  network.put_back(1, 1)
+  expect network.plug_in(1, 1, NewCable {})
   expect network.flows_on_path_1(from: 1, to: 2) == 0
   expect network.state(0, 1, path: 1) == (true, false)
   expect network.state(each(0, 1), 2, path: 1) == (false, false)
+}
+
+test "a new cable that carries nothing one way fails its test, and gets no flow" {
+  var network = network_of(plain)
+  network.set_cable_up(2, 1, false)
+  network.take_out(1, 1)
+  cable = each(NewCable { carries_up: false }, NewCable { carries_down: false })
+  has_passed = network.plug_in(1, 1, cable)
+  (from, to): (LeafId, LeafId) = each((0, 1), (1, 0))
+  expect network.flows_on_path_1(from, to) == 0
+  expect not has_passed and network.state(0, 1, path: 1) == (false, true)
 }
 
 // Work on a network's cables, with its own list of those that are down or drained.
@@ -66,7 +83,7 @@ fn Job.take_any_step(edit self, edit rng: random.Rng, settings: Settings) {
     }
     _ if not @down.has((id, spine)) => {}
     else => {
-      @network.put_back(id, spine)
+      if not @network.plug_in(id, spine, NewCable {}) { return }
       @down.retain(cable => cable != (id, spine))
       @drained.retain(cable => cable != (id, spine))
     }
