@@ -68,7 +68,8 @@ data Job {
   drained: List<(LeafId, PathId)> = [],
 }
 
-// A cable can also be set down with no drain, which is how a failure is reported.
+// A cable can also be set down with no drain, which is how a failure is reported. A bad new cable
+// is still down, so nothing may take it, even if the other paths are silent.
 fn Job.take_any_step(edit self, edit rng: random.Rng, settings: Settings) {
   id: LeafId = rng.below(settings.leaves)
   spine: PathId = rng.below(settings.paths)
@@ -83,9 +84,12 @@ fn Job.take_any_step(edit self, edit rng: random.Rng, settings: Settings) {
     }
     _ if not @down.has((id, spine)) => {}
     else => {
-      if not @network.plug_in(id, spine, NewCable {}) { return }
-      @down.retain(cable => cable != (id, spine))
-      @drained.retain(cable => cable != (id, spine))
+      cable = NewCable { carries_up: rng.chance(0.8), carries_down: rng.chance(0.8) }
+      works = cable.carries_up and cable.carries_down
+      expect @network.plug_in(id, spine, cable) == works
+      if not works { return }
+      @down.retain(it => it != (id, spine))
+      @drained.retain(it => it != (id, spine))
     }
   }
 }
