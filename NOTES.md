@@ -1,7 +1,9 @@
 # Notes
 
 ## Open questions
-None.
+- Does rule 11 allow a test of a new cable before its repair is reported? I've taken it to, since the cable
+  has been repaired by then. Once it's reported, flows can fall back on it, and a bad one would lose them.
+  The test's frame crosses no other cable.
 
 ## Rules that must always hold
 1. My flow changes path only after it has paused for the set time, or its path has failed. No news of

@@ -129,7 +129,7 @@ cables that are down or drained, as this code does. **Report every failure throu
 with any drains. If the record lacks one, putting another cable back will undo it.
 
 ```stet
-import net/flowlet { Leaf, LeafId, PathId }
+import net/flowlet { Header, Leaf, LeafId, PathId }
 
 data Network {
   leaves: List<Leaf>,
@@ -158,6 +158,15 @@ fn Network.set_cable_drained(edit self, id: LeafId, spine: PathId, is_drained: B
     @leaves[other].set_drained(id, spine, is_either_drained)
   }
 }
+
+// Tests a cable that's plugged in but still set down, and returns it to service if it passes.
+// `comes_back` sends a frame with this header up the cable, and says whether it came back down.
+fn Network.put_back(edit self, id: LeafId, spine: PathId, comes_back: fn(Header) -> Bool) -> Bool {
+  if not comes_back(Header { source: id, destination: id, path: spine }) { return false }
+  @set_cable_up(id, spine, true)
+  @set_cable_drained(id, spine, false)
+  true
+}
 ```
 
 1. **Drain it,** with `set_cable_drained(id, spine, true)`. New flowlets now take other paths, however
@@ -171,10 +180,21 @@ fn Network.set_cable_drained(edit self, id: LeafId, spine: PathId, is_drained: B
 
 To put it back:
 
-4. **Plug it in, and report the repair,** with `set_cable_up(id, spine, true)`. It's still drained, so you
-   can test it. A path whose other cable is down stays dead.
-5. **End the drain,** with `set_cable_drained(id, spine, false)`. A path whose other cable is drained stays
-   drained. On the others, flows come back as they start new flowlets.
+4. **Plug it in, but don't report the repair yet.** A drain alone doesn't keep flows off a bad cable, since
+   they fall back on it if the other paths fail or go silent. While it's set down, the leaves send it nothing.
+5. **Test it, with `put_back`.** A `congestion` of 0 and an `is_silent` of false **prove nothing of an unused
+   path,** because a leaf only probes a path that it has sent on and not heard of. So send a frame of your own,
+   from the cable's leaf to itself. It goes up the cable, and the spine stamps it and forwards it by its
+   destination, back down the same cable. That tries both directions, needs no other cable, and risks no flow.
+   In `comes_back`, put the header on a full-size frame, send that straight out of the cable's port, and watch
+   that port for a round trip. Don't use `send` or `receive`, which refuse such a frame. To catch a cable that
+   only loses some, send many, and want them all back.
+6. **If it passes,** `put_back` reports the repair and ends the drain, and flows come back as they start new
+   flowlets. A path whose other cable is down stays dead, and one whose other cable is drained stays drained.
+   If it fails, nothing changes, so replace the cable and test again.
+
+If your spines won't send a frame back the way that it came, have `comes_back` send one each way between this
+leaf and another whose cable to that spine works, and return true only if both arrive.
 
 ## Limits
 
@@ -365,7 +385,7 @@ Two more are proved only for when no other calls come in between:
 - Which `Refusal` a call gives.
 - That a flow leaves an overflow as soon as it finds room, and that leaves don't all start on one path.
 - That with the defaults, 16 leaves that send short flows to one at 70% load lose under 1% of their packets.
-- The steps for a cable, whose code is in [examples/cables.stet](examples/cables.stet).
+- The steps for a cable and its test, whose code is in [examples/cables.stet](examples/cables.stet).
 - The order among reports and among probes, and that asking again and again comes to an end.
 - The simulator: its timing, queues, cuts and drains, its reports and probes, that it gives each leaf its
   own uplinks' stamps and no others, and that flows cross it in order.

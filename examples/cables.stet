@@ -1,6 +1,6 @@
 // The code of README.md's steps for taking a cable out of service.
 
-import flowlet { Leaf, LeafId, PathId }
+import flowlet { Header, Leaf, LeafId, PathId }
 
 data Network {
   leaves: List<Leaf>,
@@ -28,4 +28,13 @@ fn Network.set_cable_drained(edit self, id: LeafId, spine: PathId, is_drained: B
     @leaves[id].set_drained(other, spine, is_either_drained)
     @leaves[other].set_drained(id, spine, is_either_drained)
   }
+}
+
+// Tests a cable that's plugged in but still set down, and returns it to service if it passes.
+// `comes_back` sends a frame with this header up the cable, and says whether it came back down.
+fn Network.put_back(edit self, id: LeafId, spine: PathId, comes_back: fn(Header) -> Bool) -> Bool {
+  if not comes_back(Header { source: id, destination: id, path: spine }) { return false }
+  @set_cable_up(id, spine, true)
+  @set_cable_drained(id, spine, false)
+  true
 }

@@ -1,4 +1,4 @@
-import flowlet { Header, Settings }
+import flowlet { Settings }
 import random
 
 const plain = Settings { leaves: 3, paths: 2 }
@@ -14,13 +14,13 @@ fn Network.take_out(edit self, id: LeafId, spine: PathId) {
 
 data NewCable { carries_up: Bool = true, carries_down: Bool = true }
 
-// Returns whether the cable passed. All that the steps give to go on is what its leaf says of it.
-fn Network.plug_in(edit self, id: LeafId, spine: PathId, _cable: NewCable) -> Bool {
-  @set_cable_up(id, spine, true)
-  leaf = @leaves[id]
-  if leaf.is_silent((id + 1) % @leaves.size, spine, leaf.latest_time) { return false }
-  @set_cable_drained(id, spine, false)
-  true
+// Returns whether the cable passed. A frame goes up its source's cable and down its destination's,
+// and the test mustn't need any but the new one, since all the others may be down.
+fn Network.plug_in(edit self, id: LeafId, spine: PathId, cable: NewCable) -> Bool {
+  @put_back(id, spine, header => {
+    expect header.source == id and header.destination == id and header.path == spine
+    cable.carries_up and cable.carries_down
+  })
 }
 
 // Whether a path is live, and whether it's drained. It has to be the same both ways.
@@ -59,6 +59,14 @@ test "a new cable that carries nothing one way fails its test, and gets no flow"
   (from, to): (LeafId, LeafId) = each((0, 1), (1, 0))
   expect network.flows_on_path_1(from, to) == 0
   expect not has_passed and network.state(0, 1, path: 1) == (false, true)
+}
+
+test "a bad new cable gets no flow even when the only other path is silent" {
+  var network = network_of(Settings { ..plain, silence_ns: 1_000_000 })
+  network.take_out(1, 1)
+  expect not network.plug_in(1, 1, NewCable { carries_down: false })
+  expect network.flows_on_path_1(from: 0, to: 1) == 0
+  expect network.leaves[0].is_silent(1, 0, now: 100_000_000)
 }
 
 // Work on a network's cables, with its own list of those that are down or drained.
