@@ -72,16 +72,14 @@
 - The report time can be 0, but the silence time can't. A leaf accepts reports and probes whatever its
   own settings.
 - A report without feedback, or a probe with it, isn't a header, and `decode` refuses it.
-- Congestion is the share of a link's speed that's been asked for lately. A simulated link stamps the
-  worse of its meter's figure and the share of its window that the packet waits, rounded down.
-  A packet that a full queue drops still counts, but one that's offered to a cut cable doesn't.
+- A meter's figure is the share of a link's speed that's been asked for lately. In the simulator, a packet
+  that a full queue drops still counts, but one that's offered to a cut cable doesn't.
 - In the simulator, a leaf is given an uplink's stamp as soon as a packet is offered to it, be that a
   reply, a report, a probe or one that the full queue drops. A cut cable gives none, and a link from a
   spine to a leaf tells nobody.
 - A simulated report is sent before anything else that happens in its nanosecond, and a probe straight
   after the packet that made it due. Each is 64 bytes, has no outcome, and counts as sent even if it's
   lost. A run with no deadline goes on until the last report has arrived or been lost.
-- A meter's window is 20 µs unless you choose one. Below 10 Gb/s, it's the time to send 25,000 bytes.
 - A simulated link runs at its exact speed, and rounds each arrival up to a whole nanosecond.
 - In the simulator, every leaf learns of a cut at once, unless it's silent. Cutting a cable silently
   doesn't undo what they've been told of it. A packet that's lost on a cut cable has its outcome when it

@@ -23,15 +23,16 @@ Add it to your project with `stet add PATH/TO/THIS/FOLDER net/flowlet`.
 ```stet
 import net/flowlet { Congestion, Header, Leaf, LinkMeter, Nanos, Settings }
 
-// Each switch stamps a packet as it joins the queue of the link that it leaves by.
+// Each switch stamps a packet as it joins the queue of the link that it leaves by. wait_ns is how
+// long that link will take to send what's ahead of it.
 fn stamp(
   edit header: Header,
   edit meter: LinkMeter,
   bytes: Size,
-  _wait_ns: Nanos,
+  wait_ns: Nanos,
   now: Nanos,
 ) -> Congestion {
-  congestion = meter.record(bytes, now)
+  congestion = meter.record_queued(bytes, wait_ns, now)
   header.stamp(congestion)
   congestion
 }
@@ -63,6 +64,12 @@ fn main() {
   }
 }
 ```
+
+**A stamp is the worse of the meter's figure and the share of the meter's window that the packet waits,**
+which is `15 × wait / window`, rounded down, and at most 15. `record_queued` gives that, and the simulator's
+links use it too. `record` gives the meter's figure alone, which forgets a burst after a window, and would
+read 1 here. The window is 20 µs unless you give `LinkMeter.new` another. Below 10 Gb/s, it's the time to
+send 25,000 bytes.
 
 | Call | What it does |
 |-|-|
@@ -397,7 +404,8 @@ Two more are proved only for when no other calls come in between:
 - Which `Refusal` a call gives.
 - That a flow leaves an overflow as soon as it finds room, and that leaves don't all start on one path.
 - That with the defaults, 16 leaves that send short flows to one at 70% load lose under 1% of their packets.
-- The steps for a cable and its test, whose code is in [examples/cables.stet](examples/cables.stet).
+- The code in [examples/](examples), which this page shows: that the first example stamps as a simulated
+  link does, and the steps for a cable, with its test.
 - The order among reports and among probes, and that asking again and again comes to an end.
 - The simulator: its timing, queues, cuts and drains, its reports and probes, that it gives each leaf its
   own uplinks' stamps and no others, and that flows cross it in order.

@@ -2,15 +2,16 @@
 
 import flowlet { Congestion, Header, Leaf, LinkMeter, Nanos, Settings }
 
-// Each switch stamps a packet as it joins the queue of the link that it leaves by.
+// Each switch stamps a packet as it joins the queue of the link that it leaves by. wait_ns is how
+// long that link will take to send what's ahead of it.
 fn stamp(
   edit header: Header,
   edit meter: LinkMeter,
   bytes: Size,
-  _wait_ns: Nanos,
+  wait_ns: Nanos,
   now: Nanos,
 ) -> Congestion {
-  congestion = meter.record(bytes, now)
+  congestion = meter.record_queued(bytes, wait_ns, now)
   header.stamp(congestion)
   congestion
 }

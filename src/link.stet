@@ -2,7 +2,7 @@
 
 import ./header { Header }
 import ./meter { LinkMeter, Mbps, default_window_ns }
-import ./units { Congestion, Interval, Nanos, max_congestion }
+import ./units { Interval, Nanos, max_congestion }
 
 pub data Cable {
   mbps: Mbps = 10_000,
@@ -36,6 +36,7 @@ pub type Link {
   pub readonly failures: Int = 0,
 }
   claim 0 <= @spare_millibits < @cable.mbps
+  claim @meter.window_ns == @cable.window()
 
 pub fn Link.new(cable: Cable) -> Link {
   Link { cable, meter: LinkMeter.new(cable.mbps, cable.window()) }
@@ -56,9 +57,8 @@ pub fn Link.carry(edit self, edit header: Header, bytes: u32, now: Nanos) -> Nan
   if not @is_up { fail :link_failed }
 
   // A packet that's about to be dropped still counts, since it shows the demand for the link.
-  header.stamp(@meter.record(bytes, now))
   start = max(now, @busy_until)
-  header.stamp(@queue_level(start - now))
+  header.stamp(@meter.record_queued(bytes, start - now, now))
   if start - now > @cable.max_wait_ns { fail :queue_full }
 
   millibits = Int(bytes) * 8000 - if start > now { @spare_millibits } else { 0 }
@@ -67,13 +67,6 @@ pub fn Link.carry(edit self, edit header: Header, bytes: u32, now: Nanos) -> Nan
   @busy_until = sent_at
   @spare_millibits = (-millibits).floor_mod(@cable.mbps)
   arrival
-}
-
-// The meter forgets a burst after a window, though the link may take much longer to send it. So a
-// queue counts too, as the share of the next window that it has already taken.
-fn Link.queue_level(self, wait: Nanos) -> Congestion {
-  window = @cable.window()
-  max_congestion.mul_div(min(wait, window), window, :floor) else never
 }
 
 // Taking a link down empties its queue.
