@@ -159,7 +159,7 @@ data Network {
 // A path is only live if both of its cables are up.
 fn Network.set_cable_up(edit self, id: LeafId, spine: PathId, is_up: Bool) {
   if is_up { _ = @down.swap_remove((id, spine)) } else { @down.add((id, spine)) }
-  for other in 0..@leaves.size {
+  for other in 0..@leaves[id].settings.leaves {
     if other == id { continue }
     is_live = is_up and not @down.has((other, spine))
     @leaves[id].set_live(other, spine, is_live)
@@ -170,7 +170,7 @@ fn Network.set_cable_up(edit self, id: LeafId, spine: PathId, is_up: Bool) {
 // A path is drained while either of its cables is.
 fn Network.set_cable_drained(edit self, id: LeafId, spine: PathId, is_drained: Bool) {
   if is_drained { @drained.add((id, spine)) } else { _ = @drained.swap_remove((id, spine)) }
-  for other in 0..@leaves.size {
+  for other in 0..@leaves[id].settings.leaves {
     if other == id { continue }
     is_either_drained = is_drained or @drained.has((other, spine))
     @leaves[id].set_drained(other, spine, is_either_drained)
@@ -403,7 +403,8 @@ Two more are proved only for when no other calls come in between:
 
 - Which `Refusal` a call gives.
 - That a flow leaves an overflow as soon as it finds room, and that leaves don't all start on one path.
-- That with the defaults, 16 leaves that send short flows to one at 70% load lose under 1% of their packets.
+- That with the defaults, 16 leaves that send short flows to one at 70% load lose under 1% of their packets,
+  over 10 ms or 30 ms. A shorter run can lose a little more.
 - The code in [examples/](examples), which this page shows: that the first example stamps as a simulated
   link does, and the steps for a cable, with its test.
 - The order among reports and among probes, and that asking again and again comes to an end.

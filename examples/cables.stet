@@ -11,7 +11,7 @@ data Network {
 // A path is only live if both of its cables are up.
 fn Network.set_cable_up(edit self, id: LeafId, spine: PathId, is_up: Bool) {
   if is_up { _ = @down.swap_remove((id, spine)) } else { @down.add((id, spine)) }
-  for other in 0..@leaves.size {
+  for other in 0..@leaves[id].settings.leaves {
     if other == id { continue }
     is_live = is_up and not @down.has((other, spine))
     @leaves[id].set_live(other, spine, is_live)
@@ -22,7 +22,7 @@ fn Network.set_cable_up(edit self, id: LeafId, spine: PathId, is_up: Bool) {
 // A path is drained while either of its cables is.
 fn Network.set_cable_drained(edit self, id: LeafId, spine: PathId, is_drained: Bool) {
   if is_drained { @drained.add((id, spine)) } else { _ = @drained.swap_remove((id, spine)) }
-  for other in 0..@leaves.size {
+  for other in 0..@leaves[id].settings.leaves {
     if other == id { continue }
     is_either_drained = is_drained or @drained.has((other, spine))
     @leaves[id].set_drained(other, spine, is_either_drained)
