@@ -77,7 +77,7 @@ send 25,000 bytes.
 | `leaf.receive(header, now)` | Learns from a packet that has arrived. |
 | `leaf.record_uplink(path, congestion, now)` | Gives a figure for a path's first link, which counts for every destination. It replaces that uplink's last one, and is never sent on. |
 | `leaf.next_due(now)` | Returns the header of the next report or probe to send, to any leaf, or none. Its `kind` says which. |
-| `leaf.set_live(to, path, is_live)` | Reports a path's failure or repair. It's only repaired if both of its cables work. A path that's only silent stays live. |
+| `leaf.set_live(to, path, is_live)` | Reports a path's failure or repair. Only report a repair when both of its cables work. A path that's only silent stays live. |
 | `leaf.set_drained(to, path, is_drained)` | Drains a path, or ends its drain. That isn't a failure or a repair. |
 | `leaf.congestion(to, path, now)` | Returns a path's recorded congestion: the worse of its uplink's figure and its returned one. |
 | `leaf.is_silent(to, path, now)` | Says whether a path has gone silent. |
@@ -202,7 +202,7 @@ To put it back:
 4. **Plug it in, but don't report the repair yet.** A drain alone doesn't keep flows off a bad cable, since
    they fall back on it if the other paths fail or go silent. While it's set down, the leaves send it nothing.
 5. **Test it, with `put_back`.** A `congestion` of 0 and an `is_silent` of false **prove nothing of an unused
-   path,** because a leaf only probes a path that it has sent on and not heard of. So send a frame of your own,
+   path,** because a leaf only probes a path that it has sent on and not heard of. So send your own frame,
    from the cable's leaf to itself. It goes up the cable, and the spine stamps it and forwards it by its
    destination, back down the same cable. That tries both directions, needs no other cable, and risks no flow.
    In `comes_back`, put the header on a full-size frame, send that straight out of the cable's port, and watch
