@@ -1,3 +1,5 @@
+import ./tests/helpers { plain, watchful }
+
 const packet = Packet { from: 0, to: 1, flow: 7, bytes: 1250 }
 
 // Each link takes a microsecond to send that packet, and another to carry it.
@@ -178,7 +180,7 @@ test "the share of a window that a packet waits is rounded down" {
 }
 
 test "a leaf keeps new flows off an uplink that it has just jammed" {
-  var fabric = Fabric.new(Settings { leaves: 2, paths: 2 }, (_, _) => Cable {})
+  var fabric = Fabric.new(plain, (_, _) => Cable {})
   full_size = Packet { ..packet, bytes: 1500 }
   for _ in 0..20 {
     expect fabric.send(Packet { ..full_size, flow: 1 }).header.path == 1
@@ -243,8 +245,6 @@ test "with no replies, a slow uplink gets no more than it can carry" {
 
   expect fabric.endings().all(((fate, _)) => fate == :delivered)
 }
-
-const watchful = Settings { leaves: 2, paths: 2, report_ns: 100_000, silence_ns: 1_000_000 }
 
 test "with no reply, a report takes the mark back, and has no outcome" {
   var fabric =
@@ -406,7 +406,7 @@ test "a path is drained while either of its cables is" {
 }
 
 test "a path with both cables drained stays drained until the second drain ends" {
-  var fabric = Fabric.new(Settings { leaves: 2, paths: 2 }, (_, _) => Cable {})
+  var fabric = Fabric.new(plain, (_, _) => Cable {})
   for leaf in [0, 1] { fabric.set_cable_drained(leaf, 1, true) }
   for (leaf, is_drained) in [(0, true), (1, false)] {
     fabric.set_cable_drained(leaf, 1, false)

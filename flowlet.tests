@@ -1,40 +1,32 @@
-const small = Settings { leaves: 3, paths: 3, pause_ns: 100, fade_step_ns: 1000, buckets: 2 }
-
-fn Leaf.hear(edit self, path: PathId, congestion: Congestion, now: Nanos) {
-  feedback = Feedback { path, congestion }
-  @receive(Header { source: 1, destination: 0, path: 0, feedback }, now)
-}
+import ./tests/helpers { arrive, news_of, plain, route, small }
 
 // Leaf 0, which heard these figures for its paths to leaf 1 at time 0.
 fn leaf_with(figures: [Congestion]) -> Leaf {
   var leaf = Leaf.new(0, small)
-  for path, figure in figures { leaf.hear(path, figure, now: 0) }
+  for path, figure in figures { leaf.receive(news_of(path, figure), now: 0) }
   leaf
-}
-
-fn Leaf.route(edit self, flow: FlowId, now: Nanos) -> (Int, Reason) {
-  decision = @send(1, flow, now)
-  (decision.header.path, decision.reason)
 }
 
 test "a flow moves to a quieter path, but only after a pause" {
   var leaf = leaf_with([9, 2, 5])
-  expect leaf.route(7, now: 0) == (1, :new_flowlet)
-  leaf.hear(1, 15, now: 10)
-  expect leaf.route(7, now: 99) == (1, :continued)
-  expect leaf.route(7, now: 199) == (2, :new_flowlet)
+  expect route(edit leaf, 7, now: 0) == (1, :new_flowlet)
+  leaf.receive(news_of(1, 15), now: 10)
+  expect route(edit leaf, 7, now: 99) == (1, :continued)
+  expect route(edit leaf, 7, now: 199) == (2, :new_flowlet)
 }
 
 test "equally quiet paths are taken in turn" {
   var leaf = leaf_with([1, 4, 1])
-  for flow, path in [2, 0, 2, 0] { expect leaf.route(u64(flow), now: 0) == (path, :new_flowlet) }
+  for flow, path in [2, 0, 2, 0] {
+    expect route(edit leaf, u64(flow), now: 0) == (path, :new_flowlet)
+  }
 }
 
 test "a failure moves a flow to the quietest path that's left, for that destination alone" {
   var leaf = leaf_with([9, 2, 5])
-  _ = leaf.route(7, now: 0)
+  _ = route(edit leaf, 7, now: 0)
   leaf.set_live(1, 1, false)
-  expect leaf.route(7, now: 1) == (2, :failed_over)
+  expect route(edit leaf, 7, now: 1) == (2, :failed_over)
   expect not leaf.is_live(1, 1) and leaf.is_live(2, 1)
 }
 
@@ -51,7 +43,7 @@ test "the worst mark comes back to the sender, once" {
 
 test "a mark fades while it waits for a returning packet" {
   var leaf = Leaf.new(0, small)
-  leaf.receive(Header { source: 1, destination: 0, path: 2, congestion: 10 }, now: 0)
+  arrive(edit leaf, from: 1, path: 2, mark: 10, now: 0)
   expect leaf.send(1, 7, now: 4000).header.feedback == Feedback { path: 2, congestion: 6 }
 }
 
@@ -59,8 +51,8 @@ test "a jammed path is retried once its figure has faded below the others" {
   var leaf = leaf_with([15, 3, 3])
   for step in 1..=13 {
     now = step * 1000
-    for path in [1, 2] { leaf.hear(path, 3, now) }
-    (path, _) = leaf.route(7, now)
+    for path in [1, 2] { leaf.receive(news_of(path, 3), now) }
+    (path, _) = route(edit leaf, 7, now)
     if step < 12 { expect path != 0 }
     if step == 13 { expect path == 0 }
   }
@@ -68,7 +60,7 @@ test "a jammed path is retried once its figure has faded below the others" {
 
 test "a send that's refused changes nothing" {
   var leaf = leaf_with([1, 2, 3])
-  _ = leaf.route(7, now: 50)
+  _ = route(edit leaf, 7, now: 50)
   for path in 0..3 { leaf.set_live(2, path, false) }
   before = copy leaf
   expect leaf.send(0, 7, now: 60) fails :not_a_peer(0)
@@ -80,7 +72,7 @@ test "a send that's refused changes nothing" {
 
 test "a header that doesn't belong here changes nothing" {
   var leaf = Leaf.new(0, small)
-  leaf.hear(0, 1, now: 50)
+  leaf.receive(news_of(0, 1), now: 50)
   before = copy leaf
   good = Header { source: 1, destination: 0, path: 2, congestion: 9 }
   feedback = Feedback { path: 4, congestion: 1 }
@@ -104,7 +96,7 @@ test "a path that the fabric doesn't have can't be made live or asked about" {
 
 test "congestion can't be asked for at a time before the latest packet" {
   var leaf = Leaf.new(0, small)
-  leaf.hear(0, 9, now: 50)
+  leaf.receive(news_of(0, 9), now: 50)
   expect leaf.congestion(1, 0, now: 49) fails :time_went_back
   expect leaf.congestion(1, 0, now: 50) == 9
   _ = leaf.send(2, 7, now: 60)
@@ -135,9 +127,9 @@ test "the last leaf and the last path work, with the longest times" {
 
 test "a busy path's marks don't keep another path's from being reported" {
   var leaf = Leaf.new(0, small), reported = List<Int?>()
-  leaf.receive(Header { source: 1, destination: 0, path: 2 }, now: 0)
+  arrive(edit leaf, from: 1, path: 2, mark: 0, now: 0)
   for now in 0..3 {
-    leaf.receive(Header { source: 1, destination: 0, path: 0 }, now)
+    arrive(edit leaf, from: 1, path: 0, mark: 0, now)
     reported.push(leaf.send(1, 7, now).header.feedback?.path)
   }
 
@@ -171,7 +163,7 @@ test "the default settings are those in the README" {
 test "if two replies cross, the one that arrives last sets the figure" {
   var sender = Leaf.new(0, small), receiver = Leaf.new(1, small), replies = List<Header>()
   for now, congestion in [2, 15] {
-    receiver.receive(Header { source: 0, destination: 1, path: 0, congestion }, now)
+    arrive(edit receiver, from: 0, path: 0, mark: congestion, now)
     replies.push(receiver.send(0, u64(now), now).header)
   }
 
@@ -181,13 +173,13 @@ test "if two replies cross, the one that arrives last sets the figure" {
 }
 
 test "a figure loses a level in each 500 us, unless another step is set" {
-  var leaf = Leaf.new(0, Settings { leaves: 2, paths: 2 })
+  var leaf = Leaf.new(0, plain)
   leaf.record_uplink(0, 15, now: 0)
   for (now, figure) in [(499_999, 15), (500_000, 14), (7_499_999, 1), (7_500_000, 0)] {
     expect leaf.congestion(1, 0, now) == figure
   }
 
-  leaf = Leaf.new(0, Settings { leaves: 2, paths: 2, fade_step_ns: 1_000_000 })
+  leaf = Leaf.new(0, Settings { ..plain, fade_step_ns: 1_000_000 })
   leaf.record_uplink(0, 15, now: 0)
   expect leaf.congestion(1, 0, now: 999_999) == 15 and leaf.congestion(1, 0, now: 1_000_000) == 14
 }
@@ -209,7 +201,7 @@ test "a jammed uplink is avoided for every destination, until its figure fades" 
 test "a path counts as the worse of its uplink's figure and its returned one" {
   var leaf = Leaf.new(0, two_paths)
   for path, figure in [4, 6] { leaf.record_uplink(path, figure, now: 0) }
-  for path, figure in [7, 2] { leaf.hear(path, figure, now: 0) }
+  for path, figure in [7, 2] { leaf.receive(news_of(path, figure), now: 0) }
   expect leaf.congestion(1, 0, now: 0) == 7 and leaf.congestion(1, 1, now: 0) == 6
   expect leaf.send(1, 7, now: 0).header.path == 1
   expect leaf.congestion(2, 0, now: 0) == 4 and leaf.congestion(2, 1, now: 0) == 6
@@ -222,18 +214,18 @@ test "a path counts as the worse of its uplink's figure and its returned one" {
 test "an uplink's figure and a returned one each fade from their own time" {
   var leaf = Leaf.new(0, two_paths)
   leaf.record_uplink(0, 5, now: 0)
-  leaf.hear(0, 3, now: 2_500_000)
+  leaf.receive(news_of(0, 3), now: 2_500_000)
   (now, figure) = each((3_000_000, 3), (3_500_000, 2), (5_000_000, 1), (5_500_000, 0))
   expect leaf.congestion(1, 0, now) == figure
 }
 
 test "news of an uplink moves no flow in a burst, and marks no header" {
   var leaf = Leaf.new(0, two_paths)
-  expect leaf.route(42, now: 0) == (1, :new_flowlet)
+  expect route(edit leaf, 42, now: 0) == (1, :new_flowlet)
   leaf.record_uplink(1, 15, now: 1000)
   header = Header { source: 0, destination: 1, path: 1, congestion: 0 }
   expect leaf.send(1, 42, now: 499_999) == Decision { header, reason: :continued }
-  expect leaf.route(42, now: 999_999) == (0, :new_flowlet)
+  expect route(edit leaf, 42, now: 999_999) == (0, :new_flowlet)
 }
 
 test "an uplink's figure is refused for an unknown path, and then for an earlier time" {
@@ -250,10 +242,10 @@ test "an uplink's figure is refused for an unknown path, and then for an earlier
 
 test "a failover avoids a jammed uplink" {
   var leaf = leaf_with([9, 2, 5])
-  _ = leaf.route(7, now: 0)
+  _ = route(edit leaf, 7, now: 0)
   leaf.record_uplink(2, 10, now: 0)
   leaf.set_live(1, 1, false)
-  expect leaf.route(7, now: 1) == (0, :failed_over)
+  expect route(edit leaf, 7, now: 1) == (0, :failed_over)
 }
 
 test "a dead path's uplink can be given a figure, and the path stays dead" {
@@ -262,5 +254,5 @@ test "a dead path's uplink can be given a figure, and the path stays dead" {
   leaf.record_uplink(1, 3, now: 0)
   leaf.record_uplink(0, 15, now: 0)
   expect leaf.congestion(1, 1, now: 0) == 3 and not leaf.is_live(1, 1)
-  expect leaf.route(7, now: 0) == (0, :new_flowlet)
+  expect route(edit leaf, 7, now: 0) == (0, :new_flowlet)
 }

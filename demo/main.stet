@@ -21,7 +21,7 @@ const cut_spine = 3
 const rerouting = Settings { leaves: 2, paths: spines }
 
 // With a shorter step, a cut path's figure would fade further while each probe waits.
-const watchful = Settings {
+const watching = Settings {
   ..rerouting,
   fade_step_ns: 1_000_000,
   report_ns: 100_000,
@@ -128,7 +128,7 @@ fn main() {
   run(traffic, holding).print("Load with each flow held to one path")
   Console.print("")
   run(traffic, rerouting).print("Load with flows rerouted between bursts")
-  for (settings, state) in [(rerouting, "off"), (watchful, "on")] {
+  for (settings, state) in [(rerouting, "off"), (watching, "on")] {
     Console.print("")
     title = "Load with a silent cut at spine {cut_spine}, and reports and silence {state}"
     run(traffic, settings, has_cut: true).print(title)

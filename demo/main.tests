@@ -14,7 +14,7 @@ test "rerouting evens out the festival's load and loses less of it, all in order
 test "with reports and silence on, a silent cut loses far less" {
   traffic = festival_traffic()
   off = run(traffic, rerouting, has_cut: true)
-  on = run(traffic, watchful, has_cut: true)
+  on = run(traffic, watching, has_cut: true)
   expect on.dropped * 4 < off.dropped
   expect off.out_of_order == 0 and on.out_of_order == 0
 }

@@ -1,7 +1,7 @@
 import flowlet { Settings }
 import random
 
-const plain = Settings { leaves: 3, paths: 2 }
+const three_leaves = Settings { leaves: 3, paths: 2 }
 
 fn network_of(settings: Settings) -> Network {
   Network { leaves: List.filled_by(settings.leaves, id => Leaf.new(id, settings)) }
@@ -41,7 +41,7 @@ fn Network.flows_on_path_1(edit self, from: LeafId, to: LeafId) -> Int {
 }
 
 test "putting a cable back revives no path whose other cable is down" {
-  var network = network_of(plain)
+  var network = network_of(three_leaves)
   network.set_cable_up(2, 1, false)
   network.take_out(1, 1)
   expect network.plug_in(1, 1, NewCable {})
@@ -51,7 +51,7 @@ test "putting a cable back revives no path whose other cable is down" {
 }
 
 test "a new cable that carries nothing one way fails its test, and gets no flow" {
-  var network = network_of(plain)
+  var network = network_of(three_leaves)
   network.set_cable_up(2, 1, false)
   network.take_out(1, 1)
   cable = each(NewCable { carries_up: false }, NewCable { carries_down: false })
@@ -62,7 +62,7 @@ test "a new cable that carries nothing one way fails its test, and gets no flow"
 }
 
 test "a bad new cable gets no flow even when the only other path is silent" {
-  var network = network_of(Settings { ..plain, silence_ns: 1_000_000 })
+  var network = network_of(Settings { ..three_leaves, silence_ns: 1_000_000 })
   network.take_out(1, 1)
   expect not network.plug_in(1, 1, NewCable { carries_down: false })
   expect network.flows_on_path_1(from: 0, to: 1) == 0

@@ -1,16 +1,16 @@
-const plain = Header { source: 0x0102, destination: 0xfffe, path: 63, congestion: 9 }
+const sample = Header { source: 0x0102, destination: 0xfffe, path: 63, congestion: 9 }
 
 test "a header's bytes are as documented" {
-  expect plain.encode() == [1, 2, 0xff, 0xfe, 63, 9, 0xff, 0]
+  expect sample.encode() == [1, 2, 0xff, 0xfe, 63, 9, 0xff, 0]
 
-  returning = Header { ..plain, feedback: Feedback { path: 5, congestion: 15 } }
+  returning = Header { ..sample, feedback: Feedback { path: 5, congestion: 15 } }
   expect returning.encode() == [1, 2, 0xff, 0xfe, 63, 9, 5, 15]
 }
 
 test "a report or a probe says so beside its mark" {
-  report = Header { ..plain, kind: :report, feedback: Feedback { path: 5, congestion: 15 } }
+  report = Header { ..sample, kind: :report, feedback: Feedback { path: 5, congestion: 15 } }
   expect report.encode() == [1, 2, 0xff, 0xfe, 63, 0x49, 5, 15]
-  expect Header { ..plain, kind: :probe }.encode() == [1, 2, 0xff, 0xfe, 63, 0x89, 0xff, 0]
+  expect Header { ..sample, kind: :probe }.encode() == [1, 2, 0xff, 0xfe, 63, 0x89, 0xff, 0]
 }
 
 test "an unknown kind, a report without feedback and a probe with it are refused" {
@@ -26,7 +26,7 @@ test "a header reads back, whatever follows it" (header: Header, payload: List<u
 }
 
 test "a short packet has no header" {
-  expect Header.decode(plain.encode()[..each(0..header_size)]) is none
+  expect Header.decode(sample.encode()[..each(0..header_size)]) is none
 }
 
 test "a field that's out of range is refused" {

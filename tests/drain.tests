@@ -1,14 +1,8 @@
 // Draining a path, as one leaf sees it.
 
-import flowlet { Feedback, FlowId, Header, Leaf, Nanos, Reason, Settings }
+import flowlet { Feedback, FlowId, Header, Leaf, Settings }
 
-const plain = Settings { leaves: 2, paths: 2 }
-const watchful = Settings { ..plain, report_ns: 100_000, silence_ns: 1_000_000 }
-
-fn route(edit leaf: Leaf, flow: FlowId, now: Nanos) -> (Int, Reason) {
-  decision = leaf.send(1, flow, now)
-  (decision.header.path, decision.reason)
-}
+import ./helpers { news_of, plain, probe, report, route, watchful }
 
 // Sends a packet of each flow to leaf 1 at time 0.
 fn paths_of(edit leaf: Leaf, flows: [FlowId]) -> List<Int> {
@@ -60,9 +54,7 @@ test "a drained path's packets, figures and reports are like any other's" {
   leaf.receive(Header { source: 1, destination: 0, path: 1, congestion: 9, feedback: heard }, 0)
   expect leaf.congestion(1, 1, now: 0) == 6
 
-  feedback = Feedback { path: 1, congestion: 9 }
-  expect leaf.next_due(100_000)
-    == Header { source: 0, destination: 1, path: 1, feedback, kind: :report }
+  expect leaf.next_due(100_000) == report(from: 0, to: 1, on: 1, about: 1, mark: 9)
   expect leaf.congestion(1, 1, now: 1_000_000) == 5 and leaf.is_drained(1, 1)
 }
 
@@ -92,8 +84,7 @@ test "drained paths take turns for just as long as the others are silent" {
   expect route(edit leaf, 4, now: 1_000_000) == (0, :new_flowlet)
   expect route(edit leaf, 2, now: 1_000_000) == (1, :continued)
 
-  feedback = Feedback { path: 1, congestion: 15 }
-  leaf.receive(Header { source: 1, destination: 0, path: 0, feedback }, now: 1_100_000)
+  leaf.receive(news_of(1, 15), now: 1_100_000)
   expect route(edit leaf, 5, now: 1_100_000) == (1, :new_flowlet)
   expect route(edit leaf, 3, now: 1_100_000) == (2, :continued)
   expect leaf.is_drained(1, 0) and leaf.is_drained(1, 2)
@@ -123,7 +114,7 @@ test "a drained path that's silent is still probed" {
   expect paths_of(edit leaf, [1]) == [1]
   leaf.set_drained(1, 1, true)
   expect route(edit leaf, 2, now: 1_000_000) == (0, :new_flowlet)
-  expect leaf.next_due(1_000_000) == Header { source: 0, destination: 1, path: 1, kind: :probe }
+  expect leaf.next_due(1_000_000) == probe(to: 1, path: 1)
 }
 
 test "neither a drain nor its end moves a flow in a burst" {

@@ -1,27 +1,15 @@
 // Reports, silence and probes, as one or two leaves see them.
 
-import flowlet { Congestion, Feedback, Header, Leaf, LeafId, Nanos, PathId, Settings }
+import flowlet { Feedback, Header, Leaf, Nanos, PathId, Settings }
 
-const plain = Settings { leaves: 2, paths: 2, fade_step_ns: 1_000_000 }
-const watchful = Settings { ..plain, report_ns: 100_000, silence_ns: 1_000_000 }
+import ./helpers { arrive, deliver, plain, probe, report, watchful }
 
-// Receives a header that has crossed the wire as bytes.
-fn deliver(edit leaf: Leaf, header: Header?, now: Nanos) {
-  sent = header else panic("there's nothing to deliver")
-  leaf.receive(Header.decode(sent.encode()) else panic("a header reads back"), now)
-}
-
-fn arrive(edit leaf: Leaf, from: LeafId, path: PathId, mark: Congestion, now: Nanos) {
-  deliver(edit leaf, Header { source: from, destination: leaf.id, path, congestion: mark }, now)
-}
-
-fn report(from: LeafId, to: LeafId, on: PathId, about: PathId, mark: Congestion) -> Header {
-  feedback = Feedback { path: about, congestion: mark }
-  Header { source: from, destination: to, path: on, feedback, kind: :report }
-}
+// These fade in steps of 1 ms, which is as long as the silence time.
+const slow_plain = Settings { ..plain, fade_step_ns: 1_000_000 }
+const slow_watchful = Settings { ..watchful, fade_step_ns: 1_000_000 }
 
 test "the latest mark is reported once, a report time after the first" {
-  var sender = Leaf.new(0, watchful), receiver = Leaf.new(1, watchful)
+  var sender = Leaf.new(0, slow_watchful), receiver = Leaf.new(1, slow_watchful)
   arrive(edit receiver, from: 0, path: 1, mark: 9, now: 0)
   arrive(edit receiver, from: 0, path: 1, mark: 6, now: 60_000)
   expect receiver.next_due(99_999) is none
@@ -37,7 +25,7 @@ test "the latest mark is reported once, a report time after the first" {
 }
 
 test "reports come oldest first, go around a dead path, and leave out what a reply took" {
-  var leaf = Leaf.new(0, Settings { ..watchful, leaves: 3 })
+  var leaf = Leaf.new(0, Settings { ..slow_watchful, leaves: 3 })
   arrive(edit leaf, from: 2, path: 1, mark: 4, now: 0)
   arrive(edit leaf, from: 1, path: 0, mark: 5, now: 10)
   arrive(edit leaf, from: 1, path: 1, mark: 7, now: 20)
@@ -50,7 +38,7 @@ test "reports come oldest first, go around a dead path, and leave out what a rep
 }
 
 test "marks that arrive together are reported in the order of their calls" {
-  var leaf = Leaf.new(0, Settings { ..watchful, leaves: 3 })
+  var leaf = Leaf.new(0, Settings { ..slow_watchful, leaves: 3 })
   lanes = [(2, 1), (1, 1), (2, 0), (1, 0)]
   for (from, path) in lanes { arrive(edit leaf, from, path, mark: 3, now: 0) }
   for (to, path) in lanes {
@@ -59,7 +47,7 @@ test "marks that arrive together are reported in the order of their calls" {
 }
 
 test "with no path live, a mark stays for a reply, and the next packet starts the time afresh" {
-  var leaf = Leaf.new(0, watchful)
+  var leaf = Leaf.new(0, slow_watchful)
   arrive(edit leaf, from: 1, path: 1, mark: 9, now: 0)
   for path in [0, 1] { leaf.set_live(1, path, false) }
   expect leaf.next_due(100_000) is none
@@ -75,14 +63,14 @@ test "with no path live, a mark stays for a reply, and the next packet starts th
 }
 
 test "a report's own mark doesn't replace one that's waiting" {
-  var leaf = Leaf.new(0, watchful)
+  var leaf = Leaf.new(0, slow_watchful)
   arrive(edit leaf, from: 1, path: 1, mark: 9, now: 0)
   deliver(edit leaf, Header { ..report(1, 0, on: 1, about: 0, mark: 5), congestion: 2 }, now: 10)
   expect leaf.next_due(100_000) == report(from: 0, to: 1, on: 1, about: 1, mark: 9)
 }
 
 test "asking moves the time on even if nothing is due, and a refusal changes nothing" {
-  var leaf = Leaf.new(0, each(watchful, plain))
+  var leaf = Leaf.new(0, each(slow_watchful, slow_plain))
   expect leaf.next_due(50) is none
   before = copy leaf
   expect leaf.send(1, 7, now: 49) fails :time_went_back
@@ -96,7 +84,7 @@ fn reading(leaf: Leaf, path: PathId, now: Nanos) -> (Int, Bool) {
 }
 
 test "a path is silent from when a wait runs out until its figure fades, and a burst stays on it" {
-  var leaf = Leaf.new(0, watchful)
+  var leaf = Leaf.new(0, slow_watchful)
   for now in [0, 400_000, 800_000] { expect leaf.send(1, 42, now).header.path == 1 }
   expect reading(leaf, 1, now: 999_999) == (0, false)
   expect reading(leaf, 1, now: 1_000_000) == (15, true) and leaf.is_live(1, 1)
@@ -111,7 +99,7 @@ test "a path is silent from when a wait runs out until its figure fades, and a b
 }
 
 test "only feedback about a path ends its wait, whichever way it comes" {
-  var leaf = Leaf.new(0, watchful)
+  var leaf = Leaf.new(0, slow_watchful)
   expect leaf.send(1, 42, now: 0).header.path == 1
   (on, about, expected) = each((0, 1, (3, false)), (1, 0, (15, true)))
   deliver(edit leaf, report(from: 1, to: 0, on, about, mark: 3), now: 999_999)
@@ -119,7 +107,7 @@ test "only feedback about a path ends its wait, whichever way it comes" {
 }
 
 test "a wait goes on through a failure and a repair" {
-  var leaf = Leaf.new(0, watchful)
+  var leaf = Leaf.new(0, slow_watchful)
   expect leaf.send(1, 42, now: 0).header.path == 1
   leaf.set_live(1, 1, false)
   leaf.set_live(1, 1, each(false, true))
@@ -127,7 +115,7 @@ test "a wait goes on through a failure and a repair" {
 }
 
 test "a silent path loses a tie, but beats a path that reads higher" {
-  var leaf = Leaf.new(0, watchful)
+  var leaf = Leaf.new(0, slow_watchful)
   expect leaf.send(1, 42, now: 0).header.path == 1
   (figure, path) = each((14, 0), (15, 1))
   leaf.record_uplink(0, figure, now: 2_000_000)
@@ -137,7 +125,7 @@ test "a silent path loses a tie, but beats a path that reads higher" {
 }
 
 test "a silent path is used if it's the only one" {
-  var leaf = Leaf.new(0, Settings { ..watchful, paths: 1 })
+  var leaf = Leaf.new(0, Settings { ..slow_watchful, paths: 1 })
   _ = leaf.send(1, 1, now: 0)
   expect leaf.is_silent(1, 0, now: 1_000_000)
   expect leaf.send(1, 2, now: 1_000_000).header.path == 0
@@ -145,7 +133,7 @@ test "a silent path is used if it's the only one" {
 }
 
 test "with both times off, nothing is due or silent, and a mark waits for a reply" {
-  var leaf = Leaf.new(0, Settings { ..plain, paths: 1 })
+  var leaf = Leaf.new(0, Settings { ..slow_plain, paths: 1 })
   _ = leaf.send(1, 1, now: 0)
   arrive(edit leaf, from: 1, path: 0, mark: 9, now: 0)
   expect leaf.next_due(2_000_000) is none
@@ -154,19 +142,15 @@ test "with both times off, nothing is due or silent, and a mark waits for a repl
 }
 
 test "silence can't be asked about for an unknown path or an earlier time" {
-  var leaf = Leaf.new(0, watchful)
+  var leaf = Leaf.new(0, slow_watchful)
   _ = leaf.send(1, 1, now: 50)
   expect leaf.is_silent(0, 0, now: 50) fails :not_a_peer(0)
   expect leaf.is_silent(1, 2, now: 50) fails :unknown_path(2)
   expect leaf.is_silent(1, 0, now: 49) fails :time_went_back
 }
 
-fn probe(to: LeafId, path: PathId) -> Header {
-  Header { source: 0, destination: to, path, kind: :probe }
-}
-
 test "a probe and its report bring a silent path back" {
-  var sender = Leaf.new(0, watchful), receiver = Leaf.new(1, watchful)
+  var sender = Leaf.new(0, slow_watchful), receiver = Leaf.new(1, slow_watchful)
   expect sender.send(1, 1, now: 0).header.path == 1
   expect sender.next_due(1_000_000) is none
   sender.record_uplink(0, 15, now: 1_000_000)
@@ -183,7 +167,7 @@ test "a probe and its report bring a silent path back" {
 
 // Leaf 0 of three, whose paths 1 and 2 to each other leaf go silent at 1,000,000.
 fn leaf_with_silent_paths() -> Leaf {
-  var leaf = Leaf.new(0, Settings { ..watchful, leaves: 3, paths: 3 })
+  var leaf = Leaf.new(0, Settings { ..slow_watchful, leaves: 3, paths: 3 })
   leaf.record_uplink(0, 1, now: 0)
   for to in [1, 2] {
     for flow in [u64(1), 2] { expect leaf.send(to, flow, now: 0).header.path != 0 }
@@ -275,14 +259,14 @@ fn continue_burst(edit leaf: Leaf, now: Nanos) -> Feedback? {
 }
 
 test "a packet on a silent path leaves a mark for its report" {
-  var leaf = leaf_with_stuck_burst(watchful)
+  var leaf = leaf_with_stuck_burst(slow_watchful)
   expect continue_burst(edit leaf, now: 1_150_000) is none
   expect leaf.next_due(1_199_999) is none
   expect all_due(edit leaf, now: 1_200_000) == [report(0, 1, on: 0, about: 0, mark: 9)]
 }
 
 test "a packet on another path takes the mark that a silent one left" {
-  var leaf = leaf_with_stuck_burst(watchful)
+  var leaf = leaf_with_stuck_burst(slow_watchful)
   expect continue_burst(edit leaf, now: 1_150_000) is none
   header = leaf.send(1, 43, now: 1_160_000).header
   expect header.path == 0 and header.feedback == Feedback { path: 0, congestion: 9 }
@@ -290,12 +274,12 @@ test "a packet on another path takes the mark that a silent one left" {
 }
 
 test "with no report time, a packet on a silent path carries feedback" {
-  var leaf = leaf_with_stuck_burst(Settings { ..watchful, report_ns: none })
+  var leaf = leaf_with_stuck_burst(Settings { ..slow_watchful, report_ns: none })
   expect continue_burst(edit leaf, now: 1_150_000) == Feedback { path: 0, congestion: 9 }
 }
 
 test "a packet on a silent path takes no turn from the marks" {
-  var leaf = leaf_with_stuck_burst(watchful)
+  var leaf = leaf_with_stuck_burst(slow_watchful)
   arrive(edit leaf, from: 1, path: 1, mark: 4, now: 1_100_000)
   for path in [0, 1] {
     expect continue_burst(edit leaf, now: 1_150_000) is none
@@ -304,7 +288,7 @@ test "a packet on a silent path takes no turn from the marks" {
 }
 
 test "a new flowlet carries no feedback from just when its path goes silent until that ends" {
-  var leaf = Leaf.new(0, Settings { ..watchful, paths: 1, report_ns: each(0, 100_000) })
+  var leaf = Leaf.new(0, Settings { ..slow_watchful, paths: 1, report_ns: each(0, 100_000) })
   _ = leaf.send(1, 1, now: 0)
   (now, is_silent) =
     each((999_999, false), (1_000_000, true), (15_999_999, true), (16_000_000, false))
