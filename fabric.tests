@@ -7,6 +7,43 @@ fn with_spines(paths: Int) -> Fabric {
   Fabric.new(Settings { leaves: 3, paths, buckets: 4 }, (_, _) => Cable {})
 }
 
+// Sends an empty packet up leaf 0's idle uplink, so that only a returned figure is left to read.
+fn Fabric.clear_uplink_figure(edit self) {
+  @send(Packet { ..packet, to: 2, bytes: 0 })
+  _ = @next_outcome()
+}
+
+// Runs the fabric until it's empty.
+fn Fabric.endings(edit self) -> List<(Fate, Int)> {
+  var endings = List<(Fate, Int)>()
+  while @next_outcome() is some(outcome) { endings.push((outcome.fate, outcome.ended_at)) }
+  endings
+}
+
+// Runs the fabric until it's empty, and returns the marks that its packets arrived with.
+fn Fabric.marks(edit self) -> List<Int> {
+  var marks = List<Int>()
+  while @next_outcome() is some(outcome) {
+    expect outcome.fate == :delivered
+    marks.push(outcome.header.congestion)
+  }
+
+  marks
+}
+
+// The leaves between which a path is drained. It has to be the same both ways.
+fn Fabric.drained_pairs(self, path: PathId) -> List<(Int, Int)> {
+  var pairs = List<(Int, Int)>()
+  for (a, b) in [(0, 1), (0, 2), (1, 2)] {
+    expect @leaves[a].is_drained(b, path) == @leaves[b].is_drained(a, path)
+    if @leaves[a].is_drained(b, path) { pairs.push((a, b)) }
+  }
+
+  pairs
+}
+
+// ## Delivery and queues
+
 test "a packet crosses two links, and isn't reported before it arrives" {
   var fabric = with_spines(2)
   fabric.send(packet)
@@ -16,11 +53,45 @@ test "a packet crosses two links, and isn't reported before it arrives" {
   expect fabric.next_outcome() is none and fabric.now == 4000
 }
 
-// Sends an empty packet up leaf 0's idle uplink, so that only a returned figure is left to read.
-fn Fabric.clear_uplink_figure(edit self) {
-  @send(Packet { ..packet, to: 2, bytes: 0 })
-  _ = @next_outcome()
+test "a packet has to go between two different leaves of the fabric" {
+  var fabric = with_spines(1)
+  expect fabric.send(Packet { ..packet, from: 3 }) fails :not_a_peer(3)
+  expect fabric.send(Packet { ..packet, to: 4 }) fails :not_a_peer(4)
+  expect fabric.send(Packet { ..packet, to: 0 }) fails :not_a_peer(0)
+  expect fabric.next_outcome() is none
 }
+
+test "a packet that finds a queue full is reported as lost" {
+  var fabric = with_spines(1)
+  for tag in 0..=201 { fabric.send(Packet { ..packet, tag }) }
+  outcome = fabric.next_outcome()
+  expect outcome?.packet.tag == 201 and outcome?.fate == :lost(:queue_full)
+}
+
+test "each direction of each cable has a queue of its own" {
+  spines = each(1, 2, 4)
+  var fabric = with_spines(spines)
+  for from in 0..3 {
+    for flow in 0..3 * spines {
+      fabric.send(Packet { ..packet, from, to: (from + 1) % 3, flow: u64(flow) })
+    }
+  }
+
+  // The third packet is being sent up each cable as the first is sent down it.
+  expect fabric.endings()
+    == [4000, 5000, 6000].flat_map(time => List.filled(3 * spines, (Fate.delivered, time)))
+}
+
+test "a packet that can't arrive before the clock ends is lost" {
+  last_time = (1 << 62) - 1
+  (sent_at, delay_ns) = each((last_time, 0), (0, last_time), (0, last_time / 2))
+  var fabric = Fabric.new(Settings { leaves: 2, paths: 1 }, (_, _) => Cable { delay_ns })
+  _ = fabric.next_outcome(sent_at)
+  fabric.send(packet)
+  expect fabric.endings() is [(:lost(:out_of_time), _)]
+}
+
+// ## Stamps, and the replies that take them back
 
 test "a reply tells the sender about a jam on either link of the path" {
   var fabric = with_spines(1)
@@ -41,91 +112,6 @@ test "a reply tells the sender about a jam on either link of the path" {
   expect fabric.leaves[0].congestion(1, 0, fabric.now) == 15
 }
 
-test "a packet that finds a queue full is reported as lost" {
-  var fabric = with_spines(1)
-  for tag in 0..=201 { fabric.send(Packet { ..packet, tag }) }
-  outcome = fabric.next_outcome()
-  expect outcome?.packet.tag == 201 and outcome?.fate == :lost(:queue_full)
-}
-
-test "a cut loses the packet on the cable, even if it's repaired at once" {
-  var fabric = with_spines(1)
-  fabric.send(packet)
-  (leaf, time) = each((0, 1000), (1, 3000))
-  _ = fabric.next_outcome(time)
-  fabric.set_cable_up(leaf, 0, false)
-  fabric.set_cable_up(leaf, 0, true)
-  expect fabric.next_outcome()?.fate == :lost(:link_failed)
-}
-
-test "a flow goes around a cut further along its path" {
-  var fabric = with_spines(2)
-  path = fabric.send(packet).header.path
-  fabric.set_cable_up(1, path, false)
-  expect fabric.send(packet).reason == :failed_over
-  expect fabric.next_outcome()?.fate == :lost(:link_failed)
-  expect fabric.next_outcome()?.fate == :delivered
-}
-
-test "a path is live only when both of its cables are up" {
-  var fabric = with_spines(1)
-  for leaf in [0, 1] { fabric.set_cable_up(leaf, 0, false) }
-  fabric.set_cable_up(0, 0, true)
-  expect fabric.send(packet) fails :no_live_path(1)
-  expect fabric.leaves[0].is_live(2, 0) and fabric.leaves[2].is_live(0, 0)
-  fabric.set_cable_up(1, 0, true)
-  expect fabric.leaves[0].is_live(1, 0) and fabric.leaves[1].is_live(0, 0)
-}
-
-test "a packet has to go between two different leaves of the fabric" {
-  var fabric = with_spines(1)
-  expect fabric.send(Packet { ..packet, from: 3 }) fails :not_a_peer(3)
-  expect fabric.send(Packet { ..packet, to: 4 }) fails :not_a_peer(4)
-  expect fabric.send(Packet { ..packet, to: 0 }) fails :not_a_peer(0)
-  expect fabric.next_outcome() is none
-}
-
-// Runs the fabric until it's empty.
-fn Fabric.endings(edit self) -> List<(Fate, Int)> {
-  var endings = List<(Fate, Int)>()
-  while @next_outcome() is some(outcome) { endings.push((outcome.fate, outcome.ended_at)) }
-  endings
-}
-
-test "each direction of each cable has a queue of its own" {
-  spines = each(1, 2, 4)
-  var fabric = with_spines(spines)
-  for from in 0..3 {
-    for flow in 0..3 * spines {
-      fabric.send(Packet { ..packet, from, to: (from + 1) % 3, flow: u64(flow) })
-    }
-  }
-
-  // The third packet is being sent up each cable as the first is sent down it.
-  expect fabric.endings()
-    == [4000, 5000, 6000].flat_map(time => List.filled(3 * spines, (Fate.delivered, time)))
-}
-
-test "repairing a cable that's up, or cutting another, disturbs no packet" {
-  var fabric = with_spines(1)
-  fabric.send(packet)
-  fabric.set_cable_up(2, 0, false)
-  _ = fabric.next_outcome(3000)
-  fabric.set_cable_up(1, 0, true)
-  expect fabric.endings() == [(:delivered, 4000)]
-}
-
-test "a packet on a cut cable is lost when it would have come off, and one that meets a cut at once" {
-  var fabric = with_spines(1)
-  fabric.send(packet)
-  (leaf, cut_at, lost_at) = each((0, 500, 2000), (1, 2500, 4000), (1, 500, 2000))
-  _ = fabric.next_outcome(cut_at)
-  fabric.set_cable_up(leaf, 0, false)
-  receiver = copy fabric.leaves[1]
-  expect fabric.endings() == [(:lost(:link_failed), lost_at)]
-  expect fabric.leaves[1] == receiver
-}
-
 test "a path that's still jammed by an earlier burst isn't reported as quiet" {
   // The burst takes 190 us to send, and the packet joins it after 20.
   var fabric = with_spines(1)
@@ -139,26 +125,6 @@ test "a path that's still jammed by an earlier burst isn't reported as quiet" {
   fabric.send(Packet { ..packet, from: 1, to: 0 })
   _ = fabric.next_outcome()
   expect fabric.leaves[0].congestion(1, 0, fabric.now) == 15
-}
-
-test "a packet that can't arrive before the clock ends is lost" {
-  last_time = (1 << 62) - 1
-  (sent_at, delay_ns) = each((last_time, 0), (0, last_time), (0, last_time / 2))
-  var fabric = Fabric.new(Settings { leaves: 2, paths: 1 }, (_, _) => Cable { delay_ns })
-  _ = fabric.next_outcome(sent_at)
-  fabric.send(packet)
-  expect fabric.endings() is [(:lost(:out_of_time), _)]
-}
-
-// Runs the fabric until it's empty, and returns the marks that its packets arrived with.
-fn Fabric.marks(edit self) -> List<Int> {
-  var marks = List<Int>()
-  while @next_outcome() is some(outcome) {
-    expect outcome.fate == :delivered
-    marks.push(outcome.header.congestion)
-  }
-
-  marks
 }
 
 test "a wait on a slow link is measured against that link's longer window" {
@@ -178,6 +144,8 @@ test "the share of a window that a packet waits is rounded down" {
   fabric.send(Packet { ..packet, bytes: 64 })
   expect fabric.marks() == [15, 2]
 }
+
+// ## What a leaf learns of its own uplinks
 
 test "a leaf keeps new flows off an uplink that it has just jammed" {
   var fabric = Fabric.new(plain, (_, _) => Cable {})
@@ -246,6 +214,8 @@ test "with no replies, a slow uplink gets no more than it can carry" {
   expect fabric.endings().all(((fate, _)) => fate == :delivered)
 }
 
+// ## Reports and probes
+
 test "with no reply, a report takes the mark back, and has no outcome" {
   var fabric =
     Fabric.new(watchful, (leaf, _) => Cable { mbps: if leaf == 0 { 400_000 } else { 10_000 } })
@@ -300,6 +270,12 @@ test "a report waits in its uplink's queue, and gives its leaf the stamp" {
   expect fabric.next_outcome(122_104) is none and not fabric.leaves[0].is_silent(1, 0, 1_000_000)
 }
 
+test "a report that would fall due after the clock ends isn't sent" {
+  var fabric = Fabric.new(Settings { ..watchful, report_ns: (1 << 62) - 1 }, (_, _) => Cable {})
+  fabric.send(packet)
+  expect fabric.endings() == [(:delivered, 4000)] and fabric.reports_sent == 0
+}
+
 test "a probe follows the packet that made it due, and a run ends even if none is answered" {
   var fabric = Fabric.new(Settings { ..watchful, report_ns: none }, (_, _) => Cable {})
   fabric.send(packet)
@@ -310,30 +286,76 @@ test "a probe follows the packet that made it due, and a run ends even if none i
   expect fabric.reports_sent == 0 and fabric.probes_sent == 1
 }
 
-test "a report that would fall due after the clock ends isn't sent" {
-  var fabric = Fabric.new(Settings { ..watchful, report_ns: (1 << 62) - 1 }, (_, _) => Cable {})
+// ## Cuts that every leaf is told of
+
+test "a cut loses the packet on the cable, even if it's repaired at once" {
+  var fabric = with_spines(1)
   fabric.send(packet)
-  expect fabric.endings() == [(:delivered, 4000)] and fabric.reports_sent == 0
+  (leaf, time) = each((0, 1000), (1, 3000))
+  _ = fabric.next_outcome(time)
+  fabric.set_cable_up(leaf, 0, false)
+  fabric.set_cable_up(leaf, 0, true)
+  expect fabric.next_outcome()?.fate == :lost(:link_failed)
 }
 
-test "new flows keep off a silently cut path until a probe finds it repaired" {
-  var fabric = Fabric.new(watchful, (_, _) => Cable {}), outcomes = List<Outcome>()
-  var probe_times = List<Int>()
-  fabric.cut_silently(1, 1)
-  for now in 0..=3_200_000 by 100_000 {
-    while fabric.next_outcome(now) is some(outcome) { outcomes.push(outcome) }
-    if now == 2_500_000 { fabric.set_cable_up(1, 1, true) }
-    if now % 200_000 == 0 { fabric.send(Packet { from: 0, to: 1, flow: u64(now) }) }
-    probe_times.grow_to(fabric.probes_sent, now)
-  }
+test "a packet on a cut cable is lost when it would have come off, and one that meets a cut at once" {
+  var fabric = with_spines(1)
+  fabric.send(packet)
+  (leaf, cut_at, lost_at) = each((0, 500, 2000), (1, 2500, 4000), (1, 500, 2000))
+  _ = fabric.next_outcome(cut_at)
+  fabric.set_cable_up(leaf, 0, false)
+  receiver = copy fabric.leaves[1]
+  expect fabric.endings() == [(:lost(:link_failed), lost_at)]
+  expect fabric.leaves[1] == receiver
+}
 
-  while fabric.next_outcome() is some(outcome) { outcomes.push(outcome) }
-  lost = Fate.lost(:link_failed)
-  expect outcomes.filter(it => it.header.path == 1).map(it => (it.sent_at, it.fate))
-    == [(0, lost), (400_000, lost), (800_000, lost), (3_200_000, :delivered)]
-  expect outcomes.size == 17 and outcomes.count(it => it.fate == :delivered) == 14
-  expect probe_times == [1_000_000, 2_000_000, 3_000_000]
-  expect fabric.probes_sent == 3 and fabric.reports_sent == 15
+test "a flow goes around a cut further along its path" {
+  var fabric = with_spines(2)
+  path = fabric.send(packet).header.path
+  fabric.set_cable_up(1, path, false)
+  expect fabric.send(packet).reason == :failed_over
+  expect fabric.next_outcome()?.fate == :lost(:link_failed)
+  expect fabric.next_outcome()?.fate == :delivered
+}
+
+test "a path is live only when both of its cables are up" {
+  var fabric = with_spines(1)
+  for leaf in [0, 1] { fabric.set_cable_up(leaf, 0, false) }
+  fabric.set_cable_up(0, 0, true)
+  expect fabric.send(packet) fails :no_live_path(1)
+  expect fabric.leaves[0].is_live(2, 0) and fabric.leaves[2].is_live(0, 0)
+  fabric.set_cable_up(1, 0, true)
+  expect fabric.leaves[0].is_live(1, 0) and fabric.leaves[1].is_live(0, 0)
+}
+
+test "repairing a cable that's up, or cutting another, disturbs no packet" {
+  var fabric = with_spines(1)
+  fabric.send(packet)
+  fabric.set_cable_up(2, 0, false)
+  _ = fabric.next_outcome(3000)
+  fabric.set_cable_up(1, 0, true)
+  expect fabric.endings() == [(:delivered, 4000)]
+}
+
+// ## Silent cuts
+
+test "a silent cut loses the packet on the cable" {
+  var fabric = with_spines(1)
+  fabric.send(packet)
+  (leaf, cut_at, lost_at) = each((0, 500, 2000), (1, 2500, 4000))
+  _ = fabric.next_outcome(cut_at)
+  fabric.cut_silently(leaf, 0)
+  expect fabric.endings() == [(:lost(:link_failed), lost_at)] and fabric.leaves[0].is_live(1, 0)
+}
+
+test "a cable that's cut both ways is known to be down, whichever came first" {
+  var fabric = with_spines(1)
+  is_silent_first = each(false, true)
+  if is_silent_first { fabric.cut_silently(0, 0) }
+  fabric.set_cable_up(0, 0, false)
+  if not is_silent_first { fabric.cut_silently(0, 0) }
+  fabric.set_cable_up(1, 0, true)
+  expect fabric.send(packet) fails :no_live_path(1)
 }
 
 test "a silently cut uplink gives no figure, and another cable's repair doesn't give it away" {
@@ -357,35 +379,27 @@ test "a silently cut uplink gives no figure, and another cable's repair doesn't 
   expect fabric.leaves[0].is_silent(1, 1, now: 1_000_000)
 }
 
-test "a silent cut loses the packet on the cable" {
-  var fabric = with_spines(1)
-  fabric.send(packet)
-  (leaf, cut_at, lost_at) = each((0, 500, 2000), (1, 2500, 4000))
-  _ = fabric.next_outcome(cut_at)
-  fabric.cut_silently(leaf, 0)
-  expect fabric.endings() == [(:lost(:link_failed), lost_at)] and fabric.leaves[0].is_live(1, 0)
-}
-
-test "a cable that's cut both ways is known to be down, whichever came first" {
-  var fabric = with_spines(1)
-  is_silent_first = each(false, true)
-  if is_silent_first { fabric.cut_silently(0, 0) }
-  fabric.set_cable_up(0, 0, false)
-  if not is_silent_first { fabric.cut_silently(0, 0) }
-  fabric.set_cable_up(1, 0, true)
-  expect fabric.send(packet) fails :no_live_path(1)
-}
-
-// The leaves between which a path is drained. It has to be the same both ways.
-fn Fabric.drained_pairs(self, path: PathId) -> List<(Int, Int)> {
-  var pairs = List<(Int, Int)>()
-  for (a, b) in [(0, 1), (0, 2), (1, 2)] {
-    expect @leaves[a].is_drained(b, path) == @leaves[b].is_drained(a, path)
-    if @leaves[a].is_drained(b, path) { pairs.push((a, b)) }
+test "new flows keep off a silently cut path until a probe finds it repaired" {
+  var fabric = Fabric.new(watchful, (_, _) => Cable {}), outcomes = List<Outcome>()
+  var probe_times = List<Int>()
+  fabric.cut_silently(1, 1)
+  for now in 0..=3_200_000 by 100_000 {
+    while fabric.next_outcome(now) is some(outcome) { outcomes.push(outcome) }
+    if now == 2_500_000 { fabric.set_cable_up(1, 1, true) }
+    if now % 200_000 == 0 { fabric.send(Packet { from: 0, to: 1, flow: u64(now) }) }
+    probe_times.grow_to(fabric.probes_sent, now)
   }
 
-  pairs
+  while fabric.next_outcome() is some(outcome) { outcomes.push(outcome) }
+  lost = Fate.lost(:link_failed)
+  expect outcomes.filter(it => it.header.path == 1).map(it => (it.sent_at, it.fate))
+    == [(0, lost), (400_000, lost), (800_000, lost), (3_200_000, :delivered)]
+  expect outcomes.size == 17 and outcomes.count(it => it.fate == :delivered) == 14
+  expect probe_times == [1_000_000, 2_000_000, 3_000_000]
+  expect fabric.probes_sent == 3 and fabric.reports_sent == 15
 }
+
+// ## Drains
 
 test "a path is drained while either of its cables is" {
   var fabric = Fabric.new(Settings { leaves: 3, paths: 2 }, (_, _) => Cable {})

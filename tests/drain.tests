@@ -9,6 +9,8 @@ fn paths_of(edit leaf: Leaf, flows: [FlowId]) -> List<Int> {
   flows.map(flow => leaf.send(1, flow, now: 0).header.path)
 }
 
+// ## Beginning and ending a drain
+
 test "new flows take turns on the other paths until a drain ends" {
   var leaf = Leaf.new(0, Settings { ..each(plain, watchful), paths: 3 })
   leaf.set_drained(1, 1, true)
@@ -16,15 +18,6 @@ test "new flows take turns on the other paths until a drain ends" {
   expect leaf.is_live(1, 1) and leaf.is_drained(1, 1) and leaf.congestion(1, 1, now: 0) == 0
   leaf.set_drained(1, 1, false)
   expect paths_of(edit leaf, [5, 6]) == [1, 2]
-}
-
-test "a flow leaves a drained path even for a jammed one, for that destination alone" {
-  var leaf = Leaf.new(0, Settings { ..plain, leaves: 3 })
-  expect route(edit leaf, 42, now: 0) == (1, :new_flowlet)
-  leaf.record_uplink(0, 15, now: 500_000)
-  leaf.set_drained(1, 1, true)
-  expect route(edit leaf, 42, now: 500_000) == (0, :new_flowlet)
-  expect leaf.send(2, 43, now: 500_000).header.path == 1
 }
 
 test "a drain outlasts a failure and a repair, and one call ends it" {
@@ -37,6 +30,16 @@ test "a drain outlasts a failure and a repair, and one call ends it" {
   expect paths_of(edit leaf, [3]) == [1]
 }
 
+test "a dead path can be drained, and stays dead when its drain ends" {
+  var leaf = Leaf.new(0, Settings { ..plain, paths: 1 })
+  leaf.set_live(1, 0, false)
+  for is_drained in [true, false, false] {
+    leaf.set_drained(1, 0, is_drained)
+    expect leaf.is_drained(1, 0) == is_drained
+    expect leaf.send(1, 42, now: 0) fails :no_live_path(1)
+  }
+}
+
 test "a drain is refused for an unknown leaf, and then for an unknown path" {
   var leaf = Leaf.new(0, plain)
   is_drained = each(true, false)
@@ -47,16 +50,73 @@ test "a drain is refused for an unknown leaf, and then for an unknown path" {
   expect not leaf.is_drained(each(0..3), each(0..3))
 }
 
-test "a drained path's packets, figures and reports are like any other's" {
-  var leaf = Leaf.new(0, Settings { ..plain, fade_step_ns: 1_000_000, report_ns: 100_000 })
-  leaf.set_drained(1, 1, true)
-  heard = Feedback { path: 1, congestion: 6 }
-  leaf.receive(Header { source: 1, destination: 0, path: 1, congestion: 9, feedback: heard }, 0)
-  expect leaf.congestion(1, 1, now: 0) == 6
-
-  expect leaf.next_due(100_000) == report(from: 0, to: 1, on: 1, about: 1, mark: 9)
-  expect leaf.congestion(1, 1, now: 1_000_000) == 5 and leaf.is_drained(1, 1)
+test "the last path to the last leaf can be drained, or be the only one that isn't" {
+  var leaf = Leaf.new(0, Settings { leaves: 65_536, paths: 64, buckets: 1 })
+  leaf.set_drained(65_535, 63, true)
+  expect leaf.send(65_535, 1, now: 0).header.path == 0
+  for path in 0..64 { leaf.set_drained(65_535, path, path < 63) }
+  expect leaf.send(65_535, 2, now: 0).header.path == 63
 }
+
+// ## When flows leave a drained path
+
+test "a flow leaves a drained path even for a jammed one, for that destination alone" {
+  var leaf = Leaf.new(0, Settings { ..plain, leaves: 3 })
+  expect route(edit leaf, 42, now: 0) == (1, :new_flowlet)
+  leaf.record_uplink(0, 15, now: 500_000)
+  leaf.set_drained(1, 1, true)
+  expect route(edit leaf, 42, now: 500_000) == (0, :new_flowlet)
+  expect leaf.send(2, 43, now: 500_000).header.path == 1
+}
+
+test "neither a drain nor its end moves a flow in a burst" {
+  var leaf = Leaf.new(0, each(plain, watchful))
+  expect route(edit leaf, 42, now: 0) == (1, :new_flowlet)
+  leaf.set_drained(1, 1, true)
+  expect route(edit leaf, 42, now: 499_999) == (1, :continued)
+  expect route(edit leaf, 42, now: 999_999) == (0, :new_flowlet)
+  leaf.set_drained(1, 1, false)
+  expect route(edit leaf, 42, now: 999_999) == (0, :continued)
+}
+
+test "an overflow stays on a drained path until it pauses" {
+  var leaf = Leaf.new(0, Settings { ..plain, buckets: 1 })
+  expect paths_of(edit leaf, [1, 2, 3, 4, 5, 6, 7, 8]).last() == 0
+  leaf.set_drained(1, 0, true)
+  expect route(edit leaf, 9, now: 0) == (0, :shared)
+  expect route(edit leaf, 9, now: 500_000) == (1, :new_flowlet)
+}
+
+// ## When no other path is live
+
+test "a flow fails over to a drained path only if no other is live" {
+  var leaf = Leaf.new(0, Settings { ..each(plain, watchful), paths: 3 })
+  expect paths_of(edit leaf, [42]) == [1]
+  leaf.record_uplink(0, 15, now: 0)
+  leaf.set_drained(1, 2, true)
+  for (dead, path) in [(1, 0), (0, 2)] {
+    leaf.set_live(1, dead, false)
+    expect route(edit leaf, 42, now: 0) == (path, :failed_over)
+  }
+}
+
+test "if every live path is drained, the least congested are taken in turn" {
+  var leaf = Leaf.new(0, Settings { ..each(plain, watchful), paths: 4 })
+  leaf.set_live(1, 3, false)
+  for path in 0..3 { leaf.set_drained(1, path, true) }
+  leaf.record_uplink(1, 4, now: 0)
+  expect paths_of(edit leaf, [1, 2, 3]) == [2, 0, 2]
+}
+
+test "if every live path is drained, a silent one still beats one that reads higher" {
+  var leaf = Leaf.new(0, watchful)
+  expect paths_of(edit leaf, [1]) == [1]
+  for path in [0, 1] { leaf.set_drained(1, path, true) }
+  leaf.record_uplink(0, 15, now: 1_500_000)
+  expect route(edit leaf, 2, now: 1_500_000) == (1, :new_flowlet)
+}
+
+// ## When the other paths are silent
 
 test "a drained path that works is better than a silent one" {
   var leaf = Leaf.new(0, watchful)
@@ -101,12 +161,17 @@ test "a flow fails over to the quietest drained path, even if a silent one reads
   expect route(edit leaf, 42, now: 5_000_000) == (0, :failed_over)
 }
 
-test "if every live path is drained, a silent one still beats one that reads higher" {
-  var leaf = Leaf.new(0, watchful)
-  expect paths_of(edit leaf, [1]) == [1]
-  for path in [0, 1] { leaf.set_drained(1, path, true) }
-  leaf.record_uplink(0, 15, now: 1_500_000)
-  expect route(edit leaf, 2, now: 1_500_000) == (1, :new_flowlet)
+// ## Reports and probes
+
+test "a drained path's packets, figures and reports are like any other's" {
+  var leaf = Leaf.new(0, Settings { ..plain, fade_step_ns: 1_000_000, report_ns: 100_000 })
+  leaf.set_drained(1, 1, true)
+  heard = Feedback { path: 1, congestion: 6 }
+  leaf.receive(Header { source: 1, destination: 0, path: 1, congestion: 9, feedback: heard }, 0)
+  expect leaf.congestion(1, 1, now: 0) == 6
+
+  expect leaf.next_due(100_000) == report(from: 0, to: 1, on: 1, about: 1, mark: 9)
+  expect leaf.congestion(1, 1, now: 1_000_000) == 5 and leaf.is_drained(1, 1)
 }
 
 test "a drained path that's silent is still probed" {
@@ -115,59 +180,4 @@ test "a drained path that's silent is still probed" {
   leaf.set_drained(1, 1, true)
   expect route(edit leaf, 2, now: 1_000_000) == (0, :new_flowlet)
   expect leaf.next_due(1_000_000) == probe(to: 1, path: 1)
-}
-
-test "neither a drain nor its end moves a flow in a burst" {
-  var leaf = Leaf.new(0, each(plain, watchful))
-  expect route(edit leaf, 42, now: 0) == (1, :new_flowlet)
-  leaf.set_drained(1, 1, true)
-  expect route(edit leaf, 42, now: 499_999) == (1, :continued)
-  expect route(edit leaf, 42, now: 999_999) == (0, :new_flowlet)
-  leaf.set_drained(1, 1, false)
-  expect route(edit leaf, 42, now: 999_999) == (0, :continued)
-}
-
-test "an overflow stays on a drained path until it pauses" {
-  var leaf = Leaf.new(0, Settings { ..plain, buckets: 1 })
-  expect paths_of(edit leaf, [1, 2, 3, 4, 5, 6, 7, 8]).last() == 0
-  leaf.set_drained(1, 0, true)
-  expect route(edit leaf, 9, now: 0) == (0, :shared)
-  expect route(edit leaf, 9, now: 500_000) == (1, :new_flowlet)
-}
-
-test "a flow fails over to a drained path only if no other is live" {
-  var leaf = Leaf.new(0, Settings { ..each(plain, watchful), paths: 3 })
-  expect paths_of(edit leaf, [42]) == [1]
-  leaf.record_uplink(0, 15, now: 0)
-  leaf.set_drained(1, 2, true)
-  for (dead, path) in [(1, 0), (0, 2)] {
-    leaf.set_live(1, dead, false)
-    expect route(edit leaf, 42, now: 0) == (path, :failed_over)
-  }
-}
-
-test "if every live path is drained, the least congested are taken in turn" {
-  var leaf = Leaf.new(0, Settings { ..each(plain, watchful), paths: 4 })
-  leaf.set_live(1, 3, false)
-  for path in 0..3 { leaf.set_drained(1, path, true) }
-  leaf.record_uplink(1, 4, now: 0)
-  expect paths_of(edit leaf, [1, 2, 3]) == [2, 0, 2]
-}
-
-test "a dead path can be drained, and stays dead when its drain ends" {
-  var leaf = Leaf.new(0, Settings { ..plain, paths: 1 })
-  leaf.set_live(1, 0, false)
-  for is_drained in [true, false, false] {
-    leaf.set_drained(1, 0, is_drained)
-    expect leaf.is_drained(1, 0) == is_drained
-    expect leaf.send(1, 42, now: 0) fails :no_live_path(1)
-  }
-}
-
-test "the last path to the last leaf can be drained, or be the only one that isn't" {
-  var leaf = Leaf.new(0, Settings { leaves: 65_536, paths: 64, buckets: 1 })
-  leaf.set_drained(65_535, 63, true)
-  expect leaf.send(65_535, 1, now: 0).header.path == 0
-  for path in 0..64 { leaf.set_drained(65_535, path, path < 63) }
-  expect leaf.send(65_535, 2, now: 0).header.path == 63
 }

@@ -8,6 +8,45 @@ import ./helpers { arrive, deliver, plain, probe, report, watchful }
 const slow_plain = Settings { ..plain, fade_step_ns: 1_000_000 }
 const slow_watchful = Settings { ..watchful, fade_step_ns: 1_000_000 }
 
+// A path's congestion to leaf 1, and whether it's silent.
+fn reading(leaf: Leaf, path: PathId, now: Nanos) -> (Int, Bool) {
+  (leaf.congestion(1, path, now), leaf.is_silent(1, path, now))
+}
+
+// Leaf 0 of three, whose paths 1 and 2 to each other leaf go silent at 1,000,000.
+fn leaf_with_silent_paths() -> Leaf {
+  var leaf = Leaf.new(0, Settings { ..slow_watchful, leaves: 3, paths: 3 })
+  leaf.record_uplink(0, 1, now: 0)
+  for to in [1, 2] {
+    for flow in [u64(1), 2] { expect leaf.send(to, flow, now: 0).header.path != 0 }
+  }
+
+  leaf
+}
+
+fn all_due(edit leaf: Leaf, now: Nanos) -> List<Header> {
+  var headers = List<Header>()
+  while leaf.next_due(now) is some(header) { headers.push(header) }
+  headers
+}
+
+// Flow 42's burst is on path 1, which went silent at 1,000,000. A mark has come since.
+fn leaf_with_stuck_burst(settings: Settings) -> Leaf {
+  var leaf = Leaf.new(0, settings)
+  for now in [0, 400_000, 800_000] { expect leaf.send(1, 42, now).header.path == 1 }
+  arrive(edit leaf, from: 1, path: 0, mark: 9, now: 1_100_000)
+  leaf
+}
+
+// Continues that burst, and returns the packet's feedback.
+fn continue_burst(edit leaf: Leaf, now: Nanos) -> Feedback? {
+  decision = leaf.send(1, 42, now)
+  expect decision.header.path == 1 and decision.reason == :continued
+  decision.header.feedback
+}
+
+// ## Reports
+
 test "the latest mark is reported once, a report time after the first" {
   var sender = Leaf.new(0, slow_watchful), receiver = Leaf.new(1, slow_watchful)
   arrive(edit receiver, from: 0, path: 1, mark: 9, now: 0)
@@ -69,19 +108,7 @@ test "a report's own mark doesn't replace one that's waiting" {
   expect leaf.next_due(100_000) == report(from: 0, to: 1, on: 1, about: 1, mark: 9)
 }
 
-test "asking moves the time on even if nothing is due, and a refusal changes nothing" {
-  var leaf = Leaf.new(0, each(slow_watchful, slow_plain))
-  expect leaf.next_due(50) is none
-  before = copy leaf
-  expect leaf.send(1, 7, now: 49) fails :time_went_back
-  expect leaf.next_due(49) fails :time_went_back
-  expect leaf == before
-}
-
-// A path's congestion to leaf 1, and whether it's silent.
-fn reading(leaf: Leaf, path: PathId, now: Nanos) -> (Int, Bool) {
-  (leaf.congestion(1, path, now), leaf.is_silent(1, path, now))
-}
+// ## Silence
 
 test "a path is silent from when a wait runs out until its figure fades, and a burst stays on it" {
   var leaf = Leaf.new(0, slow_watchful)
@@ -132,22 +159,7 @@ test "a silent path is used if it's the only one" {
   expect leaf.next_due(1_000_000) is none
 }
 
-test "with both times off, nothing is due or silent, and a mark waits for a reply" {
-  var leaf = Leaf.new(0, Settings { ..slow_plain, paths: 1 })
-  _ = leaf.send(1, 1, now: 0)
-  arrive(edit leaf, from: 1, path: 0, mark: 9, now: 0)
-  expect leaf.next_due(2_000_000) is none
-  expect reading(leaf, 0, now: 2_000_000) == (0, false)
-  expect leaf.send(1, 1, now: 2_000_000).header.feedback == Feedback { path: 0, congestion: 7 }
-}
-
-test "silence can't be asked about for an unknown path or an earlier time" {
-  var leaf = Leaf.new(0, slow_watchful)
-  _ = leaf.send(1, 1, now: 50)
-  expect leaf.is_silent(0, 0, now: 50) fails :not_a_peer(0)
-  expect leaf.is_silent(1, 2, now: 50) fails :unknown_path(2)
-  expect leaf.is_silent(1, 0, now: 49) fails :time_went_back
-}
+// ## Probes
 
 test "a probe and its report bring a silent path back" {
   var sender = Leaf.new(0, slow_watchful), receiver = Leaf.new(1, slow_watchful)
@@ -163,23 +175,6 @@ test "a probe and its report bring a silent path back" {
   deliver(edit sender, receiver.next_due(1_102_000), now: 1_104_000)
   expect reading(sender, 1, now: 1_104_000) == (2, false)
   expect sender.send(1, 4, now: 1_104_000).header.path == 1
-}
-
-// Leaf 0 of three, whose paths 1 and 2 to each other leaf go silent at 1,000,000.
-fn leaf_with_silent_paths() -> Leaf {
-  var leaf = Leaf.new(0, Settings { ..slow_watchful, leaves: 3, paths: 3 })
-  leaf.record_uplink(0, 1, now: 0)
-  for to in [1, 2] {
-    for flow in [u64(1), 2] { expect leaf.send(to, flow, now: 0).header.path != 0 }
-  }
-
-  leaf
-}
-
-fn all_due(edit leaf: Leaf, now: Nanos) -> List<Header> {
-  var headers = List<Header>()
-  while leaf.next_due(now) is some(header) { headers.push(header) }
-  headers
 }
 
 test "probes follow reports, in the order of their packets and then of their paths" {
@@ -222,41 +217,7 @@ test "a probe starts a wait, and the next one needs that to run out and another 
   expect all_due(edit leaf, now: 2_000_500) == [probe(1, 1), probe(1, 2)]
 }
 
-test "the last leaf and the last path are reported on and probed, with the longest times" {
-  latest = (1 << 62) - 1
-  var leaf = Leaf.new(0, Settings {
-    leaves: 65_536,
-    paths: 64,
-    fade_step_ns: (1 << 58) - 1,
-    buckets: 1,
-    report_ns: latest,
-    silence_ns: latest,
-  })
-
-  expect leaf.send(65_535, 1, now: 0).header.path == 63
-  arrive(edit leaf, from: 65_535, path: 63, mark: 15, now: 0)
-  expect leaf.next_due(latest - 1) is none and not leaf.is_silent(65_535, 63, latest - 1)
-  expect leaf.next_due(latest) == report(0, 65_535, on: 63, about: 63, mark: 0)
-  expect leaf.send(65_535, 2, latest).header.path == 0
-  arrive(edit leaf, from: 65_535, path: 63, mark: 15, now: latest)
-  expect all_due(edit leaf, latest) == [probe(65_535, 63)]
-  expect leaf.congestion(65_535, 63, latest) == 15
-}
-
-// Flow 42's burst is on path 1, which went silent at 1,000,000. A mark has come since.
-fn leaf_with_stuck_burst(settings: Settings) -> Leaf {
-  var leaf = Leaf.new(0, settings)
-  for now in [0, 400_000, 800_000] { expect leaf.send(1, 42, now).header.path == 1 }
-  arrive(edit leaf, from: 1, path: 0, mark: 9, now: 1_100_000)
-  leaf
-}
-
-// Continues that burst, and returns the packet's feedback.
-fn continue_burst(edit leaf: Leaf, now: Nanos) -> Feedback? {
-  decision = leaf.send(1, 42, now)
-  expect decision.header.path == 1 and decision.reason == :continued
-  decision.header.feedback
-}
+// ## Feedback on a silent path
 
 test "a packet on a silent path leaves a mark for its report" {
   var leaf = leaf_with_stuck_burst(slow_watchful)
@@ -294,4 +255,53 @@ test "a new flowlet carries no feedback from just when its path goes silent unti
     each((999_999, false), (1_000_000, true), (15_999_999, true), (16_000_000, false))
   arrive(edit leaf, from: 1, path: 0, mark: 9, now)
   expect (leaf.send(1, 2, now).header.feedback is none) == is_silent
+}
+
+// ## Refusals and extreme settings
+
+test "asking moves the time on even if nothing is due, and a refusal changes nothing" {
+  var leaf = Leaf.new(0, each(slow_watchful, slow_plain))
+  expect leaf.next_due(50) is none
+  before = copy leaf
+  expect leaf.send(1, 7, now: 49) fails :time_went_back
+  expect leaf.next_due(49) fails :time_went_back
+  expect leaf == before
+}
+
+test "silence can't be asked about for an unknown path or an earlier time" {
+  var leaf = Leaf.new(0, slow_watchful)
+  _ = leaf.send(1, 1, now: 50)
+  expect leaf.is_silent(0, 0, now: 50) fails :not_a_peer(0)
+  expect leaf.is_silent(1, 2, now: 50) fails :unknown_path(2)
+  expect leaf.is_silent(1, 0, now: 49) fails :time_went_back
+}
+
+test "with both times off, nothing is due or silent, and a mark waits for a reply" {
+  var leaf = Leaf.new(0, Settings { ..slow_plain, paths: 1 })
+  _ = leaf.send(1, 1, now: 0)
+  arrive(edit leaf, from: 1, path: 0, mark: 9, now: 0)
+  expect leaf.next_due(2_000_000) is none
+  expect reading(leaf, 0, now: 2_000_000) == (0, false)
+  expect leaf.send(1, 1, now: 2_000_000).header.feedback == Feedback { path: 0, congestion: 7 }
+}
+
+test "the last leaf and the last path are reported on and probed, with the longest times" {
+  latest = (1 << 62) - 1
+  var leaf = Leaf.new(0, Settings {
+    leaves: 65_536,
+    paths: 64,
+    fade_step_ns: (1 << 58) - 1,
+    buckets: 1,
+    report_ns: latest,
+    silence_ns: latest,
+  })
+
+  expect leaf.send(65_535, 1, now: 0).header.path == 63
+  arrive(edit leaf, from: 65_535, path: 63, mark: 15, now: 0)
+  expect leaf.next_due(latest - 1) is none and not leaf.is_silent(65_535, 63, latest - 1)
+  expect leaf.next_due(latest) == report(0, 65_535, on: 63, about: 63, mark: 0)
+  expect leaf.send(65_535, 2, latest).header.path == 0
+  arrive(edit leaf, from: 65_535, path: 63, mark: 15, now: latest)
+  expect all_due(edit leaf, latest) == [probe(65_535, 63)]
+  expect leaf.congestion(65_535, 63, latest) == 15
 }
