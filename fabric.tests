@@ -258,6 +258,23 @@ test "a report goes before a packet that arrives in the same nanosecond" {
   expect fabric.endings() == [(:delivered, 104_000)] and fabric.reports_sent == 2
 }
 
+test "with a report time of 0, a reply straight after the outcome still takes the mark" {
+  var fabric = Fabric.new(Settings { ..plain, report_ns: 0 }, (_, _) => Cable {})
+  fabric.send(Packet { ..packet, bytes: 1500 })
+  outcome = fabric.next_outcome()
+  expect outcome is some(Outcome { fate: :delivered, ended_at: 4400, .. })
+  expect outcome?.header.path == 1
+
+  has_reply = each(true, false)
+  if has_reply {
+    feedback = fabric.send(Packet { ..packet, from: 1, to: 0 }).header.feedback
+    expect feedback?.path == 1 and feedback?.congestion == 1
+  }
+
+  expect fabric.next_outcome(4400) is none
+  expect fabric.reports_sent == if has_reply { 0 } else { 1 }
+}
+
 test "a report waits in its uplink's queue, and gives its leaf the stamp" {
   var fabric = Fabric.new(Settings { ..watchful, leaves: 3, paths: 1 }, (_, _) => Cable {})
   fabric.send(Packet { ..packet, bytes: 5000 })

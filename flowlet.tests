@@ -257,6 +257,12 @@ test "congestion can't be asked for at a time before the latest packet" {
   expect leaf.congestion(1, 0, now: 59) fails :time_went_back
 }
 
+test "after one time that's far ahead, the true time is refused" {
+  var leaf = Leaf.new(0, plain)
+  expect leaf.next_due(1 << 61) is none
+  expect leaf.send(1, 7, now: 1000) fails :time_went_back
+}
+
 test "an uplink's figure is refused for an unknown path, and then for an earlier time" {
   var leaf = Leaf.new(0, two_paths)
   leaf.record_uplink(0, 5, now: 1000)

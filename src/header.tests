@@ -25,6 +25,12 @@ test "a header reads back, whatever follows it" (header: Header, payload: List<u
   expect Header.decode(concat([header.encode(), payload])) == header
 }
 
+test "with no feedback, the last byte is ignored, and is written as 0" {
+  header = Header { source: 0, destination: 1, path: 1, congestion: 9 }
+  expect Header.decode([0, 0, 0, 1, 1, 9, 255, 200]) == header
+  expect header.encode() == [0, 0, 0, 1, 1, 9, 255, 0]
+}
+
 test "a short packet has no header" {
   expect Header.decode(sample.encode()[..each(0..header_size)]) is none
 }

@@ -48,3 +48,23 @@ test "the default window is 20 us, and longer below 10 Gb/s" {
   (mbps, window_ns) = each((1, 200_000_000), (1000, 200_000), (10_000, 20_000), (400_000, 20_000))
   expect LinkMeter.new(mbps) == LinkMeter.new(mbps, window_ns)
 }
+
+test "a wait is stamped as its share of the window, rounded down" {
+  (mbps, wait_ns, stamp) = each(
+    (10_000, 1333, 0),
+    (10_000, 1334, 1),
+    (10_000, 19_999, 14),
+    (10_000, 20_000, 15),
+    (10_000, (1 << 62) - 1, 15),
+    (1000, 100_000, 7),
+  )
+
+  var meter = LinkMeter.new(mbps)
+  expect meter.record_queued(64, wait_ns, now: 0) == stamp
+}
+
+test "large packets make a quiet link look busy, unless the window is longer" {
+  (window_ns, stamp): (Int?, Int) = each((none, 5), (120_000, 1))
+  var meter = LinkMeter.new(10_000, window_ns)
+  for now in [0, 720_000] { expect meter.record_queued(9000, wait_ns: 0, now) == stamp }
+}

@@ -2,7 +2,7 @@
 
 import flowlet { Feedback, FlowId, Header, Leaf, Settings }
 
-import ./helpers { news_of, plain, probe, report, route, watchful }
+import ./helpers { arrive, news_of, plain, probe, report, route, watchful }
 
 // Sends a packet of each flow to leaf 1 at time 0.
 fn paths_of(edit leaf: Leaf, flows: [FlowId]) -> List<Int> {
@@ -87,6 +87,16 @@ test "an overflow stays on a drained path until it pauses" {
   expect route(edit leaf, 9, now: 500_000) == (1, :new_flowlet)
 }
 
+test "a new flow that joins an overflow stays on its drained path until the flow pauses" {
+  var leaf = Leaf.new(0, Settings { ..plain, buckets: 1 })
+  _ = paths_of(edit leaf, [1, 2, 3, 4, 5, 6, 7, 8])
+  expect route(edit leaf, 8, now: 400_000) == (0, :shared)
+  leaf.set_drained(1, 0, true)
+  expect route(edit leaf, 99, now: 600_000) == (0, :shared)
+  expect route(edit leaf, 99, now: 1_000_000) == (0, :continued)
+  expect route(edit leaf, 99, now: 1_500_000) == (1, :new_flowlet)
+}
+
 // ## When no other path is live
 
 test "a flow fails over to a drained path only if no other is live" {
@@ -161,6 +171,28 @@ test "a flow fails over to the quietest drained path, even if a silent one reads
   expect route(edit leaf, 42, now: 5_000_000) == (0, :failed_over)
 }
 
+test "new flows leave a drained path once the other's silence has faded" {
+  var leaf = Leaf.new(0, watchful)
+  expect paths_of(edit leaf, [1]) == [1]
+  leaf.set_drained(1, 0, true)
+  expect route(edit leaf, 2, now: 8_499_999) == (0, :new_flowlet)
+  expect route(edit leaf, 3, now: 8_500_000) == (1, :new_flowlet)
+  expect route(edit leaf, 2, now: 8_500_000) == (0, :continued)
+}
+
+test "a drained path that's dead is no better than a silent one" {
+  var leaf = Leaf.new(0, Settings { ..watchful, paths: 3 })
+  for path in [0, 2] { leaf.set_drained(1, path, true) }
+  leaf.set_live(1, 2, false)
+  expect paths_of(edit leaf, [1]) == [1]
+  for flow in [u64(2), 3] {
+    expect route(edit leaf, flow, now: 1_000_000) == (0, :new_flowlet)
+  }
+
+  leaf.set_live(1, 0, false)
+  expect route(edit leaf, 2, now: 1_000_000) == (1, :failed_over)
+}
+
 // ## Reports and probes
 
 test "a drained path's packets, figures and reports are like any other's" {
@@ -180,4 +212,15 @@ test "a drained path that's silent is still probed" {
   leaf.set_drained(1, 1, true)
   expect route(edit leaf, 2, now: 1_000_000) == (0, :new_flowlet)
   expect leaf.next_due(1_000_000) == probe(to: 1, path: 1)
+}
+
+test "a packet that falls back on a drained path takes a mark, and the silent path is probed" {
+  var leaf = Leaf.new(0, watchful)
+  expect paths_of(edit leaf, [1]) == [1]
+  leaf.set_drained(1, 0, true)
+  arrive(edit leaf, from: 1, path: 0, mark: 9, now: 1_000_000)
+  header = leaf.send(1, 2, now: 1_000_000).header
+  expect header.path == 0 and header.feedback == Feedback { path: 0, congestion: 9 }
+  expect leaf.next_due(1_000_000) == probe(to: 1, path: 1)
+  expect leaf.next_due(1_100_000) is none
 }
