@@ -47,7 +47,7 @@ pub type Fabric {
   drained_cables: Set<(LeafId, PathId)> = Set(),
   events: Heap<Event> = Heap(),
   alarms: Deque<Alarm> = Deque(),  // All are set for the same time ahead, so they stay in order.
-  packets_sent: Int = 0,
+  trips_begun: Int = 0,  // Numbers the trips, to order the events that share a nanosecond.
 }
 
 // Calls cable_between with each leaf and spine, so that cables can differ.
@@ -149,8 +149,8 @@ fn Fabric.send_due(edit self, leaf: LeafId) {
 }
 
 fn Fabric.launch(edit self, packet: Packet?, header: Header) {
-  @packets_sent += 1
-  @forward(Trip { number: @packets_sent, packet, header, sent_at: @now }, :to_spine)
+  @trips_begun += 1
+  @forward(Trip { number: @trips_begun, packet, header, sent_at: @now }, :to_spine)
 }
 
 // Puts a packet on its next link.

@@ -89,9 +89,9 @@ type Peer {
   live: PathSet,
   drained: PathSet = PathSet {},  // These can be live or dead.
   flowlets: FlowletTable,
-  outbound: CongestionTable,         // What the peer has reported of the paths to it.
-  inbound: CongestionTable,          // The marks on the packets that came from it.
-  unreported: PathSet = PathSet {},  // The paths whose latest mark hasn't been sent back yet.
+  returned: CongestionTable,   // What the peer has sent back of the paths to it.
+  marks: CongestionTable,      // The marks on the packets that came from it.
+  owed: PathSet = PathSet {},  // The paths whose latest mark hasn't been sent back yet.
   ties: Rotation,
   replies: Rotation = Rotation {},
 }
@@ -102,7 +102,7 @@ pub type Leaf {
   pub readonly settings: Settings,
   peers: List<Peer>,         // Indexed by LeafId. The leaf's own entry is unused.
   uplinks: CongestionTable,  // The first link of each path, which is the same for every peer.
-  due_reports: LaneQueue,    // The unreported marks, but for those whose reports were skipped.
+  due_reports: LaneQueue,    // The owed marks, but for those whose reports were skipped.
   waits: List<WaitTable>,    // One for each peer, or none if there's no silence time.
   due_probes: LaneQueue,
   pub readonly latest_time: Nanos = 0,
@@ -110,13 +110,13 @@ pub type Leaf {
   claim @peers.size == @settings.leaves
   claim every peer in @peers {
     peer.flowlets.is_made_for(@settings.buckets, @settings.pause_ns)
-      and peer.outbound.is_made_for(@settings.paths, @settings.fade_step_ns)
-      and peer.inbound.is_made_for(@settings.paths, @settings.fade_step_ns)
+      and peer.returned.is_made_for(@settings.paths, @settings.fade_step_ns)
+      and peer.marks.is_made_for(@settings.paths, @settings.fade_step_ns)
       and peer.live.is_below(@settings.paths)
-      and peer.unreported.is_below(@settings.paths)
+      and peer.owed.is_below(@settings.paths)
   }
   claim every peer in @peers {
-    peer.outbound.can_be_read_at(@latest_time) and peer.inbound.can_be_read_at(@latest_time)
+    peer.returned.can_be_read_at(@latest_time) and peer.marks.can_be_read_at(@latest_time)
   }
   claim @uplinks.is_made_for(@settings.paths, @settings.fade_step_ns)
   claim @uplinks.can_be_read_at(@latest_time)
@@ -162,7 +162,7 @@ pub type Leaf {
   }
   claim every method except [send] {
     every to: LeafId, path: PathId {
-      @reports_ahead(to, path) == (old self).reports_ahead(to, path)
+      @replies_ahead(to, path) == (old self).replies_ahead(to, path)
         and @ties_ahead(to, path) == (old self).ties_ahead(to, path)
     }
   }
@@ -204,8 +204,8 @@ pub fn Leaf.new(id: LeafId, settings: Settings) -> Leaf {
   peers = List.filled_by(settings.leaves, peer => Peer {
     live: PathSet.first(settings.paths),
     flowlets: FlowletTable.new(settings.buckets, settings.pause_ns),
-    outbound: CongestionTable.new(settings.paths, settings.fade_step_ns),
-    inbound: CongestionTable.new(settings.paths, settings.fade_step_ns),
+    returned: CongestionTable.new(settings.paths, settings.fade_step_ns),
+    marks: CongestionTable.new(settings.paths, settings.fade_step_ns),
     // If these all began at 0, so would the first flowlet between every pair of leaves.
     ties: Rotation { next: (id + peer) % settings.paths },
   })
@@ -361,9 +361,9 @@ pub fn Leaf.send(edit self, to: LeafId, flow: FlowId, now: Nanos) -> Decision fa
   // If it takes a mark, each that it leaves behind moves up the line. If not, all keep their turns.
   claim every leaf: LeafId, path: PathId {
     if succeeds and leaf == to and result.header.feedback is not none {
-      not @owes(to, path) or @reports_ahead(to, path) < (old self).reports_ahead(to, path)
+      not @owes(to, path) or @replies_ahead(to, path) < (old self).replies_ahead(to, path)
     } else {
-      @reports_ahead(leaf, path) == (old self).reports_ahead(leaf, path)
+      @replies_ahead(leaf, path) == (old self).replies_ahead(leaf, path)
     }
   }
 
@@ -400,7 +400,7 @@ pub fn Leaf.send(edit self, to: LeafId, flow: FlowId, now: Nanos) -> Decision fa
     peer.route_watched(edit waits, edit @due_probes, @uplinks, to, flow, now)
   } else {
     peer.flowlets.route(flow, now, peer.live, () => {
-      peer.ties.pick(peer.outbound.lowest(@uplinks, candidates(peer.live, peer.drained), now))
+      peer.ties.pick(peer.returned.lowest(@uplinks, candidates(peer.live, peer.drained), now))
     })
   }
 
@@ -479,15 +479,15 @@ pub fn Leaf.receive(edit self, header: Header, now: Nanos) fails Refusal {
   @latest_time = now
   edit peer = @peers[header.source]
   if header.kind is not :report {
-    peer.inbound.record(header.path, header.congestion, now)
-    peer.unreported.add(header.path)
+    peer.marks.record(header.path, header.congestion, now)
+    peer.owed.add(header.path)
     if @settings.report_ns is some(report_ns) {
       @due_reports.join(Lane.new(header.source, header.path), due: now + report_ns)
     }
   }
 
   if header.feedback is some(feedback) {
-    peer.outbound.record(feedback.path, feedback.congestion, now)
+    peer.returned.record(feedback.path, feedback.congestion, now)
     if edit @waits.get(header.source) is some(waits) { waits.answer(feedback.path) }
   }
 }
@@ -683,7 +683,7 @@ pub fn Leaf.congestion(self, to: LeafId, path: PathId, now: Nanos) -> Congestion
   @check_peer(to)
   @check_path(path)
   @check_time(now)
-  heard = max(@uplinks.get(path, now), @peers[to].outbound.get(path, now))
+  heard = max(@uplinks.get(path, now), @peers[to].returned.get(path, now))
   waits = @waits.get(to) else return heard
 
   // Feedback ends a silence, so a silence's figure is newer than any feedback, and can't be lower.
@@ -714,8 +714,8 @@ fn Peer.route_watched(
   flow: FlowId,
   now: Nanos,
 ) -> Route {
-  proved require waits.fits(@outbound, uplinks, @live) and waits.can_be_read_at(now)
-  proved require @outbound.can_be_read_at(now) and uplinks.can_be_read_at(now)
+  proved require waits.fits(@returned, uplinks, @live) and waits.can_be_read_at(now)
+  proved require @returned.can_be_read_at(now) and uplinks.can_be_read_at(now)
   proved require probes.is_all_due_by(now) and not @live.is_empty()
   proved require every path: PathId {
     if @live.has(path) { probes.has_room_for(Lane.new(to, path)) }
@@ -733,15 +733,15 @@ fn Peer.route_watched(
   }
 
   claim if result.reason is :new_flowlet | :failed_over {
-    (old waits).is_best(@outbound, uplinks, paths, result.path, now)
+    (old waits).is_best(@returned, uplinks, paths, result.path, now)
   }
 
   claim never panics
 
-  prove waits.fits(@outbound, uplinks, paths)
+  prove waits.fits(@returned, uplinks, paths)
   prove not paths.is_empty()
   route = @flowlets.route(flow, now, @live, () => {
-    @ties.pick(waits.best(@outbound, uplinks, watched_candidates(@live, @drained, waits, now), now))
+    @ties.pick(waits.best(@returned, uplinks, watched_candidates(@live, @drained, waits, now), now))
   })
 
   waits.start(route.path, now)
@@ -798,16 +798,16 @@ fn watched_candidates(live: PathSet, drained: PathSet, waits: WaitTable, now: Na
 }
 
 fn Peer.next_feedback(edit self, now: Nanos) -> Feedback? {
-  if @unreported.is_empty() { return none }
-  path = @replies.pick(@unreported)
+  if @owed.is_empty() { return none }
+  path = @replies.pick(@owed)
   @take_mark(path, now)
 }
 
-// A mark fades while it waits and is reported only once. Otherwise returning traffic would keep
+// A mark fades while it waits and is sent back only once. Otherwise returning traffic would keep
 // renewing the old figure of a path that nothing uses, and that path would never be retried.
 fn Peer.take_mark(edit self, path: PathId, now: Nanos) -> Feedback {
-  @unreported.remove(path)
-  Feedback { path, congestion: @inbound.get(path, now) }
+  @owed.remove(path)
+  Feedback { path, congestion: @marks.get(path, now) }
 }
 
 fn Leaf.has_peer(self, leaf: LeafId) -> Bool { leaf < @peers.size and leaf != @id }
@@ -860,7 +860,7 @@ pub spec fn Leaf.uplink(self, path: PathId, now: Nanos) -> Int { @uplinks.level(
 
 // The latest figure that a leaf has sent back for this path to it, after fading.
 pub spec fn Leaf.returned(self, to: LeafId, path: PathId, now: Nanos) -> Int {
-  if @has_peer(to) { @peers[to].outbound.level(path, now) } else { 0 }
+  if @has_peer(to) { @peers[to].returned.level(path, now) } else { 0 }
 }
 
 // What has gone unanswered on this path since its latest feedback.
@@ -943,9 +943,9 @@ proof fn tables_choose_well(leaf: Leaf, to: LeafId, now: Nanos) {
   claim every path: PathId {
     (leaf.is_least_congested(to, path, now) and not leaf.loses_tie(to, path, now))
       == if leaf.waits.get(to) is some(waits) {
-        waits.is_best(peer.outbound, leaf.uplinks, paths, path, now)
+        waits.is_best(peer.returned, leaf.uplinks, paths, path, now)
       } else {
-        peer.outbound.is_lowest(leaf.uplinks, path, paths, now)
+        peer.returned.is_lowest(leaf.uplinks, path, paths, now)
       }
   }
 
@@ -963,7 +963,7 @@ proof fn tables_choose_well(leaf: Leaf, to: LeafId, now: Nanos) {
 
   prove every path: PathId {
     if leaf.waits.get(to) is some(waits) {
-      waits.rank(peer.outbound, leaf.uplinks, path, now)
+      waits.rank(peer.returned, leaf.uplinks, path, now)
         == 2 * leaf.recorded(to, path, now) + Int(leaf.is_silent_at(to, path, now))
     }
   }
@@ -980,12 +980,12 @@ pub spec fn Leaf.faded(self, figure: Int, age: Int) -> Int {
 
 // The mark on the latest packet to come from a leaf by this path, after fading.
 pub spec fn Leaf.mark(self, from: LeafId, path: PathId, now: Nanos) -> Int {
-  if @has_peer(from) { @peers[from].inbound.level(path, now) } else { 0 }
+  if @has_peer(from) { @peers[from].marks.level(path, now) } else { 0 }
 }
 
 // Whether that mark has yet to be sent back.
 pub spec fn Leaf.owes(self, to: LeafId, path: PathId) -> Bool {
-  @has_peer(to) and @peers[to].unreported.has(path)
+  @has_peer(to) and @peers[to].owed.has(path)
 }
 
 // Whether a packet on this path has to go without feedback.
@@ -993,8 +993,8 @@ pub spec fn Leaf.keeps_marks_off(self, to: LeafId, path: PathId, now: Nanos) -> 
   @settings.report_ns is not none and @is_silent_at(to, path, now)
 }
 
-// How many other paths' marks can be sent back before this one's.
-pub spec fn Leaf.reports_ahead(self, to: LeafId, path: PathId) -> Int {
+// How many other paths' marks can be taken back by replies before this one's.
+pub spec fn Leaf.replies_ahead(self, to: LeafId, path: PathId) -> Int {
   if @has_peer(to) { @peers[to].replies.ahead_of(path, @settings.paths) } else { 0 }
 }
 

@@ -95,9 +95,9 @@ test "a mark can wait for one reply for each path, and is then sent once" {
   var leaf = Leaf.new(0, one_bucket), calls = List<Call>()
   header = Header { source: 1, destination: 0, path: 2 }
   for path in [0, 1] { calls.push(:receive(Header { ..header, path }, 0)) }
-  (sent, reporting) = each((2, 0), (3, 1), (9, 1))
+  (sent, with_feedback) = each((2, 0), (3, 1), (9, 1))
   calls.grow_by(sent, :send(1, 7, 0))
-  expect replies_to(edit leaf, header, 0, calls) == Replies { sent, reporting }
+  expect replies_to(edit leaf, header, 0, calls) == Replies { sent, with_feedback }
 }
 
 test "a mark goes back once, by a reply or else by a report at its time" {
@@ -119,7 +119,7 @@ test "a mark outlasts any number of packets on a silent path, and still goes bac
   var other = copy leaf
   header = Header { source: 1, destination: 0, path: 0 }
   calls = List.filled(5, Call.send(1, 7, 210))
-  expect replies_to(edit leaf, header, 200, calls) == Replies { sent: 0, reporting: 0 }
+  expect replies_to(edit leaf, header, 200, calls) == Replies { sent: 0, with_feedback: 0 }
   expect times_sent_back(edit other, header, 200, calls, asked_at: 250, way_back: 0) == 1
 }
 

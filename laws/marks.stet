@@ -56,28 +56,30 @@ pub fn learned_from(
 
 // How many packets went back to a mark's source, and how many packets and reports carried
 // feedback about its path. With a report time, a packet on a silent path isn't counted.
-pub data Replies { sent: Size = 0, reporting: Size = 0 }
+pub data Replies { sent: Size = 0, with_feedback: Size = 0 }
 
 // Gives a leaf a header and then makes other calls.
 pub fn replies_to(edit leaf: Leaf, header: Header, arrived_at: Nanos, calls: [Call]) -> Replies {
   // No path's news waits for more than one reply for each path, and no mark is sent back twice.
   claim if succeeds and header.kind != :report and result.sent >= leaf.settings.paths {
-    result.reporting >= 1
+    result.with_feedback >= 1
   }
 
-  claim if succeeds and not has_mark(calls, header.source, header.path) { result.reporting <= 1 }
+  claim if succeeds and not has_mark(calls, header.source, header.path) {
+    result.with_feedback <= 1
+  }
 
   Header { source, path, .. } = header
   leaf.receive(header, arrived_at)
   var replies = Replies {}
   for index, call in calls {
-    invariant if replies.reporting == 0 {
+    invariant if replies.with_feedback == 0 {
       header.kind == :report
         or (leaf.owes(source, path)
-          and replies.sent + leaf.reports_ahead(source, path) < leaf.settings.paths)
+          and replies.sent + leaf.replies_ahead(source, path) < leaf.settings.paths)
     } else {
       has_mark(calls[..index], source, path)
-        or (replies.reporting == 1 and not leaf.owes(source, path))
+        or (replies.with_feedback == 1 and not leaf.owes(source, path))
     }
 
     spec before = leaf
@@ -89,7 +91,7 @@ pub fn replies_to(edit leaf: Leaf, header: Header, arrived_at: Nanos, calls: [Ca
       if leaf.settings.report_ns is none or not is_silent { replies.sent += 1 }
     }
 
-    if sent.feedback?.path == path { replies.reporting += 1 }
+    if sent.feedback?.path == path { replies.with_feedback += 1 }
   }
 
   replies

@@ -17,11 +17,13 @@ type Slot = Int where 0 <= it <= shared_slot
 
 pub type BucketCount = Size where it >= 1
 
-// Why a packet takes its path.
+// Why a packet takes its path. A flowlet that starts or fails over takes the least congested of its
+// candidates. Those are the live paths that aren't drained. Drained ones stand in if no other is
+// live, or if the others are all silent and they aren't. A drain moves no flowlet under way.
 pub type Reason =
-  | new_flowlet  // The flow is new or has paused, and takes a least congested path.
+  | new_flowlet  // The flow is new or has paused, and takes a least congested candidate.
   | continued    // The flow is in a burst, and keeps its path.
-  | failed_over  // The flowlet's path has failed, and it moves to a least congested one.
+  | failed_over  // The flowlet's path has failed, and it moves to a least congested candidate.
   | shared       // The flow's bucket has overflowed, and it keeps to the path of the overflow.
 
 pub data Route { path: PathId, reason: Reason }

@@ -1,5 +1,5 @@
 // Empties the queue from the front.
-fn LaneQueue.drain(edit self) -> List<(Lane, Int)> {
+fn LaneQueue.take_all(edit self) -> List<(Lane, Int)> {
   var line = List<(Lane, Int)>()
   while @front_due() is some(due) {
     expect @take_due(due - 1) is none
@@ -18,7 +18,7 @@ test "a lane that joins again keeps its place and its time, unless it has left" 
   queue.join(second, due: 20)
   if has_left { queue.leave(first) }
   queue.join(first, due: 30)
-  expect queue.drain()
+  expect queue.take_all()
     == if has_left { [(second, 20), (first, 30)] } else { [(first, 10), (second, 20)] }
   expect queue.take_due(now: 99) is none
 }
@@ -35,7 +35,7 @@ test "a queue keeps the same order as a plain list" (steps: List<(Bool, u8, u8)>
       line.retain(((other, _)) => other != lane)
     }
 
-    var drained = copy queue
-    expect drained.drain() == line
+    var emptied = copy queue
+    expect emptied.take_all() == line
   }
 }
