@@ -36,6 +36,9 @@ type Alarm { due: Nanos, leaf: LeafId }
 
 type Event { due: Nanos, stage: Stage, link_failures: Int, trip: Trip }
 
+// What the leaves can be told of a cable. A path is in a condition while either of its cables is.
+type Condition = down | drained
+
 pub type Fabric {
   pub readonly settings: Settings,
   pub readonly leaves: List<Leaf>,
@@ -43,8 +46,7 @@ pub type Fabric {
   pub readonly reports_sent: Int = 0,
   pub readonly probes_sent: Int = 0,
   links: List<Link>,
-  known_cuts: Set<(LeafId, PathId)> = Set(),  // The cables that the leaves have been told are down.
-  drained_cables: Set<(LeafId, PathId)> = Set(),
+  known: List<[Bool; 2]>,  // Which conditions the leaves have been told that each cable is in.
   events: Heap<Event> = Heap(),
   alarms: Deque<Alarm> = Deque(),  // All are set for the same time ahead, so they stay in order.
   trips_begun: Int = 0,  // Numbers the trips, to order the events that share a nanosecond.
@@ -58,7 +60,8 @@ pub fn Fabric.new(settings: Settings, cable_between: fn(LeafId, PathId) -> Cable
   }
 
   leaves = List.filled_by(settings.leaves, id => Leaf.new(id, settings))
-  Fabric { settings, leaves, links: both_ways }
+  known = List.filled(settings.leaves * settings.paths, [false, false])
+  Fabric { settings, leaves, links: both_ways, known }
 }
 
 // Hands a packet to its leaf, at the current time.
@@ -91,14 +94,7 @@ pub fn Fabric.set_cable_up(edit self, leaf: LeafId, spine: PathId, is_up: Bool) 
   require leaf < @settings.leaves, spine < @settings.paths
 
   for direction in Direction.all { @link(leaf, spine, direction).set_up(is_up) }
-  if is_up { _ = @known_cuts.swap_remove((leaf, spine)) } else { @known_cuts.add((leaf, spine)) }
-  for other in 0..@settings.leaves {
-    if other == leaf { continue }
-    is_live = is_up and not @known_cuts.has((other, spine))
-    for (from, to) in [(leaf, other), (other, leaf)] {
-      @leaves[from].set_live(to, spine, is_live) catch _ { panic("all leaves have these settings") }
-    }
-  }
+  @tell_leaves(leaf, spine, :down, applies: not is_up)
 }
 
 // Cuts a cable, and tells no leaf. `set_cable_up` repairs it.
@@ -112,13 +108,20 @@ pub fn Fabric.cut_silently(edit self, leaf: LeafId, spine: PathId) {
 pub fn Fabric.set_cable_drained(edit self, leaf: LeafId, spine: PathId, is_drained: Bool) {
   require leaf < @settings.leaves, spine < @settings.paths
 
-  cable = (leaf, spine)
-  if is_drained { @drained_cables.add(cable) } else { _ = @drained_cables.swap_remove(cable) }
+  @tell_leaves(leaf, spine, :drained, applies: is_drained)
+}
+
+// Records whether a cable is in a condition, and has both ends of each of its paths follow.
+fn Fabric.tell_leaves(edit self, leaf: LeafId, spine: PathId, condition: Condition, applies: Bool) {
+  @is_known(leaf, spine, condition) = applies
   for other in 0..@settings.leaves {
     if other == leaf { continue }
-    is_either_drained = is_drained or @drained_cables.has((other, spine))
+    applies_to_path = applies or @is_known(other, spine, condition)
     for (from, to) in [(leaf, other), (other, leaf)] {
-      @leaves[from].set_drained(to, spine, is_either_drained) catch _ {
+      match condition {
+        :down => @leaves[from].set_live(to, spine, not applies_to_path)
+        :drained => @leaves[from].set_drained(to, spine, applies_to_path)
+      } catch _ {
         panic("all leaves have these settings")
       }
     }
@@ -218,4 +221,8 @@ fn Fabric.link_for(self, header: Header, direction: Direction) -> edit Link {
 
 fn Fabric.link(self, leaf: LeafId, spine: PathId, direction: Direction) -> edit Link {
   @links[(leaf * @settings.paths + spine) * 2 + Int(direction)]
+}
+
+fn Fabric.is_known(self, leaf: LeafId, spine: PathId, condition: Condition) -> edit Bool {
+  @known[leaf * @settings.paths + spine][Int(condition)]
 }
