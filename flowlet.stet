@@ -8,14 +8,15 @@
 
 pub module
 
+import ./src/choice { PathTable }
 import ./src/congestion { CongestionTable }
-import ./src/flowlets { FlowletTable, Route }
+import ./src/flowlets { FlowletTable }
 import ./src/header as wire
 import ./src/meter
 import ./src/paths { PathSet, Rotation }
 import ./src/queue { Lane, LaneQueue }
 import ./src/units
-import ./src/waits as waiting { Wait, WaitTable }
+import ./src/waits as waiting { Wait }
 
 pub type BucketCount = flowlets.BucketCount
 pub type Congestion = units.Congestion
@@ -86,10 +87,8 @@ pub Refusal is Shown {
 
 // All that a leaf knows about one other leaf.
 type Peer {
-  live: PathSet,
-  drained: PathSet = PathSet {},  // These can be live or dead.
+  paths: PathTable,
   flowlets: FlowletTable,
-  returned: CongestionTable,   // What the peer has sent back of the paths to it.
   marks: CongestionTable,      // The marks on the packets that came from it.
   owed: PathSet = PathSet {},  // The paths whose latest mark hasn't been sent back yet.
   ties: Rotation,
@@ -103,28 +102,21 @@ pub type Leaf {
   peers: List<Peer>,         // Indexed by LeafId. The leaf's own entry is unused.
   uplinks: CongestionTable,  // The first link of each path, which is the same for every peer.
   due_reports: LaneQueue,    // The owed marks, but for those whose reports were skipped.
-  waits: List<WaitTable>,    // One for each peer, or none if there's no silence time.
   due_probes: LaneQueue,
   pub readonly latest_time: Nanos = 0,
 }
   claim @peers.size == @settings.leaves
   claim every peer in @peers {
     peer.flowlets.is_made_for(@settings.buckets, @settings.pause_ns)
-      and peer.returned.is_made_for(@settings.paths, @settings.fade_step_ns)
+      and peer.paths.is_made_for(@settings.paths, @settings.fade_step_ns, @settings.silence_ns)
       and peer.marks.is_made_for(@settings.paths, @settings.fade_step_ns)
-      and peer.live.is_below(@settings.paths)
       and peer.owed.is_below(@settings.paths)
   }
   claim every peer in @peers {
-    peer.returned.can_be_read_at(@latest_time) and peer.marks.can_be_read_at(@latest_time)
+    peer.paths.can_be_read_at(@latest_time) and peer.marks.can_be_read_at(@latest_time)
   }
   claim @uplinks.is_made_for(@settings.paths, @settings.fade_step_ns)
   claim @uplinks.can_be_read_at(@latest_time)
-  claim @waits.size == if @settings.silence_ns is none { 0 } else { @settings.leaves }
-  claim every waits in @waits {
-    waits.is_made_for(@settings.paths, @settings.silence_ns, @settings.fade_step_ns)
-      and waits.can_be_read_at(@latest_time)
-  }
   claim @due_reports.is_made_for(
     if @settings.report_ns is none { 0 } else { @settings.leaves },
     @settings.paths,
@@ -133,7 +125,10 @@ pub type Leaf {
   claim every lane: Lane {
     if @due_reports.has(lane) { @owes(lane.leaf, lane.path) }
   }
-  claim @due_probes.is_made_for(@waits.size, @settings.paths)
+  claim @due_probes.is_made_for(
+    if @settings.silence_ns is none { 0 } else { @settings.leaves },
+    @settings.paths,
+  )
   claim @due_probes.is_all_due_by(@latest_time)
   claim every lane: Lane {
     if @due_probes.has(lane) { @has_peer(lane.leaf) }
@@ -202,19 +197,12 @@ pub fn Leaf.new(id: LeafId, settings: Settings) -> Leaf {
   }
 
   peers = List.filled_by(settings.leaves, peer => Peer {
-    live: PathSet.first(settings.paths),
+    paths: PathTable.new(settings.paths, settings.fade_step_ns, settings.silence_ns),
     flowlets: FlowletTable.new(settings.buckets, settings.pause_ns),
-    returned: CongestionTable.new(settings.paths, settings.fade_step_ns),
     marks: CongestionTable.new(settings.paths, settings.fade_step_ns),
     // If these all began at 0, so would the first flowlet between every pair of leaves.
     ties: Rotation { next: (id + peer) % settings.paths },
   })
-
-  waits: List<WaitTable> = if settings.silence_ns is some(wait_ns) {
-    List.filled(settings.leaves, WaitTable.new(settings.paths, wait_ns, settings.fade_step_ns))
-  } else {
-    []
-  }
 
   Leaf {
     id,
@@ -225,8 +213,10 @@ pub fn Leaf.new(id: LeafId, settings: Settings) -> Leaf {
       if settings.report_ns is none { 0 } else { settings.leaves },
       settings.paths,
     ),
-    waits,
-    due_probes: LaneQueue.new(waits.size, settings.paths),
+    due_probes: LaneQueue.new(
+      if settings.silence_ns is none { 0 } else { settings.leaves },
+      settings.paths,
+    ),
   }
 }
 
@@ -393,21 +383,22 @@ pub fn Leaf.send(edit self, to: LeafId, flow: FlowId, now: Nanos) -> Decision fa
   @check_time(now)
   proof tables_choose_well(self, to, now)
   edit peer = @peers[to]
-  if peer.live.is_empty() { fail :no_live_path(to) }
+  if peer.paths.live.is_empty() { fail :no_live_path(to) }
 
   @latest_time = now
-  route = if edit @waits.get(to) is some(waits) {
-    peer.route_watched(edit waits, edit @due_probes, @uplinks, to, flow, now)
-  } else {
-    peer.flowlets.route(flow, now, peer.live, () => {
-      peer.ties.pick(peer.returned.lowest(@uplinks, candidates(peer.live, peer.drained), now))
-    })
+  route = peer.flowlets.route(flow, now, peer.paths.live, () => {
+    peer.ties.pick(peer.paths.best(@uplinks, now))
+  })
+
+  var keeps_marks = false
+  if edit peer.paths.waits is some(waits) {
+    waits.start(route.path, now)
+    @due_probes.join_all(to, waits.paths_to_probe(peer.paths.live, now), due: now)
+
+    // A mark would likely be lost on a silent path, so it's kept if a report can take it instead.
+    keeps_marks = @settings.report_ns is not none and waits.is_silent(route.path, now)
   }
 
-  // A mark would likely be lost on a silent path, so it's kept if a report can take it instead.
-  keeps_marks = @settings.report_ns is not none
-    and @waits.get(to) is some(waits)
-    and waits.is_silent(route.path, now)
   feedback = if keeps_marks { none } else { peer.next_feedback(now) }
   if feedback is some(taken) and @settings.report_ns is not none {
     @due_reports.leave(Lane.new(to, taken.path))
@@ -487,8 +478,7 @@ pub fn Leaf.receive(edit self, header: Header, now: Nanos) fails Refusal {
   }
 
   if header.feedback is some(feedback) {
-    peer.returned.record(feedback.path, feedback.congestion, now)
-    if edit @waits.get(header.source) is some(waits) { waits.answer(feedback.path) }
+    peer.paths.record(feedback.path, feedback.congestion, now)
   }
 }
 
@@ -566,11 +556,11 @@ pub fn Leaf.next_due(edit self, now: Nanos) -> Header? fails Refusal {
         (old @due_reports).has(other) and @due_reports.due(other) == (old @due_reports).due(other)
       } else {
         not (old @due_reports).has(other)
-          or ((old @due_reports).due(other) <= now and @peers[other.leaf].live.is_empty())
+          or ((old @due_reports).due(other) <= now and @peers[other.leaf].paths.live.is_empty())
       }
     }
 
-    live = @peers[lane.leaf].live
+    live = @peers[lane.leaf].paths.live
     path: PathId = if live.has(lane.path) { lane.path } else { live.least() else continue }
     feedback = @peers[lane.leaf].take_mark(lane.path, now)
     return Header { source: @id, destination: lane.leaf, path, feedback, kind: :report }
@@ -585,8 +575,11 @@ pub fn Leaf.next_due(edit self, now: Nanos) -> Header? fails Refusal {
       }
     }
 
-    if @peers[lane.leaf].live.has(lane.path) and @waits[lane.leaf].needs_probe(lane.path, now) {
-      @waits[lane.leaf].start(lane.path, now)
+    edit table = @peers[lane.leaf].paths
+    if table.live.has(lane.path)
+        and edit table.waits is some(waits)
+        and waits.needs_probe(lane.path, now) {
+      waits.start(lane.path, now)
       return Header { source: @id, destination: lane.leaf, path: lane.path, kind: :probe }
     }
   }
@@ -640,11 +633,11 @@ pub fn Leaf.set_live(edit self, to: LeafId, path: PathId, is_live: Bool) fails R
 
   @check_peer(to)
   @check_path(path)
-  if is_live { @peers[to].live.add(path) } else { @peers[to].live.remove(path) }
+  if is_live { @peers[to].paths.live.add(path) } else { @peers[to].paths.live.remove(path) }
 }
 
 pub fn Leaf.is_live(self, to: LeafId, path: PathId) -> Bool {
-  @has_peer(to) and @peers[to].live.has(path)
+  @has_peer(to) and @peers[to].paths.live.has(path)
 }
 
 // Drains a path to another leaf, or ends its drain. Each flow on a drained path moves at its next
@@ -666,11 +659,15 @@ pub fn Leaf.set_drained(edit self, to: LeafId, path: PathId, is_drained: Bool) f
 
   @check_peer(to)
   @check_path(path)
-  if is_drained { @peers[to].drained.add(path) } else { @peers[to].drained.remove(path) }
+  if is_drained {
+    @peers[to].paths.drained.add(path)
+  } else {
+    @peers[to].paths.drained.remove(path)
+  }
 }
 
 pub fn Leaf.is_drained(self, to: LeafId, path: PathId) -> Bool {
-  @has_peer(to) and @peers[to].drained.has(path)
+  @has_peer(to) and @peers[to].paths.drained.has(path)
 }
 
 // The recorded congestion of a path to another leaf: the worse of its uplink's figure and its
@@ -683,11 +680,7 @@ pub fn Leaf.congestion(self, to: LeafId, path: PathId, now: Nanos) -> Congestion
   @check_peer(to)
   @check_path(path)
   @check_time(now)
-  heard = max(@uplinks.get(path, now), @peers[to].returned.get(path, now))
-  waits = @waits.get(to) else return heard
-
-  // Feedback ends a silence, so a silence's figure is newer than any feedback, and can't be lower.
-  max(heard, waits.get(path, now))
+  @peers[to].paths.congestion(@uplinks, path, now)
 }
 
 // Whether a wait for feedback about this path has run out, and its figure has neither faded nor
@@ -700,101 +693,7 @@ pub fn Leaf.is_silent(self, to: LeafId, path: PathId, now: Nanos) -> Bool fails 
   @check_peer(to)
   @check_path(path)
   @check_time(now)
-  @waits.get(to) is some(waits) and waits.is_silent(path, now)
-}
-
-// Routes a packet for a leaf that has a silence time. It starts the packet's wait, and makes a
-// probe due on each live path that needs one.
-fn Peer.route_watched(
-  edit self,
-  edit waits: WaitTable,
-  edit probes: LaneQueue,
-  uplinks: CongestionTable,
-  to: LeafId,
-  flow: FlowId,
-  now: Nanos,
-) -> Route {
-  proved require waits.fits(@returned, uplinks, @live) and waits.can_be_read_at(now)
-  proved require @returned.can_be_read_at(now) and uplinks.can_be_read_at(now)
-  proved require probes.is_all_due_by(now) and not @live.is_empty()
-  proved require every path: PathId {
-    if @live.has(path) { probes.has_room_for(Lane.new(to, path)) }
-  }
-
-  spec paths = watched_candidates(old @live, old @drained, old waits, now)
-
-  claim every path: PathId {
-    waits.wait(path)
-      == if path == result.path {
-        (old waits).wait(path).after_sending(now, waits.wait_ns, waits.fade_step)
-      } else {
-        (old waits).wait(path)
-      }
-  }
-
-  claim if result.reason is :new_flowlet | :failed_over {
-    (old waits).is_best(@returned, uplinks, paths, result.path, now)
-  }
-
-  claim never panics
-
-  prove waits.fits(@returned, uplinks, paths)
-  prove not paths.is_empty()
-  route = @flowlets.route(flow, now, @live, () => {
-    @ties.pick(waits.best(@returned, uplinks, watched_candidates(@live, @drained, waits, now), now))
-  })
-
-  waits.start(route.path, now)
-  probes.join_all(to, waits.paths_to_probe(@live, now), due: now)
-  route
-}
-
-// The paths that a flowlet can start on. A drained path still works, so it's better than none.
-fn candidates(live: PathSet, drained: PathSet) -> PathSet {
-  claim result.is_empty() == live.is_empty()
-  claim every path: PathId {
-    result.has(path)
-      == (live.has(path)
-        and (not drained.has(path) or every other: PathId {
-          if live.has(other) { drained.has(other) }
-        }))
-  }
-
-  undrained = live.without(drained)
-  if undrained.is_empty() { live } else { undrained }
-}
-
-// The same, for a leaf that has a silence time. If the drains leave only silent paths, then drained
-// ones that aren't silent are better.
-fn watched_candidates(live: PathSet, drained: PathSet, waits: WaitTable, now: Nanos) -> PathSet {
-  spec is_stranded = (any path: PathId { live.has(path) and not drained.has(path) })
-    and every path: PathId {
-      if live.has(path) and not drained.has(path) { waits.is_silent_at(path, now) }
-    }
-
-  spec has_standby = any path: PathId {
-    live.has(path) and drained.has(path) and not waits.is_silent_at(path, now)
-  }
-
-  claim result.is_empty() == live.is_empty()
-  claim every path: PathId {
-    if waits.can_be_read_at(now) {
-      result.has(path)
-        == if is_stranded and has_standby {
-          live.has(path) and not waits.is_silent_at(path, now)
-        } else {
-          candidates(live, drained).has(path)
-        }
-    }
-  }
-
-  claim never panics
-  claim terminates
-
-  usual = candidates(live, drained)
-  if usual == live or not waits.without_silent(usual, now).is_empty() { return usual }
-  standbys = waits.without_silent(live, now)
-  if standbys.is_empty() { usual } else { standbys }
+  @peers[to].paths.is_silent(path, now)
 }
 
 fn Peer.next_feedback(edit self, now: Nanos) -> Feedback? {
@@ -860,12 +759,12 @@ pub spec fn Leaf.uplink(self, path: PathId, now: Nanos) -> Int { @uplinks.level(
 
 // The latest figure that a leaf has sent back for this path to it, after fading.
 pub spec fn Leaf.returned(self, to: LeafId, path: PathId, now: Nanos) -> Int {
-  if @has_peer(to) { @peers[to].returned.level(path, now) } else { 0 }
+  if @has_peer(to) { @peers[to].paths.returned.level(path, now) } else { 0 }
 }
 
 // What has gone unanswered on this path since its latest feedback.
 internal spec fn Leaf.wait(self, to: LeafId, path: PathId) -> Wait {
-  if to < @waits.size { @waits[to].wait(path) } else { Wait {} }
+  if @has_peer(to) { @peers[to].paths.wait(path) } else { Wait {} }
 }
 
 internal spec fn Leaf.wait_after_sending(self, to: LeafId, path: PathId, now: Nanos) -> Wait {
@@ -877,7 +776,7 @@ internal spec fn Leaf.wait_after_sending(self, to: LeafId, path: PathId, now: Na
 // The 15 from this path's latest wait to have run out, after fading, or 0 if feedback has come
 // since.
 pub spec fn Leaf.silence(self, to: LeafId, path: PathId, now: Nanos) -> Int {
-  if to < @waits.size { @waits[to].level(path, now) } else { 0 }
+  if @has_peer(to) { @peers[to].paths.silence(path, now) } else { 0 }
 }
 
 pub spec fn Leaf.is_silent_at(self, to: LeafId, path: PathId, now: Nanos) -> Bool {
@@ -933,39 +832,25 @@ pub spec fn Leaf.loses_tie(self, to: LeafId, path: PathId, now: Nanos) -> Bool {
 proof fn tables_choose_well(leaf: Leaf, to: LeafId, now: Nanos) {
   require leaf.has_peer(to), now >= leaf.latest_time
 
-  spec peer = leaf.peers[to]
-  spec paths = if leaf.waits.get(to) is some(waits) {
-    watched_candidates(peer.live, peer.drained, waits, now)
-  } else {
-    candidates(peer.live, peer.drained)
-  }
+  spec table = leaf.peers[to].paths
+  spec candidates = table.candidates(table.silent(now))
 
   claim every path: PathId {
     (leaf.is_least_congested(to, path, now) and not leaf.loses_tie(to, path, now))
-      == if leaf.waits.get(to) is some(waits) {
-        waits.is_best(peer.returned, leaf.uplinks, paths, path, now)
-      } else {
-        peer.returned.is_lowest(leaf.uplinks, path, paths, now)
-      }
+      == table.is_best(leaf.uplinks, candidates, path, now)
   }
 
+  prove table.can_be_read_at(now)
   prove every path: PathId {
-    leaf.is_live(to, path) == peer.live.has(path)
-      and leaf.is_drained(to, path) == peer.drained.has(path)
-      and leaf.is_silent_at(to, path, now)
-        == (leaf.waits.get(to) is some(waits) and waits.is_silent_at(path, now))
+    leaf.is_live(to, path) == table.live.has(path)
+      and leaf.is_drained(to, path) == table.drained.has(path)
+      and leaf.is_silent_at(to, path, now) == table.silent(now).has(path)
   }
 
-  prove if leaf.waits.get(to) is some(waits) { waits.can_be_read_at(now) }
-  prove every path: PathId { leaf.is_candidate(to, path, now) == paths.has(path) } by {
-    cases leaf.waits.get(to) is none
-  }
-
+  prove every path: PathId { leaf.is_candidate(to, path, now) == candidates.has(path) }
   prove every path: PathId {
-    if leaf.waits.get(to) is some(waits) {
-      waits.rank(peer.returned, leaf.uplinks, path, now)
-        == 2 * leaf.recorded(to, path, now) + Int(leaf.is_silent_at(to, path, now))
-    }
+    table.rank(leaf.uplinks, path, now)
+      == 2 * leaf.recorded(to, path, now) + Int(leaf.is_silent_at(to, path, now))
   }
 }
 

@@ -11,12 +11,14 @@ import ./units { Congestion, Nanos, PathId, max_congestion, max_paths }
 pub type FadeStep = Int where 1 <= it < 1 << 58
 
 // The times that a table is given must never go back.
-pub type CongestionTable { fade_step: FadeStep, clears_at: List<Int> }
+pub type CongestionTable { pub readonly fade_step: FadeStep, clears_at: List<Int> }
   where clears_at.size <= max_paths
 
 pub fn CongestionTable.new(paths: PathCount, fade_step: FadeStep) -> CongestionTable {
   CongestionTable { fade_step, clears_at: List.filled(paths, 0) }
 }
+
+pub fn CongestionTable.path_count(self) -> Size { @clears_at.size }
 
 pub fn CongestionTable.record(edit self, path: PathId, congestion: Congestion, now: Nanos) {
   claim every later: Nanos {
@@ -34,28 +36,9 @@ pub fn CongestionTable.get(self, path: PathId, now: Nanos) -> Congestion {
   steps_until(@clears_at[path], now, @fade_step)
 }
 
-// Returns those of the candidates whose congestion is the lowest among them. A path's congestion is
-// the worse of its figures here and in `uplinks`, which is the one that clears later.
+// Returns those of the candidates whose congestion is the lowest among them, given the time at
+// which each path's reaches zero. This is inline for the speed of each new flowlet.
 pub inline fn CongestionTable.lowest(
-  self,
-  uplinks: CongestionTable,
-  candidates: PathSet,
-  now: Nanos,
-) -> PathSet {
-  require not candidates.is_empty()
-  require uplinks.clears_at.size == @clears_at.size, uplinks.fade_step == @fade_step
-  claim every path: PathId {
-    result.has(path) == (path < @clears_at.size and @is_lowest(uplinks, path, candidates, now))
-  }
-
-  claim if candidates.is_below(@clears_at.size) { not result.is_empty() }
-
-  @lowest_by(candidates, now, path => @both_clear_at(uplinks, path))
-}
-
-// The same, given the time at which each path's congestion reaches zero. Unless both of these are
-// inline, each new flowlet takes some 50 more instructions.
-pub inline fn CongestionTable.lowest_by(
   self,
   candidates: PathSet,
   now: Nanos,
@@ -98,6 +81,7 @@ pub inline fn CongestionTable.lowest_by(
   PathSet { bits: bits & candidates.bits }
 }
 
+// When the worse of a path's figures here and in `uplinks` reaches zero.
 pub fn CongestionTable.both_clear_at(self, uplinks: CongestionTable, path: Int) -> Int {
   max(@clears_at[path], uplinks.clears_at[path])
 }
@@ -109,8 +93,6 @@ pub fn steps_until(time: Int, now: Nanos, fade_step: FadeStep) -> Int {
   if time <= now { 0 } else { (time - now).ceil_div(fade_step) }
 }
 
-pub spec fn CongestionTable.clear_time(self, path: Int) -> Int { @clears_at.get(path) else 0 }
-
 pub spec fn CongestionTable.level_until(self, time: Int, now: Int) -> Int {
   max((time - now).ceil_div(@fade_step), 0)
 }
@@ -118,30 +100,6 @@ pub spec fn CongestionTable.level_until(self, time: Int, now: Int) -> Int {
 // A path's figure, as `get` returns it.
 pub spec fn CongestionTable.level(self, path: Int, now: Int) -> Int {
   max(((@clears_at.get(path) else 0) - now).ceil_div(@fade_step), 0)
-}
-
-// Of a path's two figures, the one that clears later is the worse at any time.
-spec fn CongestionTable.worse_level(self, uplinks: CongestionTable, path: Int, now: Int) -> Int {
-  claim if uplinks.fade_step == @fade_step {
-    result == max(@level(path, now), uplinks.level(path, now))
-  }
-
-  clears_at = max(@clears_at.get(path) else 0, uplinks.clears_at.get(path) else 0)
-  max((clears_at - now).ceil_div(@fade_step), 0)
-}
-
-pub spec fn CongestionTable.is_lowest(
-  self,
-  uplinks: CongestionTable,
-  path: PathId,
-  candidates: PathSet,
-  now: Int,
-) -> Bool {
-  candidates.has(path) and every other: PathId {
-    if other < @clears_at.size and candidates.has(other) {
-      @worse_level(uplinks, path, now) <= @worse_level(uplinks, other, now)
-    }
-  }
 }
 
 pub spec fn CongestionTable.is_made_for(self, paths: Int, fade_step: Int) -> Bool {

@@ -1,3 +1,12 @@
+fn CongestionTable.lowest_with(
+  self,
+  uplinks: CongestionTable,
+  candidates: PathSet,
+  now: Nanos,
+) -> PathSet {
+  @lowest(candidates, now, path => @both_clear_at(uplinks, path))
+}
+
 test "a figure loses one level in each step, and stays at zero" {
   var table = CongestionTable.new(2, fade_step: 100)
   table.record(1, 2, now: 1050)
@@ -17,7 +26,7 @@ test "the longest step and the latest time don't overflow" {
   var table = CongestionTable.new(1, fade_step: (1 << 58) - 1)
   table.record(0, 15, now)
   expect table.get(0, now) == 15
-  expect table.lowest(table, PathSet.first(1), now) == PathSet.first(1)
+  expect table.lowest_with(table, PathSet.first(1), now) == PathSet.first(1)
 }
 
 test "the lowest paths are the candidates whose worse figure is the smallest" (
@@ -43,7 +52,7 @@ test "the lowest paths are the candidates whose worse figure is the smallest" (
   paths = List.filled_by(count, path => path).filter(path => candidates.has(path))
   worse = List.filled_by(count, path => max(table.get(path, now), uplinks.get(path, now)))
   smallest = paths.map(path => worse[path]).min() else return
-  lowest = table.lowest(uplinks, candidates, now)
+  lowest = table.lowest_with(uplinks, candidates, now)
   for path in 0..64 {
     expect lowest.has(path) == (paths.has(path) and worse[path] == smallest)
   }

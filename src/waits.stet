@@ -3,7 +3,7 @@
 // Nothing has to happen at the moment that a wait runs out. Its end is stored when it starts, and
 // whoever reads it later can tell that the time has passed.
 
-import ./congestion { CongestionTable, FadeStep, steps_until }
+import ./congestion { FadeStep, steps_until }
 import ./paths { PathCount, PathSet }
 import ./units { Congestion, Interval, Nanos, PathId, max_congestion, max_paths }
 
@@ -61,15 +61,13 @@ pub fn WaitTable.is_silent(self, path: PathId, now: Nanos) -> Bool {
   now < @silent_until(path, now)
 }
 
-pub fn WaitTable.without_silent(self, paths: PathSet, now: Nanos) -> PathSet {
-  claim every path: PathId {
-    if @can_be_read_at(now) {
-      result.has(path) == (paths.has(path) and not @is_silent_at(path, now))
-    }
-  }
+// If this is false, no path is silent.
+pub fn WaitTable.may_have_silence(self, now: Nanos) -> Bool { now >= @calm_until }
 
-  if now < @calm_until { return paths }
-  paths.without(PathSet.of(@waits.size, path => @is_silent(path, now)))
+pub fn WaitTable.silent(self, now: Nanos) -> PathSet {
+  claim every path: PathId { result.has(path) == @is_silent_at(path, now) }
+
+  PathSet.of(@waits.size, path => @is_silent(path, now))
 }
 
 pub fn WaitTable.needs_probe(self, path: PathId, now: Nanos) -> Bool {
@@ -92,73 +90,12 @@ pub fn WaitTable.paths_to_probe(edit self, live: PathSet, now: Nanos) -> PathSet
   PathSet.of(@waits.size, path => live.has(path) and @needs_probe(path, now))
 }
 
-// Returns the candidates with the lowest congestion, counting their silences as well as their other
-// two figures. A silent path loses a tie to one that isn't.
-pub fn WaitTable.best(
-  self,
-  returned: CongestionTable,
-  uplinks: CongestionTable,
-  candidates: PathSet,
-  now: Nanos,
-) -> PathSet {
-  require not candidates.is_empty()
-  proved require @can_be_read_at(now) and @fits(returned, uplinks, candidates)
-  proved require returned.can_be_read_at(now) and uplinks.can_be_read_at(now)
-  claim not result.is_empty()
-  claim every path: PathId {
-    result.has(path) == @is_best(returned, uplinks, candidates, path, now)
-  }
-
-  if now < @calm_until { return returned.lowest(uplinks, candidates, now) }
-
-  lowest = @lowest(returned, uplinks, candidates, now)
-  heard = @without_silent(lowest, now)
-  if heard.is_empty() { lowest } else { heard }
-}
-
-fn WaitTable.lowest(
-  self,
-  returned: CongestionTable,
-  uplinks: CongestionTable,
-  candidates: PathSet,
-  now: Nanos,
-) -> PathSet {
-  require not candidates.is_empty()
-  proved require @fits(returned, uplinks, candidates)
-  claim not result.is_empty()
-  claim every path: PathId {
-    result.has(path)
-      == (candidates.has(path) and every other: PathId {
-        if candidates.has(other) {
-          @worst_level(returned, uplinks, path, now) <= @worst_level(returned, uplinks, other, now)
-        }
-      })
-  }
-
-  prove every path in 0..@waits.size {
-    @worst_level(returned, uplinks, path, now)
-      == returned.level_until(@all_clear_at(returned, uplinks, path, now), now)
-  }
-
-  returned.lowest_by(candidates, now, path => @all_clear_at(returned, uplinks, path, now))
-}
-
-fn WaitTable.all_clear_at(
-  self,
-  returned: CongestionTable,
-  uplinks: CongestionTable,
-  path: PathId,
-  now: Nanos,
-) -> Int {
-  max(returned.both_clear_at(uplinks, path), @silent_until(path, now))
-}
-
 fn WaitTable.is_waiting(self, path: PathId, now: Nanos) -> Bool {
   now < @waits[path].ends_at < not_waiting
 }
 
 // When the figure of the latest wait to have run out reaches zero.
-fn WaitTable.silent_until(self, path: PathId, now: Nanos) -> Int {
+pub fn WaitTable.silent_until(self, path: PathId, now: Nanos) -> Int {
   wait = @waits[path]
   if wait.ends_at <= now { wait.ends_at + max_congestion * @fade_step } else { wait.silent_until }
 }
@@ -203,66 +140,8 @@ pub spec fn WaitTable.level(self, path: Int, now: Int) -> Int {
   max((@wait(path).silence_end(now, @fade_step) - now).ceil_div(@fade_step), 0)
 }
 
-// Of a path's three figures, the one that clears last is the worst at any time.
-spec fn WaitTable.worst_level(
-  self,
-  returned: CongestionTable,
-  uplinks: CongestionTable,
-  path: Int,
-  now: Int,
-) -> Int {
-  claim if returned.is_made_for(@waits.size, @fade_step)
-      and uplinks.is_made_for(@waits.size, @fade_step) {
-    result == max(max(returned.level(path, now), uplinks.level(path, now)), @level(path, now))
-  }
-
-  clears_at = max(
-    max(returned.clear_time(path), uplinks.clear_time(path)),
-    @wait(path).silence_end(now, @fade_step),
-  )
-  max((clears_at - now).ceil_div(@fade_step), 0)
-}
-
-// Lower is better. A silence counts for half a level.
-pub spec fn WaitTable.rank(
-  self,
-  returned: CongestionTable,
-  uplinks: CongestionTable,
-  path: Int,
-  now: Int,
-) -> Int {
-  2 * @worst_level(returned, uplinks, path, now) + Int(@level(path, now) > 0)
-}
-
-pub spec fn WaitTable.is_best(
-  self,
-  returned: CongestionTable,
-  uplinks: CongestionTable,
-  candidates: PathSet,
-  path: PathId,
-  now: Int,
-) -> Bool {
-  candidates.has(path) and every other: PathId {
-    if candidates.has(other) {
-      @rank(returned, uplinks, path, now) <= @rank(returned, uplinks, other, now)
-    }
-  }
-}
-
 pub spec fn WaitTable.is_made_for(self, paths: Int, wait_ns: Int?, fade_step: Int) -> Bool {
   @waits.size == paths and wait_ns == @wait_ns and @fade_step == fade_step
-}
-
-// Whether these are all about the same paths, and fade at the same rate.
-pub spec fn WaitTable.fits(
-  self,
-  returned: CongestionTable,
-  uplinks: CongestionTable,
-  paths: PathSet,
-) -> Bool {
-  returned.is_made_for(@waits.size, @fade_step)
-    and uplinks.is_made_for(@waits.size, @fade_step)
-    and paths.is_below(@waits.size)
 }
 
 // Whether no wait began after this time, and any calm is real, as holds from the latest edit on.
