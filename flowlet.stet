@@ -5,18 +5,26 @@
 //
 // The sender's Leaf gives each packet a Header, every switch on the way stamps it, and the
 // receiver's Leaf reads it. Nothing here reads a clock or touches a network.
+//
+// This file has the settings, then the calls with their claims, and last the terms that those
+// claims use. src/choice.stet has the choice of a path.
 
 pub module
+
+part proofs/choice
 
 import ./src/choice { PathTable }
 import ./src/congestion { CongestionTable }
 import ./src/flowlets { FlowletTable }
 import ./src/header as wire
 import ./src/meter
-import ./src/paths { PathSet, Rotation }
+import ./src/paths { Rotation }
+import ./src/peer as peers { Peer }
 import ./src/queue { Lane, LaneQueue }
 import ./src/units
 import ./src/waits as waiting { Wait }
+
+// ## Types and settings
 
 pub type BucketCount = flowlets.BucketCount
 pub type Congestion = units.Congestion
@@ -85,15 +93,7 @@ pub Refusal is Shown {
   }
 }
 
-// All that a leaf knows about one other leaf.
-type Peer {
-  paths: PathTable,
-  flowlets: FlowletTable,
-  marks: CongestionTable,      // The marks on the packets that came from it.
-  owed: PathSet = PathSet {},  // The paths whose latest mark hasn't been sent back yet.
-  ties: Rotation,
-  replies: Rotation = Rotation {},
-}
+// ## A leaf and its calls
 
 // The forwarding state of one leaf switch. It takes all its memory when it's made.
 pub type Leaf {
@@ -386,10 +386,7 @@ pub fn Leaf.send(edit self, to: LeafId, flow: FlowId, now: Nanos) -> Decision fa
   if peer.paths.live.is_empty() { fail :no_live_path(to) }
 
   @latest_time = now
-  route = peer.flowlets.route(flow, now, peer.paths.live, () => {
-    peer.ties.pick(peer.paths.best(@uplinks, now))
-  })
-
+  route = peer.route(@uplinks, flow, now)
   var keeps_marks = false
   if edit peer.paths.waits is some(waits) {
     waits.start(route.path, now)
@@ -470,8 +467,7 @@ pub fn Leaf.receive(edit self, header: Header, now: Nanos) fails Refusal {
   @latest_time = now
   edit peer = @peers[header.source]
   if header.kind is not :report {
-    peer.marks.record(header.path, header.congestion, now)
-    peer.owed.add(header.path)
+    peer.keep_mark(header.path, header.congestion, now)
     if @settings.report_ns is some(report_ns) {
       @due_reports.join(Lane.new(header.source, header.path), due: now + report_ns)
     }
@@ -587,11 +583,6 @@ pub fn Leaf.next_due(edit self, now: Nanos) -> Header? fails Refusal {
   none
 }
 
-// Lets the simulator look ahead without moving the leaf's time on.
-internal fn Leaf.is_report_due(self, now: Nanos) -> Bool {
-  @due_reports.front_due() is some(due) and due <= now
-}
-
 // Gives a figure for the first link of a path, which is the same link for every destination. It
 // steers later flowlets, and is never sent to another leaf.
 pub fn Leaf.record_uplink(edit self, path: PathId, congestion: Congestion, now: Nanos)
@@ -696,17 +687,11 @@ pub fn Leaf.is_silent(self, to: LeafId, path: PathId, now: Nanos) -> Bool fails 
   @peers[to].paths.is_silent(path, now)
 }
 
-fn Peer.next_feedback(edit self, now: Nanos) -> Feedback? {
-  if @owed.is_empty() { return none }
-  path = @replies.pick(@owed)
-  @take_mark(path, now)
-}
+// ## Helpers
 
-// A mark fades while it waits and is sent back only once. Otherwise returning traffic would keep
-// renewing the old figure of a path that nothing uses, and that path would never be retried.
-fn Peer.take_mark(edit self, path: PathId, now: Nanos) -> Feedback {
-  @owed.remove(path)
-  Feedback { path, congestion: @marks.get(path, now) }
+// Lets the simulator look ahead without moving the leaf's time on.
+internal fn Leaf.is_report_due(self, now: Nanos) -> Bool {
+  @due_reports.front_due() is some(due) and due <= now
 }
 
 fn Leaf.has_peer(self, leaf: LeafId) -> Bool { leaf < @peers.size and leaf != @id }
@@ -724,12 +709,21 @@ fn Leaf.check_time(self, now: Nanos) {
   if now < @latest_time { fail Refusal.time_went_back }
 }
 
-// The claims are written in these terms, which are never compiled.
+// ## Terms for paths
+//
+// The claims are written in the terms from here on, which are never compiled.
 
 // Whether the fabric has this path from here, be it live or dead.
 pub spec fn Leaf.has_path(self, to: LeafId, path: PathId) -> Bool {
   to < @settings.leaves and to != @id and path < @settings.paths
 }
+
+// Whether any path to this leaf is live.
+pub spec fn Leaf.can_reach(self, to: LeafId) -> Bool {
+  any path: PathId { @is_live(to, path) }
+}
+
+// ## Terms for flowlets
 
 // Whether a packet of this flow at this time would be part of a flowlet on this path.
 pub spec fn Leaf.holds(self, to: LeafId, flow: FlowId, path: PathId, time: Int) -> Bool {
@@ -754,6 +748,13 @@ pub spec fn Leaf.is_full_for(self, to: LeafId, flow: FlowId, time: Nanos) -> Boo
   }
 }
 
+// ## Terms for a path's figures
+
+// What's left of a figure after this many nanoseconds.
+pub spec fn Leaf.faded(self, figure: Int, age: Int) -> Int {
+  max(figure - age / @settings.fade_step_ns, 0)
+}
+
 // The latest figure that was given for a path's first link, after fading.
 pub spec fn Leaf.uplink(self, path: PathId, now: Nanos) -> Int { @uplinks.level(path, now) }
 
@@ -762,30 +763,18 @@ pub spec fn Leaf.returned(self, to: LeafId, path: PathId, now: Nanos) -> Int {
   if @has_peer(to) { @peers[to].paths.returned.level(path, now) } else { 0 }
 }
 
-// What has gone unanswered on this path since its latest feedback.
-internal spec fn Leaf.wait(self, to: LeafId, path: PathId) -> Wait {
-  if @has_peer(to) { @peers[to].paths.wait(path) } else { Wait {} }
-}
-
-internal spec fn Leaf.wait_after_sending(self, to: LeafId, path: PathId, now: Nanos) -> Wait {
-  wait = @wait(to, path)
-  silence_ns = @settings.silence_ns else return wait
-  wait.after_sending(now, silence_ns, @settings.fade_step_ns)
-}
-
 // The 15 from this path's latest wait to have run out, after fading, or 0 if feedback has come
 // since.
 pub spec fn Leaf.silence(self, to: LeafId, path: PathId, now: Nanos) -> Int {
   if @has_peer(to) { @peers[to].paths.silence(path, now) } else { 0 }
 }
 
-pub spec fn Leaf.is_silent_at(self, to: LeafId, path: PathId, now: Nanos) -> Bool {
-  now < @wait(to, path).silence_end(now, @settings.fade_step_ns)
-}
-
+// A path's recorded congestion, which is the worst of those three.
 pub spec fn Leaf.recorded(self, to: LeafId, path: PathId, now: Nanos) -> Int {
   max(max(@uplink(path, now), @returned(to, path, now)), @silence(to, path, now))
 }
+
+// ## Terms for the choice of a path
 
 // Whether some live paths aren't drained, and all of those are silent.
 pub spec fn Leaf.has_only_silent_undrained(self, to: LeafId, now: Nanos) -> Bool {
@@ -828,40 +817,12 @@ pub spec fn Leaf.loses_tie(self, to: LeafId, path: PathId, now: Nanos) -> Bool {
   }
 }
 
-// The paths that the tables choose from are the least congested candidates that lose no tie.
-proof fn tables_choose_well(leaf: Leaf, to: LeafId, now: Nanos) {
-  require leaf.has_peer(to), now >= leaf.latest_time
-
-  spec table = leaf.peers[to].paths
-  spec candidates = table.candidates(table.silent(now))
-
-  claim every path: PathId {
-    (leaf.is_least_congested(to, path, now) and not leaf.loses_tie(to, path, now))
-      == table.is_best(leaf.uplinks, candidates, path, now)
-  }
-
-  prove table.can_be_read_at(now)
-  prove every path: PathId {
-    leaf.is_live(to, path) == table.live.has(path)
-      and leaf.is_drained(to, path) == table.drained.has(path)
-      and leaf.is_silent_at(to, path, now) == table.silent(now).has(path)
-  }
-
-  prove every path: PathId { leaf.is_candidate(to, path, now) == candidates.has(path) }
-  prove every path: PathId {
-    table.rank(leaf.uplinks, path, now)
-      == 2 * leaf.recorded(to, path, now) + Int(leaf.is_silent_at(to, path, now))
-  }
-}
-
 // How many other paths can win a tie before this one does.
 pub spec fn Leaf.ties_ahead(self, to: LeafId, path: PathId) -> Int {
   if @has_peer(to) { @peers[to].ties.ahead_of(path, @settings.paths) } else { 0 }
 }
 
-pub spec fn Leaf.faded(self, figure: Int, age: Int) -> Int {
-  max(figure - age / @settings.fade_step_ns, 0)
-}
+// ## Terms for marks and replies
 
 // The mark on the latest packet to come from a leaf by this path, after fading.
 pub spec fn Leaf.mark(self, from: LeafId, path: PathId, now: Nanos) -> Int {
@@ -873,30 +834,30 @@ pub spec fn Leaf.owes(self, to: LeafId, path: PathId) -> Bool {
   @has_peer(to) and @peers[to].owed.has(path)
 }
 
-// Whether a packet on this path has to go without feedback.
-pub spec fn Leaf.keeps_marks_off(self, to: LeafId, path: PathId, now: Nanos) -> Bool {
-  @settings.report_ns is not none and @is_silent_at(to, path, now)
-}
-
 // How many other paths' marks can be taken back by replies before this one's.
 pub spec fn Leaf.replies_ahead(self, to: LeafId, path: PathId) -> Int {
   if @has_peer(to) { @peers[to].replies.ahead_of(path, @settings.paths) } else { 0 }
 }
 
-// When that mark's report falls due, if it's to have one.
+// Whether a packet on this path has to go without feedback.
+pub spec fn Leaf.keeps_marks_off(self, to: LeafId, path: PathId, now: Nanos) -> Bool {
+  @settings.report_ns is not none and @is_silent_at(to, path, now)
+}
+
+// ## Terms for reports
+
+// When the report of this path's mark falls due, if it's to have one.
 pub spec fn Leaf.report_time(self, to: LeafId, path: PathId) -> Int? {
   lane = Lane.new(to, path)
   if @due_reports.has(lane) { @due_reports.due(lane) } else { none }
 }
 
-pub spec fn Leaf.can_reach(self, to: LeafId) -> Bool {
-  any path: PathId { @is_live(to, path) }
-}
-
+// Whether that report is due, and has a live path to take.
 pub spec fn Leaf.can_report(self, to: LeafId, path: PathId, now: Nanos) -> Bool {
   @report_time(to, path) is some(time) and time <= now and @can_reach(to)
 }
 
+// Whether that report's time is as it was before, or it was due and had no live path to take.
 pub spec fn Leaf.keeps_or_skips_report(
   self,
   before: Leaf,
@@ -911,15 +872,36 @@ pub spec fn Leaf.keeps_or_skips_report(
       and time <= now)
 }
 
+// ## Terms for waits, silence and probes
+
+// What has gone unanswered on this path since its latest feedback.
+internal spec fn Leaf.wait(self, to: LeafId, path: PathId) -> Wait {
+  if @has_peer(to) { @peers[to].paths.wait(path) } else { Wait {} }
+}
+
+// The same, once a packet or a probe has been sent on it.
+internal spec fn Leaf.wait_after_sending(self, to: LeafId, path: PathId, now: Nanos) -> Wait {
+  wait = @wait(to, path)
+  silence_ns = @settings.silence_ns else return wait
+  wait.after_sending(now, silence_ns, @settings.fade_step_ns)
+}
+
+// Whether a wait has run out, and neither feedback nor fading has ended the silence since.
+pub spec fn Leaf.is_silent_at(self, to: LeafId, path: PathId, now: Nanos) -> Bool {
+  now < @wait(to, path).silence_end(now, @settings.fade_step_ns)
+}
+
 // Whether this path is live and silent, with no wait running.
 pub spec fn Leaf.needs_probe(self, to: LeafId, path: PathId, now: Nanos) -> Bool {
   @is_live(to, path) and @is_silent_at(to, path, now) and not @wait(to, path).is_running(now)
 }
 
+// Whether a probe of this path is in line, even if it's no longer needed.
 pub spec fn Leaf.has_probe_due(self, to: LeafId, path: PathId) -> Bool {
   @due_probes.has(Lane.new(to, path))
 }
 
+// Whether one is in line and is still needed.
 pub spec fn Leaf.can_probe(self, to: LeafId, path: PathId, now: Nanos) -> Bool {
   @has_probe_due(to, path) and @needs_probe(to, path, now)
 }
