@@ -50,7 +50,7 @@ pub fn congestion_after_uplink(
 }
 
 // Whatever a leaf has heard of a path so far, it has forgotten 15 steps later. Only a silence can
-// be left.
+// be left, and with no silence time there is none.
 pub fn stale_congestion(
   edit leaf: Leaf,
   calls: [Call],
@@ -62,13 +62,6 @@ pub fn stale_congestion(
 
   claim if succeeds and is_stale and not has_news(calls, to, path) {
     result == leaf.silence(to, path, asked_at)
-  }
-
-  claim if succeeds
-      and is_stale
-      and not has_news(calls, to, path)
-      and leaf.settings.silence_ns is none {
-    result == 0
   }
 
   make_all(edit leaf, calls)

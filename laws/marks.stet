@@ -1,4 +1,5 @@
-// The worst congestion that a packet met is what comes back to its sender, for that path.
+// The worst congestion that a packet met is what comes back to its sender, for that path. It comes
+// back in time, and only once.
 
 part of proved
 
@@ -60,26 +61,19 @@ pub data Replies { sent: Size = 0, with_feedback: Size = 0 }
 
 // Gives a leaf a header and then makes other calls.
 pub fn replies_to(edit leaf: Leaf, header: Header, arrived_at: Nanos, calls: [Call]) -> Replies {
-  // No path's news waits for more than one reply for each path, and no mark is sent back twice.
+  // No path's news waits for more than one reply for each path.
   claim if succeeds and header.kind != :report and result.sent >= leaf.settings.paths {
     result.with_feedback >= 1
-  }
-
-  claim if succeeds and not has_mark(calls, header.source, header.path) {
-    result.with_feedback <= 1
   }
 
   Header { source, path, .. } = header
   leaf.receive(header, arrived_at)
   var replies = Replies {}
-  for index, call in calls {
+  for call in calls {
     invariant if replies.with_feedback == 0 {
       header.kind == :report
         or (leaf.owes(source, path)
           and replies.sent + leaf.replies_ahead(source, path) < leaf.settings.paths)
-    } else {
-      has_mark(calls[..index], source, path)
-        or (replies.with_feedback == 1 and not leaf.owes(source, path))
     }
 
     spec before = leaf
@@ -95,6 +89,58 @@ pub fn replies_to(edit leaf: Leaf, header: Header, arrived_at: Nanos, calls: [Ca
   }
 
   replies
+}
+
+// Gives a leaf a header, makes other calls, and then asks for all that's due. Returns how many
+// packets and reports carried feedback about the header's path back to its source.
+pub fn times_sent_back(
+  edit leaf: Leaf,
+  header: Header,
+  arrived_at: Nanos,
+  calls: [Call],
+  asked_at: Nanos,
+  way_back: PathId,
+) -> Size {
+  // If any one path stays live, the mark has gone by the end of the report time, and only once.
+  spec stays_live = (old leaf).is_live(header.source, way_back)
+    and not calls.has(:set_live(header.source, way_back, false))
+  spec must_go = header.kind != :report and stays_live and is_due(old leaf, arrived_at, asked_at)
+
+  claim if succeeds and must_go { result >= 1 }
+  claim if succeeds and not has_mark(calls, header.source, header.path) { result <= 1 }
+
+  Header { source, path, .. } = header
+  leaf.receive(header, arrived_at)
+  var times: Size = 0
+  for index, call in calls {
+    invariant if must_go and times == 0 {
+      leaf.is_live(source, way_back) and is_due_by(leaf, source, path, asked_at)
+    }
+
+    invariant times == 0
+      or has_mark(calls[..index], source, path)
+      or (times == 1 and not leaf.owes(source, path))
+
+    if make(edit leaf, call).header() is some(sent) and tells_of(sent, source, path) { times += 1 }
+  }
+
+  while leaf.next_due(asked_at) is some(sent) {
+    invariant if must_go and times == 0 {
+      leaf.is_live(source, way_back) and is_due_by(leaf, source, path, asked_at)
+    }
+
+    invariant times == 0
+      or has_mark(calls, source, path)
+      or (times == 1 and not leaf.owes(source, path))
+
+    if tells_of(sent, source, path) { times += 1 }
+  }
+
+  times
+}
+
+fn tells_of(header: Header, to: LeafId, path: PathId) -> Bool {
+  header.destination == to and header.feedback?.path == path
 }
 
 // Takes a header through switches that each read it from the wire and stamp it.
@@ -128,4 +174,13 @@ spec fn keeps_marks(before: Leaf, after: Leaf, calls: [Call]) -> Bool {
   every from: LeafId, path: PathId, time: Nanos {
     has_mark(calls, from, path) or after.mark(from, path, time) == before.mark(from, path, time)
   }
+}
+
+// Whether a leaf has a report time, and it has passed between these two.
+spec fn is_due(leaf: Leaf, arrived_at: Nanos, asked_at: Nanos) -> Bool {
+  leaf.settings.report_ns is some(report_ns) and asked_at >= arrived_at + report_ns
+}
+
+spec fn is_due_by(leaf: Leaf, to: LeafId, path: PathId, time: Nanos) -> Bool {
+  leaf.report_time(to, path) is some(due) and due <= time
 }

@@ -1,54 +1,6 @@
-// A mark goes back in time, a path is silent only for good reason, and a working one comes back.
+// A path is silent only for good reason, and a working one comes back.
 
 part of proved
-
-// Gives a leaf a header, makes other calls, and then asks for all that's due. Returns how many
-// packets and reports carried feedback about the header's path back to its source.
-pub fn times_sent_back(
-  edit leaf: Leaf,
-  header: Header,
-  arrived_at: Nanos,
-  calls: [Call],
-  asked_at: Nanos,
-  way_back: PathId,
-) -> Size {
-  // If any one path stays live, the mark has gone by the end of the report time, and only once.
-  spec stays_live = (old leaf).is_live(header.source, way_back)
-    and not calls.has(:set_live(header.source, way_back, false))
-  spec must_go = header.kind != :report and stays_live and is_due(old leaf, arrived_at, asked_at)
-
-  claim if succeeds and must_go { result >= 1 }
-  claim if succeeds and not has_mark(calls, header.source, header.path) { result <= 1 }
-
-  Header { source, path, .. } = header
-  leaf.receive(header, arrived_at)
-  var times: Size = 0
-  for index, call in calls {
-    invariant if must_go and times == 0 {
-      leaf.is_live(source, way_back) and is_due_by(leaf, source, path, asked_at)
-    }
-
-    invariant times == 0
-      or has_mark(calls[..index], source, path)
-      or (times == 1 and not leaf.owes(source, path))
-
-    if make(edit leaf, call).header() is some(sent) and tells_of(sent, source, path) { times += 1 }
-  }
-
-  while leaf.next_due(asked_at) is some(sent) {
-    invariant if must_go and times == 0 {
-      leaf.is_live(source, way_back) and is_due_by(leaf, source, path, asked_at)
-    }
-
-    invariant times == 0
-      or has_mark(calls, source, path)
-      or (times == 1 and not leaf.owes(source, path))
-
-    if tells_of(sent, source, path) { times += 1 }
-  }
-
-  times
-}
 
 // When the first and the last packet or probe went down a path, since any feedback about it.
 pub data Unanswered { first_at: Nanos, last_at: Nanos }
@@ -171,19 +123,6 @@ pub fn is_silent_though_working(
   }
 
   sender.is_silent(to, path, returned_at)
-}
-
-fn tells_of(header: Header, to: LeafId, path: PathId) -> Bool {
-  header.destination == to and header.feedback?.path == path
-}
-
-// Whether a leaf has a report time, and it has passed between these two.
-spec fn is_due(leaf: Leaf, arrived_at: Nanos, asked_at: Nanos) -> Bool {
-  leaf.settings.report_ns is some(report_ns) and asked_at >= arrived_at + report_ns
-}
-
-spec fn is_due_by(leaf: Leaf, to: LeafId, path: PathId, time: Nanos) -> Bool {
-  leaf.report_time(to, path) is some(due) and due <= time
 }
 
 spec fn explains_wait(unanswered: Unanswered?, leaf: Leaf, to: LeafId, path: PathId) -> Bool {

@@ -49,7 +49,8 @@ pub inline fn CongestionTable.lowest(
     result.has(path)
       == (path < @clears_at.size and candidates.has(path) and every other in 0..@clears_at.size {
         if candidates.has(other) {
-          @level_until(clears_at(path), now) <= @level_until(clears_at(other), now)
+          level_until(clears_at(path), now, @fade_step)
+            <= level_until(clears_at(other), now, @fade_step)
         }
       })
   }
@@ -93,13 +94,14 @@ pub fn steps_until(time: Int, now: Nanos, fade_step: FadeStep) -> Int {
   if time <= now { 0 } else { (time - now).ceil_div(fade_step) }
 }
 
-pub spec fn CongestionTable.level_until(self, time: Int, now: Int) -> Int {
-  max((time - now).ceil_div(@fade_step), 0)
+// What's left now of a figure that reaches zero at this time.
+pub spec fn level_until(time: Int, now: Int, fade_step: FadeStep) -> Int {
+  max((time - now).ceil_div(fade_step), 0)
 }
 
 // A path's figure, as `get` returns it.
 pub spec fn CongestionTable.level(self, path: Int, now: Int) -> Int {
-  max(((@clears_at.get(path) else 0) - now).ceil_div(@fade_step), 0)
+  level_until(@clears_at.get(path) else 0, now, @fade_step)
 }
 
 pub spec fn CongestionTable.is_made_for(self, paths: Int, fade_step: Int) -> Bool {

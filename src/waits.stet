@@ -3,7 +3,7 @@
 // Nothing has to happen at the moment that a wait runs out. Its end is stored when it starts, and
 // whoever reads it later can tell that the time has passed.
 
-import ./congestion { FadeStep, steps_until }
+import ./congestion { FadeStep, level_until, steps_until }
 import ./paths { PathCount, PathSet }
 import ./units { Congestion, Interval, Nanos, PathId, max_congestion, max_paths }
 
@@ -137,7 +137,7 @@ pub spec fn WaitTable.is_silent_at(self, path: Int, now: Int) -> Bool {
 pub spec fn WaitTable.level(self, path: Int, now: Int) -> Int {
   claim (result > 0) == (now < @wait(path).silence_end(now, @fade_step))
 
-  max((@wait(path).silence_end(now, @fade_step) - now).ceil_div(@fade_step), 0)
+  level_until(@wait(path).silence_end(now, @fade_step), now, @fade_step)
 }
 
 pub spec fn WaitTable.is_made_for(self, paths: Int, wait_ns: Int?, fade_step: Int) -> Bool {
