@@ -110,7 +110,22 @@ pub fn choices_once_stale(edit leaf: Leaf, calls: [Call], to: LeafId, path: Path
       }
     }
 
+    spec before = leaf
     answer = make(edit leaf, call)
+    prove if answer.tries(to, path) {
+      leaf.wait(to, path) == before.wait_after_sending(to, path, leaf.latest_time)
+    } else {
+      leaf.wait(to, path) == before.wait(to, path) or leaf.wait(to, path) == Wait {}
+    }
+
+    prove if is_calm_from(before, to, path, stale_at) {
+      if answer.tries(to, path) and leaf.settings.silence_ns is not none {
+        is_calm_from(leaf, to, path, leaf.latest_time + time_to_fade)
+      } else {
+        is_calm_from(leaf, to, path, stale_at)
+      }
+    }
+
     is_choice = answer is :sent(Decision { header, reason })
       and header.destination == to
       and reason is :new_flowlet | :failed_over

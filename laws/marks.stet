@@ -81,6 +81,8 @@ pub fn replies_to(edit leaf: Leaf, header: Header, arrived_at: Nanos, calls: [Ca
     if sent.destination != source { continue }
     if sent.kind == :packet {
       is_silent = leaf.is_silent(source, sent.path, leaf.latest_time)
+      prove leaf.wait(source, sent.path)
+        == before.wait_after_sending(source, sent.path, leaf.latest_time)
       prove is_silent == before.is_silent_at(source, sent.path, leaf.latest_time)
       if leaf.settings.report_ns is none or not is_silent { replies.sent += 1 }
     }

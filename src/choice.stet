@@ -1,6 +1,6 @@
 // What a leaf knows of its paths to one other leaf, and how it chooses among them for a flowlet.
 
-import ./congestion { CongestionTable, FadeStep }
+import ./congestion { CongestionTable, FadeStep, level_until }
 import ./paths { PathCount, PathSet }
 import ./units { Congestion, Interval, Nanos, PathId }
 import ./waits { Wait, WaitTable }
@@ -33,14 +33,39 @@ pub inline fn PathTable.best(self, uplinks: CongestionTable, now: Nanos) -> Path
   if @waits is some(waits) and waits.may_have_silence(now) {
     silent = waits.silent(now)
 
+    prove every path: PathId { silent.has(path) == (@silence(path, now) > 0) }
+    prove every path in 0..uplinks.path_count() {
+      @worst_level(uplinks, path, now) == level_until(
+        max(@returned.both_clear_at(uplinks, path), waits.silent_until(path, now)),
+        now,
+        uplinks.fade_step,
+      )
+    }
+
     // A path's congestion is the worst of its figures, which is the one that clears last.
     lowest = @returned.lowest(@candidates(silent), now, path => {
       max(@returned.both_clear_at(uplinks, path), waits.silent_until(path, now))
     })
 
+    prove every path: PathId {
+      lowest.has(path)
+        == (@candidates(silent).has(path) and every other: PathId {
+          if @candidates(silent).has(other) {
+            @worst_level(uplinks, path, now) <= @worst_level(uplinks, other, now)
+          }
+        })
+    }
+
     // A silent path loses a tie to one that isn't.
     heard = lowest.without(silent)
     return if heard.is_empty() { lowest } else { heard }
+  }
+
+  prove every path: PathId { @silence(path, now) == 0 }
+  prove @silent(now).is_empty()
+  prove every path in 0..uplinks.path_count() {
+    @worst_level(uplinks, path, now)
+      == level_until(@returned.both_clear_at(uplinks, path), now, uplinks.fade_step)
   }
 
   // With no path silent, the steps above come to this. That's nearly always so, and it's written
@@ -50,6 +75,11 @@ pub inline fn PathTable.best(self, uplinks: CongestionTable, now: Nanos) -> Path
 
 // The paths that a flowlet may start on.
 pub fn PathTable.candidates(self, silent: PathSet) -> PathSet {
+  claim result.is_empty() == @live.is_empty()
+  claim every path: PathId {
+    if result.has(path) { @live.has(path) }
+  }
+
   undrained = @live.without(@drained)
   if not undrained.without(silent).is_empty() { return undrained }
 

@@ -92,6 +92,13 @@ pub fn FlowletTable.route(
     }
   }
 
+  // Seven slots in use name seven different flows.
+  prove if every slot in 0..named_slots {
+    @bucket_of(flow).flows[slot] != flow and now < @bucket_of(flow).ends[slot]
+  } {
+    @is_full_for(flow, now)
+  }
+
   edit bucket = @buckets[bucket_index(flow, @buckets.size)]
   slot = bucket.slot_of(flow)
   held = bucket.paths[slot]

@@ -20,7 +20,11 @@ pub data Peer {
 }
 
 // A flow keeps its path while its flowlet lasts. Otherwise the best paths take turns.
-pub inline fn Peer.route(edit self, uplinks: CongestionTable, flow: FlowId, now: Nanos) -> Route {
+pub fn Peer.route(edit self, uplinks: CongestionTable, flow: FlowId, now: Nanos) -> Route {
+  proved require @paths.fits(uplinks) and not @paths.live.is_empty()
+  proved require @paths.can_be_read_at(now) and uplinks.can_be_read_at(now)
+  claim never panics
+
   @flowlets.route(flow, now, @paths.live, () => @ties.pick(@paths.best(uplinks, now)))
 }
 
