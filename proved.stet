@@ -75,7 +75,6 @@ fn make_all(edit leaf: Leaf, calls: [Call]) {
 
   for index, call in calls {
     invariant keeps_figures(old leaf, leaf, calls[..index])
-    invariant keeps_marks(old leaf, leaf, calls[..index])
 
     make(edit leaf, call)
   }

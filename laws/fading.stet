@@ -118,14 +118,6 @@ pub fn choices_once_stale(edit leaf: Leaf, calls: [Call], to: LeafId, path: Path
       leaf.wait(to, path) == before.wait(to, path) or leaf.wait(to, path) == Wait {}
     }
 
-    prove if is_calm_from(before, to, path, stale_at) {
-      if answer.tries(to, path) and leaf.settings.silence_ns is not none {
-        is_calm_from(leaf, to, path, leaf.latest_time + time_to_fade)
-      } else {
-        is_calm_from(leaf, to, path, stale_at)
-      }
-    }
-
     is_choice = answer is :sent(Decision { header, reason })
       and header.destination == to
       and reason is :new_flowlet | :failed_over

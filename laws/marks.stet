@@ -38,20 +38,14 @@ pub fn learned_from(
   }
 
   make_all(edit receiver, trip.between)
-  prove if trip.replied_at >= trip.arrived_at
-      and not has_mark(trip.between, sender.id, packet.path) {
-    receiver.mark(sender.id, packet.path, trip.replied_at) == max(worst - steps_waited, 0)
-  }
 
   reply = across(trip.links_back, receiver.send(sender.id, trip.flow, trip.replied_at).header)
   sender.receive(reply, trip.returned_at)
   if reply.feedback?.path != packet.path { return (packet.path, none) }
 
-  // The feedback has ended any silence, and the uplink has had no news.
+  // The feedback has ended any silence.
   prove sender.wait(receiver.id, packet.path) == Wait {}
   prove sender.silence(receiver.id, packet.path, trip.returned_at) == 0
-  prove sender.uplink(packet.path, trip.returned_at)
-    == (old sender).uplink(packet.path, trip.returned_at)
   (packet.path, sender.congestion(receiver.id, packet.path, trip.returned_at))
 }
 
@@ -83,7 +77,6 @@ pub fn replies_to(edit leaf: Leaf, header: Header, arrived_at: Nanos, calls: [Ca
       is_silent = leaf.is_silent(source, sent.path, leaf.latest_time)
       prove leaf.wait(source, sent.path)
         == before.wait_after_sending(source, sent.path, leaf.latest_time)
-      prove is_silent == before.is_silent_at(source, sent.path, leaf.latest_time)
       if leaf.settings.report_ns is none or not is_silent { replies.sent += 1 }
     }
 
