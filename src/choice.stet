@@ -30,42 +30,20 @@ pub inline fn PathTable.best(self, uplinks: CongestionTable, now: Nanos) -> Path
     result.has(path) == @is_best(uplinks, @candidates(@silent(now)), path, now)
   }
 
+  claim terminates
+
+  proof last_to_clear_is_worst(self, uplinks, now)
   if @waits is some(waits) and waits.may_have_silence(now) {
     silent = waits.silent(now)
-
-    prove every path: PathId { silent.has(path) == (@silence(path, now) > 0) }
-    prove every path in 0..uplinks.path_count() {
-      @worst_level(uplinks, path, now) == level_until(
-        max(@returned.both_clear_at(uplinks, path), waits.silent_until(path, now)),
-        now,
-        uplinks.fade_step,
-      )
-    }
 
     // A path's congestion is the worst of its figures, which is the one that clears last.
     lowest = @returned.lowest(@candidates(silent), now, path => {
       max(@returned.both_clear_at(uplinks, path), waits.silent_until(path, now))
     })
 
-    prove every path: PathId {
-      lowest.has(path)
-        == (@candidates(silent).has(path) and every other: PathId {
-          if @candidates(silent).has(other) {
-            @worst_level(uplinks, path, now) <= @worst_level(uplinks, other, now)
-          }
-        })
-    }
-
     // A silent path loses a tie to one that isn't.
     heard = lowest.without(silent)
     return if heard.is_empty() { lowest } else { heard }
-  }
-
-  prove every path: PathId { @silence(path, now) == 0 }
-  prove @silent(now).is_empty()
-  prove every path in 0..uplinks.path_count() {
-    @worst_level(uplinks, path, now)
-      == level_until(@returned.both_clear_at(uplinks, path), now, uplinks.fade_step)
   }
 
   // With no path silent, the steps above come to this. That's nearly always so, and it's written
@@ -73,7 +51,7 @@ pub inline fn PathTable.best(self, uplinks: CongestionTable, now: Nanos) -> Path
   @returned.lowest(@candidates(PathSet {}), now, path => @returned.both_clear_at(uplinks, path))
 }
 
-// The paths that a flowlet may start on.
+// The paths that a flowlet may start on. proofs/choice.stet checks this against the rule.
 pub fn PathTable.candidates(self, silent: PathSet) -> PathSet {
   claim result.is_empty() == @live.is_empty()
   claim every path: PathId {
@@ -83,8 +61,8 @@ pub fn PathTable.candidates(self, silent: PathSet) -> PathSet {
   undrained = @live.without(@drained)
   if not undrained.without(silent).is_empty() { return undrained }
 
-  // A drained path still works, so it's better than none. No drain can then be honored, so they all
-  // compete as if none were drained, silent or not.
+  // If every live path is drained, one is still better than none. They compete as if none were
+  // drained, so a silent one isn't ruled out.
   if undrained.is_empty() { return @live }
 
   // The drains leave only silent paths, so drained ones that aren't silent are better.
@@ -168,4 +146,25 @@ pub spec fn PathTable.fits(self, uplinks: CongestionTable) -> Bool {
 pub spec fn PathTable.can_be_read_at(self, now: Int) -> Bool {
   @returned.can_be_read_at(now)
     and if @waits is some(waits) { waits.can_be_read_at(now) } else { true }
+}
+
+// The time at which a path's last figure clears gives its worst level. In a calm, that's never a
+// silence's.
+proof fn last_to_clear_is_worst(table: PathTable, uplinks: CongestionTable, now: Nanos) {
+  require table.fits(uplinks), table.can_be_read_at(now)
+  claim every path: PathId {
+    table.silent(now).has(path) == (table.silence(path, now) > 0)
+  }
+
+  claim every path in 0..uplinks.path_count() {
+    heard_until = table.returned.both_clear_at(uplinks, path)
+    if table.waits is some(waits) and waits.may_have_silence(now) {
+      table.worst_level(uplinks, path, now)
+        == level_until(max(heard_until, waits.silent_until(path, now)), now, uplinks.fade_step)
+    } else {
+      table.worst_level(uplinks, path, now) == level_until(heard_until, now, uplinks.fade_step)
+    }
+  }
+
+  claim (table.waits is some(waits) and waits.may_have_silence(now)) or table.silent(now).is_empty()
 }
