@@ -57,8 +57,8 @@
 
 ### Silence and probes
 - A packet or a probe starts a wait on its path, unless one is running, and feedback about that path ends
-  it. Once a wait runs out, the path is silent until feedback comes or its 15 fades to 0. A failure or a
-  repair ends neither a wait nor a silence.
+  it. When a wait runs out, the returned figure becomes 15, and the path is silent until feedback comes or
+  that fades to 0. A failure or a repair ends neither a wait nor a silence.
 - After each packet to a leaf, a probe is due on each live, silent path to it with no wait running. One
   that's due already keeps its place. It's skipped if those conditions don't hold when I ask.
 - Reports are given before probes. Within each kind, they come in the order of the calls that caused
